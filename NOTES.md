@@ -1,0 +1,14 @@
+# Notes
+
+## Open questions about the spec
+- Does "a megabyte" mean 1,000,000 bytes or 1,048,576? The pool and its table stay under the smaller.
+- Should an edit or a viewport that hangs over the canvas's edge be clipped? It's refused whole, so that no cell is dropped without the caller knowing.
+
+## Rules that must always hold
+1. Every cell reads back as I last painted it, and an edit changes no cell outside its area.
+2. A square that appears many times is stored once: no two live nodes describe the same square.
+3. A sweep never takes anything that my canvas, my snapshots or the edit I'm making still need.
+4. An edit that fails leaves my picture and my snapshots as they were.
+5. I'm told that the pool is full only if the edit wouldn't fit even after a sweep.
+6. The pool and its lookup table fit in a megabyte, whatever I draw.
+7. A few hundred thousand edits take seconds at most, even when the pool is nearly full.
