@@ -1,0 +1,33 @@
+// The smallest square that the pool stores: 4 by 4 cells, in one 64-bit word.
+
+// An index into a palette of 16 colors. What each one looks like is up to the caller.
+pub type Color = u8 where it < 16
+
+// A square at level n has 2^n cells on a side.
+pub const level = 2
+pub const side = 1 << level
+
+// The cells go row by row from the top left, four bits each, starting at the lowest bits.
+pub type Leaf = u64
+
+// A column or a row within a leaf.
+pub type Offset = Int where 0 <= it < side
+
+pub inline fn color_at(cells: Leaf, x: Offset, y: Offset) -> Color {
+  u8((cells >> shift_of(x, y)) & 0xf)
+}
+
+pub inline fn with_color(cells: Leaf, x: Offset, y: Offset, color: Color) -> Leaf {
+  // The cell reads back as painted, and the other 15 keep their colors.
+  claim every column in 0..4 {
+    every row in 0..4 {
+      color_at(result, column, row)
+        == if column == x and row == y { color } else { color_at(cells, column, row) }
+    }
+  } by bits
+
+  shift = shift_of(x, y)
+  (cells & ~(u64(0xf) << shift)) | (u64(color) << shift)
+}
+
+inline fn shift_of(x: Offset, y: Offset) -> Int { 4 * (side * y + x) }
