@@ -1,0 +1,110 @@
+// A fixed pool of quadtree nodes, in which each distinct square is stored once.
+//
+// A node is a level and one 64-bit word, which holds either a leaf's cells or the ids of four
+// children. It never changes once it's made. Every node is looked up before it's made, so two
+// squares look the same exactly when their ids are equal.
+import ./leaf { Leaf }
+
+pub type NodeId = u16
+
+// A square at level n has 2^n cells on a side, and its children are at level n - 1.
+pub const root_level = 20
+pub type Level = Int where leaf.level <= it <= root_level
+
+// In the order top left, top right, bottom left, bottom right.
+pub type Children = [NodeId; 4]
+
+// Each array has an entry for every u16, so looking up an id needs no range check.
+const slot_count = 1 << 16
+
+// This id ends a list, and is never given to a node.
+const no_node: NodeId = 0
+
+// A blank square of each level is always in the pool.
+pub const blank_count = root_level - leaf.level + 1
+pub const max_capacity = slot_count - 1
+pub type Capacity = Int where blank_count <= it <= max_capacity
+
+pub type Pool {
+  words: [u64; slot_count] = [0; slot_count],
+  levels: [u8; slot_count] = [0; slot_count],
+
+  // The lookup table. Each bucket starts a list of the nodes that hash to it.
+  buckets: [NodeId; slot_count] = [no_node; slot_count],
+
+  // Links a node to the next in its bucket, and a free slot to the next free slot.
+  next: [NodeId; slot_count] = [no_node; slot_count],
+  first_free: NodeId = no_node,
+  pub readonly used: Int = 0,
+}
+
+// Tests pass a small capacity, so that the pool fills quickly.
+pub fn Pool.new(capacity: Capacity) -> Box<Pool> {
+  var pool = Box.of(Pool {})
+  pool.set_up(capacity)
+  pool
+}
+
+fn Pool.set_up(edit self, capacity: Capacity) {
+  // The slots are handed out in order at first, which gives the ids that `blank` expects.
+  for id in 1..capacity { @next[id] = u16(id + 1) }
+  @first_free = 1
+
+  _ = @leaf(0)
+  for level in leaf.level + 1..=root_level { _ = @branch(level, [blank(level - 1); 4]) }
+}
+
+// Returns the square that has color 0 throughout.
+pub inline fn blank(level: Level) -> NodeId { u16(level - leaf.level + 1) }
+
+pub inline fn Pool.cells(self, id: NodeId) -> Leaf { @words[id] }
+
+pub inline fn Pool.child(self, id: NodeId, quadrant: Int) -> NodeId {
+  require 0 <= quadrant < 4
+
+  u16.wrap(@words[id] >> (16 * quadrant))
+}
+
+pub inline fn Pool.children(self, id: NodeId) -> Children {
+  [@child(id, 0), @child(id, 1), @child(id, 2), @child(id, 3)]
+}
+
+// Returns the node with these cells, or none if it's new and there's no room for it.
+pub inline fn Pool.leaf(edit self, cells: Leaf) -> NodeId? {
+  @find(leaf.level, cells) else @add(leaf.level, cells)
+}
+
+// Returns the node with these children, or none if it's new and there's no room for it.
+pub inline fn Pool.branch(edit self, level: Level, children: Children) -> NodeId? {
+  [a, b, c, d] = children
+  word = u64(a) | (u64(b) << 16) | (u64(c) << 32) | (u64(d) << 48)
+  @find(level, word) else @add(level, word)
+}
+
+inline fn Pool.find(self, level: Level, word: u64) -> NodeId? {
+  var id = @buckets[bucket_of(word)]
+  while id != no_node {
+    // A leaf's cells can have the same bits as a branch's children, so the level matters too.
+    if @words[id] == word and @levels[id] == level { return id }
+    id = @next[id]
+  }
+
+  none
+}
+
+inline fn Pool.add(edit self, level: Level, word: u64) -> NodeId? {
+  id = @first_free
+  if id == no_node { return none }
+  @first_free = @next[id]
+  @used += 1
+
+  @words[id] = word
+  @levels[id] = u8(level)
+  @next[id] = replace(edit @buckets[bucket_of(word)], id)
+  id
+}
+
+// The factor is 2^64 over the golden ratio. The fold lets the word's top bits reach the whole hash.
+inline fn bucket_of(word: u64) -> u16 {
+  u16(((word ^ (word >> 29)) *% 0x9e37_79b9_7f4a_7c15) >> 48)
+}
