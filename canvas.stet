@@ -14,6 +14,9 @@ import ./tree/reading
 // The canvas's width and height. Cell (0, 0) is at the top left.
 pub const side = geometry.side
 
+// How many distinct squares the pool can hold, of all sizes from 4 by 4 up to the whole canvas.
+pub const capacity = pool.max_capacity
+
 // A number from 0 to 15. A new canvas has color 0 throughout.
 pub type Color = leaf.Color
 
@@ -29,12 +32,16 @@ CanvasError is Shown {
   }
 }
 
+const blank_root = pool.blank(pool.root_level)
+
 pub type Canvas { nodes: Box<Pool>, root: NodeId }
 
-pub fn Canvas.new() -> Canvas { Canvas.with_capacity(pool.max_capacity) }
+pub fn Canvas.new() -> Canvas { Canvas.with_capacity(capacity) }
 
-fn Canvas.with_capacity(capacity: Capacity) -> Canvas {
-  Canvas { nodes: Pool.new(capacity), root: pool.blank(pool.root_level) }
+fn Canvas.with_capacity(node_count: Capacity) -> Canvas {
+  var nodes = Pool.new(node_count)
+  nodes.hold(blank_root)
+  Canvas { nodes, root: blank_root }
 }
 
 pub fn Canvas.color_at(self, x: Int, y: Int) -> Color fails CanvasError {
@@ -43,8 +50,31 @@ pub fn Canvas.color_at(self, x: Int, y: Int) -> Color fails CanvasError {
 
 pub fn Canvas.paint(edit self, x: Int, y: Int, color: Color) fails CanvasError {
   (column, row) = (coordinate(x), coordinate(y))
-  @root =
-    drawing.paint(edit @nodes.value, @root, column, row, color) else fail CanvasError.pool_full
+  @apply((edit nodes, root) => drawing.paint(edit nodes, root, column, row, color))
+}
+
+// Sets every cell to color 0. This needs no new nodes, so it works even when the pool is full.
+pub fn Canvas.clear(edit self) { @set_root(blank_root) }
+
+// Returns how many of the pool's nodes are needed, out of `capacity`. It sweeps to find out.
+pub fn Canvas.count_live_nodes(edit self) -> Int {
+  @nodes.sweep()
+  @nodes.used
+}
+
+// Makes an edit. `draw` builds the new tree beside the old one, and the root is switched last.
+inline fn Canvas.apply(edit self, draw: fn(edit Pool, NodeId) -> NodeId?) {
+  if draw(edit @nodes.value, @root) is some(root) { return @set_root(root) }
+
+  // An edit only sweeps here, between two attempts, so no node can be taken from under `draw`. The
+  // sweep frees what the first attempt made, and the second starts again from the old root.
+  @nodes.sweep()
+  @set_root(draw(edit @nodes.value, @root) else fail CanvasError.pool_full)
+}
+
+fn Canvas.set_root(edit self, root: NodeId) {
+  @nodes.hold(root)
+  @nodes.release(replace(edit @root, root))
 }
 
 fn coordinate(n: Int) -> Coordinate { Coordinate.of(n) else fail CanvasError.off_canvas }

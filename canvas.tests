@@ -45,3 +45,22 @@ test "a cell that doesn't fit leaves the picture as it was" {
   expect art.paint(6, 5, 2) fails :pool_full
   expect art.color_at(5, 5) == 1 and art.color_at(6, 5) == 0
 }
+
+test "a pool with room for two versions of a picture takes any number of edits" {
+  var art = Canvas.with_capacity(pool.blank_count + 2 * 19)
+  for n in 0..1000 {
+    art.paint(n % 4, 0, u8(n % 15 + 1))
+    expect art.color_at(n % 4, 0) == n % 15 + 1
+  }
+
+  expect art.count_live_nodes() == pool.blank_count + 19
+}
+
+test "clearing works when the pool is full, and makes room" {
+  var art = Canvas.with_capacity(pool.blank_count + 19)
+  art.paint(5, 5, 1)
+  expect art.paint(last, last, 2) fails :pool_full
+  art.clear()
+  art.paint(last, last, 2)
+  expect art.color_at(5, 5) == 0 and art.color_at(last, last) == 2
+}

@@ -3,6 +3,11 @@
 // A node is a level and one 64-bit word, which holds either a leaf's cells or the ids of four
 // children. It never changes once it's made. Every node is looked up before it's made, so two
 // squares look the same exactly when their ids are equal.
+//
+// A node that nothing reaches stays in the table, where it can be found and used again, until a
+// sweep frees it. The sweep goes by reference counts, which are exact because a tree has no cycles.
+// So its work depends on how much it frees. Marking all the live nodes instead would cost as much
+// to free twenty nodes as to free them all, and a nearly full pool is swept on nearly every edit.
 import ./leaf { Leaf }
 
 pub type NodeId = u16
@@ -20,6 +25,9 @@ const slot_count = 1 << 16
 // This id ends a list, and is never given to a node.
 const no_node: NodeId = 0
 
+// The level of a slot that has no node in it.
+const vacant: u8 = 0
+
 // A blank square of each level is always in the pool.
 pub const blank_count = root_level - leaf.level + 1
 pub const max_capacity = slot_count - 1
@@ -27,7 +35,15 @@ pub type Capacity = Int where blank_count <= it <= max_capacity
 
 pub type Pool {
   words: [u64; slot_count] = [0; slot_count],
-  levels: [u8; slot_count] = [0; slot_count],
+  levels: [u8; slot_count] = [vacant; slot_count],
+
+  // How many nodes have this one as a child, or for a root, how many holds it has. A parent counts
+  // once even if it has the same child several times, which is why a u16 is enough.
+  references: [u16; slot_count] = [0; slot_count],
+
+  // A bit for each node that has been made or released since the last sweep. A node with no
+  // references is always one of these.
+  suspects: [u64; slot_count / 64] = [0; slot_count / 64],
 
   // The lookup table. Each bucket starts a list of the nodes that hash to it.
   buckets: [NodeId; slot_count] = [no_node; slot_count],
@@ -52,6 +68,7 @@ fn Pool.set_up(edit self, capacity: Capacity) {
 
   _ = @leaf(0)
   for level in leaf.level + 1..=root_level { _ = @branch(level, [blank(level - 1); 4]) }
+  @hold(blank(root_level))
 }
 
 // Returns the square that has color 0 throughout.
@@ -78,7 +95,72 @@ pub inline fn Pool.leaf(edit self, cells: Leaf) -> NodeId? {
 pub inline fn Pool.branch(edit self, level: Level, children: Children) -> NodeId? {
   [a, b, c, d] = children
   word = u64(a) | (u64(b) << 16) | (u64(c) << 32) | (u64(d) << 48)
-  @find(level, word) else @add(level, word)
+  if @find(level, word) is some(existing) { return existing }
+
+  id = try @add(level, word)
+  each_distinct(children, child => { @references[child] += 1 })
+  id
+}
+
+// Keeps a root, and all that it reaches, from being swept until it has been released.
+pub inline fn Pool.hold(edit self, root: NodeId) { @references[root] += 1 }
+
+pub inline fn Pool.release(edit self, root: NodeId) {
+  @references[root] -= 1
+  @suspect(root)
+}
+
+// Frees every node that no held root reaches. Any other id that the caller has is then invalid.
+pub fn Pool.sweep(edit self) {
+  for group in 0..@suspects.size {
+    var bits = @suspects[group]
+    if bits == 0 { continue }
+
+    @suspects[group] = 0
+    while bits != 0 {
+      id = u16(64 * group + bits.trailing_zeros())
+      bits &= bits - 1
+
+      // It may have been freed already, along with a parent.
+      if @references[id] == 0 and @levels[id] != vacant { @free(id) }
+    }
+  }
+}
+
+// Frees a node, and any of its descendants that nothing else refers to.
+fn Pool.free(edit self, id: NodeId) {
+  @remove_from_table(id)
+  @next[id] = replace(edit @first_free, id)
+  @used -= 1
+
+  level = replace(edit @levels[id], vacant)
+  if level == leaf.level { return }
+  each_distinct(@children(id), child => {
+    @references[child] -= 1
+    if @references[child] == 0 { @free(child) }
+  })
+}
+
+inline fn Pool.remove_from_table(edit self, id: NodeId) {
+  bucket = bucket_of(@words[id])
+  var previous = @buckets[bucket]
+  if previous == id {
+    @buckets[bucket] = @next[id]
+    return
+  }
+
+  while @next[previous] != id { previous = @next[previous] }
+  @next[previous] = @next[id]
+}
+
+inline fn Pool.suspect(edit self, id: NodeId) { @suspects[id / 64] |= u64(1) << (id % 64) }
+
+inline fn each_distinct(children: Children, visit: fn(NodeId)) {
+  [a, b, c, d] = children
+  visit(a)
+  if b != a { visit(b) }
+  if c != a and c != b { visit(c) }
+  if d != a and d != b and d != c { visit(d) }
 }
 
 inline fn Pool.find(self, level: Level, word: u64) -> NodeId? {
@@ -101,6 +183,7 @@ inline fn Pool.add(edit self, level: Level, word: u64) -> NodeId? {
   @words[id] = word
   @levels[id] = u8(level)
   @next[id] = replace(edit @buckets[bucket_of(word)], id)
+  @suspect(id)
   id
 }
 

@@ -57,3 +57,84 @@ test "a full pool refuses a new square, and still finds the old ones" {
   for n in 1..=max_capacity - blank_count { expect pool.cells(pool.new_leaf(u64(n))) == u64(n) }
   expect pool.used == max_capacity
 }
+
+// Returns a root whose top left leaf has these cells, and which is blank elsewhere.
+fn Pool.new_tree(edit self, cells: Leaf) -> NodeId {
+  var node = @new_leaf(cells)
+  for level in 3..=root_level {
+    node = @new_branch(level, [node, blank(level - 1), blank(level - 1), blank(level - 1)])
+  }
+
+  node
+}
+
+test "a sweep frees a tree once its last hold has been released" {
+  var pool = Pool.new(100)
+  root = pool.new_tree(1)
+  pool.hold(root)
+  pool.hold(root)
+  _ = pool.new_tree(2)
+
+  pool.release(root)
+  pool.sweep()
+  expect pool.used == blank_count + 19 and pool.new_tree(1) == root
+
+  pool.release(root)
+  pool.sweep()
+  expect pool.used == blank_count
+}
+
+test "a released tree that's found again before a sweep is kept whole" {
+  var pool = Pool.new(100)
+  root = pool.new_tree(1)
+  pool.hold(root)
+  pool.release(root)
+  pool.hold(pool.new_tree(1))
+  pool.sweep()
+  expect pool.used == blank_count + 19 and pool.new_tree(1) == root
+}
+
+test "freeing a square leaves the others in its bucket" {
+  var pool = Pool.new(100)
+  leaves = colliding_leaves(3)
+  roots = leaves.map(cells => pool.new_tree(cells))
+  dropped = each(0..3)
+  for i, root in roots {
+    if i != dropped { pool.hold(root) }
+  }
+
+  pool.sweep()
+  for i, cells in leaves {
+    expect (pool.find(leaf.level, cells) is none) == (i == dropped)
+  }
+}
+
+test "a parent counts once, in however many quadrants it has the child" {
+  var pool = Pool.new(100)
+  leaves = [pool.new_leaf(1), pool.new_leaf(2), pool.new_leaf(3), pool.new_leaf(4)]
+  children = [leaves[0], leaves[each(0..2)], leaves[each(0..3)], leaves[each(0..4)]]
+  _ = pool.new_branch(3, children)
+  for id in leaves {
+    expect pool.references[id] == if children.has(id) { 1 } else { 0 }
+  }
+
+  pool.sweep()
+  expect pool.used == blank_count
+}
+
+test "a leaf can be in most quadrants of nearly every node in the pool" {
+  var pool = Pool.new(max_capacity)
+  common = pool.new_leaf(u64.max_value())
+  for n in 1..=13_000 {
+    other = pool.new_leaf(u64(n))
+    for quadrant in 0..4 {
+      var children = [common; 4]
+      children[quadrant] = other
+      _ = pool.new_branch(3, children)
+    }
+  }
+
+  expect pool.references[common] == 52_000
+  pool.sweep()
+  expect pool.used == blank_count
+}
