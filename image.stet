@@ -1,0 +1,89 @@
+// A plain grid of cells, at a byte each, which is what a canvas's viewport is read into.
+import ./tree/leaf { Color }
+
+// The cells go row by row from the top left.
+pub type Image {
+  pub readonly width: Size,
+  pub readonly height: Size,
+  pub readonly cells: List<Color>,
+} where cells.size == width * height
+
+// The row and the column count from 0.
+pub type ParseError = uneven_row(Int) | not_a_color(Int, Int)
+
+ParseError is Shown {
+  fn text(self) -> Text {
+    match self {
+      :uneven_row(row) => "row {row} isn't as wide as row 0"
+      :not_a_color(row, column) => "row {row}, column {column} isn't a period or a hex digit"
+    }
+  }
+}
+
+const symbols = ".123456789abcdef"
+
+pub fn Image.filled(width: Size, height: Size, color: Color) -> Image {
+  Image { width, height, cells: List.filled(width * height, color) }
+}
+
+// Makes an image by calling `color_at` with each cell's x and y.
+pub fn Image.filled_by(width: Size, height: Size, color_at: fn(Int, Int) -> Color) -> Image {
+  Image {
+    width,
+    height,
+    cells: List.filled_by(width * height, i => color_at(i % width, i / width)),
+  }
+}
+
+// Reads a line for each row, with a hex digit for each cell. A period is color 0.
+pub fn Image.parse(drawing: Str) -> Image fails ParseError {
+  lines = drawing.lines()
+  width = lines.first()?.size else 0
+  var cells = List<Color>()
+  for row, line in lines {
+    for column, symbol in line.bytes {
+      cells.push(parse_color(symbol) else fail :not_a_color(row, column))
+    }
+
+    if line.size != width { fail :uneven_row(row) }
+  }
+
+  Image { width, height: lines.size, cells }
+}
+
+fn parse_color(symbol: u8) -> Color? {
+  if symbol == '.' { 0 } else { u8(try symbol.to_digit(16)) }
+}
+
+// An image prints in the form that `parse` reads.
+pub Image is Shown {
+  fn text(self) -> Text {
+    var drawing = ""
+    for y in 0..@height {
+      if y > 0 { drawing.push('\n') }
+      for color in @row(y) { drawing.push_char(Char(symbols[color])) }
+    }
+
+    drawing
+  }
+}
+
+pub Image is Equal
+
+pub inline fn Image.row(self, y: Int) -> [Color] {
+  require 0 <= y < @height
+
+  @cells[y * @width..(y + 1) * @width]
+}
+
+pub inline fn Image.color_at(self, x: Int, y: Int) -> Color {
+  require 0 <= x < @width, 0 <= y < @height
+
+  @cells[y * @width + x]
+}
+
+pub inline fn Image.paint(edit self, x: Int, y: Int, color: Color) {
+  require 0 <= x < @width, 0 <= y < @height
+
+  @cells[y * @width + x] = color
+}
