@@ -5,8 +5,9 @@
 
 pub module
 
+import ./image
 import ./tree/drawing
-import ./tree/geometry { Coordinate }
+import ./tree/geometry { Area, Coordinate }
 import ./tree/leaf
 import ./tree/pool { Capacity, NodeId, Pool }
 import ./tree/reading
@@ -20,13 +21,19 @@ pub const capacity = pool.max_capacity
 // A number from 0 to 15. A new canvas has color 0 throughout.
 pub type Color = leaf.Color
 
+pub type Region = geometry.Region
+pub type Image = image.Image
+pub type ParseError = image.ParseError
+
+pub const everywhere: geometry.Region = Region { x: 0, y: 0, width: side, height: side }
+
 // A call that fails leaves the picture as it was.
 pub type CanvasError = off_canvas | pool_full
 
 CanvasError is Shown {
   fn text(self) -> Text {
     match self {
-      :off_canvas => "that reaches outside the canvas"
+      :off_canvas => "that isn't a place on the canvas"
       :pool_full => "the picture would have more distinct squares than the pool can hold"
     }
   }
@@ -46,6 +53,11 @@ fn Canvas.with_capacity(node_count: Capacity) -> Canvas {
 
 pub fn Canvas.color_at(self, x: Int, y: Int) -> Color fails CanvasError {
   reading.color_at(@nodes.value, @root, coordinate(x), coordinate(y))
+}
+
+// Reads out a viewport. The image takes a byte for each cell, outside the pool.
+pub fn Canvas.view(self, region: Region) -> Image fails CanvasError {
+  reading.view(@nodes.value, @root, area_of(region))
 }
 
 pub fn Canvas.paint(edit self, x: Int, y: Int, color: Color) fails CanvasError {
@@ -78,3 +90,5 @@ fn Canvas.set_root(edit self, root: NodeId) {
 }
 
 fn coordinate(n: Int) -> Coordinate { Coordinate.of(n) else fail CanvasError.off_canvas }
+
+fn area_of(region: Region) -> Area { Area.of(region) else fail CanvasError.off_canvas }

@@ -64,3 +64,25 @@ test "clearing works when the pool is full, and makes room" {
   art.paint(last, last, 2)
   expect art.color_at(5, 5) == 0 and art.color_at(last, last) == 2
 }
+
+fn region(x: Int, y: Int, width: Int, height: Int) -> Region { Region { x, y, width, height } }
+
+test "a viewport shows the cells in it, at any alignment" {
+  var art = Canvas.new()
+  (x, y) = (each(1, 2, side / 2 - 2, side - 4), each(1, 3, side / 2 - 1, side - 3))
+  art.paint(x, y, 1)
+  art.paint(x + 2, y + 1, 15)
+  art.paint(x - 1, y, 7)
+  art.paint(x, y + 2, 7)
+  expect "{art.view(region(x, y, 3, 2))}" == "1..\n..f"
+}
+
+test "a viewport can be empty, but can't leave the canvas" {
+  art = Canvas.new()
+  expect art.view(region(side, side, 0, 0)).cells.is_empty()
+  expect art.view(region(last, last, 1, 1)).cells == [0]
+
+  (start, size) = each((-1, 2), (last, 2), (5, -1), (1, Int.max_value()), (Int.min_value(), 1))
+  expect art.view(region(start, 0, size, 1)) fails :off_canvas
+  expect art.view(region(0, start, 1, size)) fails :off_canvas
+}

@@ -1,4 +1,5 @@
 // Positions on the canvas, and how they map onto the quadtree. The origin is the top left cell.
+import ./leaf { Offset }
 import ./pool { Level, root_level }
 
 pub const side = 1 << root_level
@@ -9,4 +10,51 @@ pub type Coordinate = Int where 0 <= it < side
 // Returns which child of a square at this level holds the cell.
 pub inline fn quadrant_of(level: Level, x: Coordinate, y: Coordinate) -> Int {
   ((x >> (level - 1)) & 1) + 2 * ((y >> (level - 1)) & 1)
+}
+
+// A rectangle of cells, as a caller gives it. (x, y) is its top left cell.
+pub data Region { x: Int, y: Int, width: Int, height: Int }
+
+// A line between two columns or two rows, or at the canvas's border.
+pub type Edge = Int where 0 <= it <= side
+
+// A rectangle that's known to be on the canvas. It includes `left` and `top`, and stops short of
+// `right` and `bottom`.
+pub data Area { left: Edge, top: Edge, right: Edge, bottom: Edge }
+  where left <= right and top <= bottom
+
+// Returns none if the region has a negative size, or if any of it is off the canvas.
+pub fn Area.of(region: Region) -> Area? {
+  Region { x, y, width, height } = region
+  if not (0 <= x <= side and 0 <= width <= side - x) { return none }
+  if not (0 <= y <= side and 0 <= height <= side - y) { return none }
+  Area { left: x, top: y, right: x + width, bottom: y + height }
+}
+
+pub inline fn Area.width(self) -> Int { @right - @left }
+pub inline fn Area.height(self) -> Int { @bottom - @top }
+
+pub inline fn Area.touches(self, square: Square) -> Bool {
+  max(@left, square.x) < min(@right, square.x + square.side())
+    and max(@top, square.y) < min(@bottom, square.y + square.side())
+}
+
+// Calls visit with each cell that's in both the area and a leaf's square, as a column and a row of
+// the leaf.
+pub inline fn Area.each_cell_in(self, square: Square, visit: fn(Offset, Offset)) {
+  for row in max(@top - square.y, 0)..min(@bottom - square.y, leaf.side) {
+    for column in max(@left - square.x, 0)..min(@right - square.x, leaf.side) { visit(column, row) }
+  }
+}
+
+// The place on the canvas that a node stands for. (x, y) is its top left cell.
+pub data Square { level: Level, x: Int, y: Int }
+
+pub const whole_canvas = Square { level: root_level, x: 0, y: 0 }
+
+pub inline fn Square.side(self) -> Int { 1 << @level }
+
+pub inline fn Square.child(self, quadrant: Int) -> Square {
+  half = @side() / 2
+  Square { level: @level - 1, x: @x + half * (quadrant & 1), y: @y + half * (quadrant >> 1) }
 }
