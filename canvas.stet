@@ -6,8 +6,8 @@
 pub module
 
 import ./image
-import ./tree/drawing
-import ./tree/geometry { Area, Coordinate }
+import ./tree/drawing { Stamp }
+import ./tree/geometry { Area, Coordinate, whole_canvas }
 import ./tree/leaf
 import ./tree/pool { Capacity, NodeId, Pool }
 import ./tree/reading
@@ -25,7 +25,7 @@ pub type Region = geometry.Region
 pub type Image = image.Image
 pub type ParseError = image.ParseError
 
-pub const everywhere: geometry.Region = Region { x: 0, y: 0, width: side, height: side }
+pub const everywhere: Region = Region { x: 0, y: 0, width: side, height: side }
 
 // A call that fails leaves the picture as it was.
 pub type CanvasError = off_canvas | pool_full
@@ -63,6 +63,15 @@ pub fn Canvas.view(self, region: Region) -> Image fails CanvasError {
 pub fn Canvas.paint(edit self, x: Int, y: Int, color: Color) fails CanvasError {
   (column, row) = (coordinate(x), coordinate(y))
   @apply((edit nodes, root) => drawing.paint(edit nodes, root, column, row, color))
+}
+
+// Draws a pattern once, with its top left cell at (x, y). Where the pattern has the `transparent`
+// color, the canvas keeps what it had.
+pub fn Canvas.stamp(edit self, x: Int, y: Int, pattern: Image, transparent: Color? = none)
+    fails CanvasError {
+  area = area_of(Region { x, y, width: pattern.width, height: pattern.height })
+  stamp = Stamp { image: pattern, area, transparent }
+  @apply((edit nodes, root) => stamp.draw(edit nodes, root, whole_canvas))
 }
 
 // Sets every cell to color 0. This needs no new nodes, so it works even when the pool is full.

@@ -1,3 +1,5 @@
+import random
+
 const last = side - 1
 
 test "a cell reads back as last painted, and its neighbors stay blank" {
@@ -85,4 +87,61 @@ test "a viewport can be empty, but can't leave the canvas" {
   (start, size) = each((-1, 2), (last, 2), (5, -1), (1, Int.max_value()), (Int.min_value(), 1))
   expect art.view(region(start, 0, size, 1)) fails :off_canvas
   expect art.view(region(0, start, 1, size)) fails :off_canvas
+}
+
+// Returns an image that has hardly any repeated squares.
+fn noise(width: Size, height: Size, seed: Int) -> Image {
+  var rng = random.new(seed)
+  Image.filled_by(width, height, (_, _) => u8(rng.below(16)))
+}
+
+test "a stamp reads back at any alignment, and paints nothing around it" {
+  var art = Canvas.new()
+  (x, y) = (each(1, 2, 3, 4, side / 2 - 5), each(1, 4, side - 8))
+  pattern = noise(11, 7, 1)
+  art.stamp(x, y, pattern)
+  expect art.view(region(x - 1, y - 1, 13, 9)) == Image.filled_by(13, 9, (column, row) => {
+    if 1 <= column <= 11 and 1 <= row <= 7 { pattern.color_at(column - 1, row - 1) } else { 0 }
+  })
+}
+
+test "a stamp's transparent color lets the picture show through" {
+  var art = Canvas.new()
+  art.stamp(3, 3, Image.parse("1111\n1111"))
+  art.stamp(3, 3, Image.parse("2.\n.2"), transparent: 0)
+  art.stamp(5, 3, Image.parse("2.\n.2"))
+  expect "{art.view(region(3, 3, 4, 2))}" == "212.\n12.2"
+}
+
+test "a stamp that hangs over the edge is refused whole" {
+  var art = Canvas.new()
+  expect art.stamp(last, 0, Image.parse("12")) fails :off_canvas
+  expect art.stamp(0, -1, Image.parse("1\n2")) fails :off_canvas
+  expect art.root == blank_root
+}
+
+test "an aligned copy of a sprite shares the first one's nodes" {
+  var art = Canvas.new()
+  art.stamp(0, 0, noise(32, 32, 1))
+  before = art.count_live_nodes()
+  art.stamp(32, 0, noise(32, 32, 1))
+  expect art.count_live_nodes() == before
+}
+
+test "a stamp that fills the pool partway through is finished after a sweep" {
+  // A 32 by 32 sprite takes 100 nodes, so the pool has room for two, but not for three.
+  var art = Canvas.with_capacity(pool.blank_count + 250)
+  for seed in 0..5 {
+    art.stamp(0, 0, noise(32, 32, seed))
+    expect art.view(region(0, 0, 32, 32)) == noise(32, 32, seed)
+  }
+}
+
+test "a stamp that doesn't fit leaves the picture as it was, and takes up no room" {
+  var art = Canvas.with_capacity(pool.blank_count + 250)
+  art.stamp(0, 0, noise(32, 32, 1))
+  before = art.view(region(0, 0, 64, 64))
+  expect art.stamp(0, 0, noise(64, 64, 2)) fails :pool_full
+  expect art.view(region(0, 0, 64, 64)) == before
+  art.stamp(32, 32, noise(32, 32, 3))
 }

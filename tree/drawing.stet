@@ -1,6 +1,7 @@
 // Builds the tree for an edited picture, which shares all that it can with the old tree and leaves
 // that one as it was. Each function returns the new root, or none if the pool runs out.
-import ./geometry { Coordinate, quadrant_of }
+import ../image { Image }
+import ./geometry { Area, Coordinate, Square, quadrant_of }
 import ./leaf { Color }
 import ./pool { NodeId, Pool, root_level }
 
@@ -30,4 +31,28 @@ pub fn paint(
   }
 
   node
+}
+
+// An image and the area that it's to cover, which is the same size.
+pub data Stamp { image: read Image, area: Area, transparent: Color? }
+
+pub fn Stamp.draw(self, edit nodes: Pool, node: NodeId, square: Square) -> NodeId? {
+  if not @area.touches(square) { return node }
+
+  if square.level == leaf.level {
+    var cells = nodes.cells(node)
+    @area.each_cell_in(square, (column, row) => {
+      color = @image.color_at(square.x + column - @area.left, square.y + row - @area.top)
+      if color != @transparent { cells = leaf.with_color(cells, column, row, color) }
+    })
+
+    return nodes.leaf(cells)
+  }
+
+  var children = nodes.children(node)
+  for quadrant in 0..4 {
+    children[quadrant] = try @draw(edit nodes, children[quadrant], square.child(quadrant))
+  }
+
+  nodes.branch(square.level, children)
 }
