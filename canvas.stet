@@ -11,6 +11,7 @@ import ./tree/geometry { Area, Coordinate, whole_canvas }
 import ./tree/leaf
 import ./tree/pool { Capacity, NodeId, Pool }
 import ./tree/reading
+import ./tree/tiling
 
 // The canvas's width and height. Cell (0, 0) is at the top left.
 pub const side = geometry.side
@@ -28,13 +29,14 @@ pub type ParseError = image.ParseError
 pub const everywhere: Region = Region { x: 0, y: 0, width: side, height: side }
 
 // A call that fails leaves the picture as it was.
-pub type CanvasError = off_canvas | pool_full
+pub type CanvasError = off_canvas | pool_full | empty_pattern
 
 CanvasError is Shown {
   fn text(self) -> Text {
     match self {
       :off_canvas => "that isn't a place on the canvas"
       :pool_full => "the picture would have more distinct squares than the pool can hold"
+      :empty_pattern => "a pattern with no cells can't tile a region"
     }
   }
 }
@@ -72,6 +74,19 @@ pub fn Canvas.stamp(edit self, x: Int, y: Int, pattern: Image, transparent: Colo
   area = area_of(Region { x, y, width: pattern.width, height: pattern.height })
   stamp = Stamp { image: pattern, area, transparent }
   @apply((edit nodes, root) => stamp.draw(edit nodes, root, whole_canvas))
+}
+
+// Covers a region with copies of a pattern, starting at the region's top left cell. The copies at
+// the right and the bottom are cut to fit. A pattern whose sides are powers of two repeats in step
+// with the tree, and takes far fewer nodes than any other.
+pub fn Canvas.tile(edit self, region: Region, pattern: Image) fails CanvasError {
+  area = area_of(region)
+  if pattern.cells.is_empty() { fail :empty_pattern }
+  @apply((edit nodes, root) => tiling.tile(edit nodes, root, area, pattern))
+}
+
+pub fn Canvas.fill(edit self, region: Region, color: Color) fails CanvasError {
+  @tile(region, Image.filled(1, 1, color))
 }
 
 // Sets every cell to color 0. This needs no new nodes, so it works even when the pool is full.

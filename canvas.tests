@@ -145,3 +145,61 @@ test "a stamp that doesn't fit leaves the picture as it was, and takes up no roo
   expect art.view(region(0, 0, 64, 64)) == before
   art.stamp(32, 32, noise(32, 32, 3))
 }
+
+test "a tiling starts at its region's corner, and is cut to fit" {
+  var art = Canvas.new()
+  art.fill(region(0, 0, 9, 5), 9)
+  art.tile(region(1, 1, 7, 3), Image.parse("12.\n456"))
+  expect art.view(region(0, 0, 10, 5)) == Image.parse("""
+    999999999.
+    912.12.19.
+    945645649.
+    912.12.19.
+    999999999.
+    """)
+}
+
+test "a trillion cells of one aligned tile take a node for each level" {
+  var art = Canvas.new()
+  art.tile(everywhere, Image.parse("12\n34"))
+  expect art.count_live_nodes() == pool.blank_count + 19
+  expect "{art.view(region(last - 2, last - 1, 3, 2))}" == "212\n434"
+}
+
+test "a vast tiling that's out of step with the tree is right at its corners, sides and middle" {
+  var art = Canvas.new()
+  (under, over) = (noise(3, 5, 1), noise(each(1, 6, 7), each(3, 8), 2))
+  (left, top, right, bottom) = (13, 22, side - 19, side - 9)
+  art.tile(everywhere, under)
+  art.tile(region(left, top, right - left, bottom - top), over)
+
+  for y in [top, side / 2, 777_777, bottom] {
+    for x in [left, side / 2, 333_333, right] {
+      expect art.view(region(x - 8, y - 8, 16, 16)) == Image.filled_by(16, 16, (dx, dy) => {
+        (column, row) = (x - 8 + dx, y - 8 + dy)
+        if left <= column < right and top <= row < bottom {
+          over.color_at((column - left) % over.width, (row - top) % over.height)
+        } else {
+          under.color_at(column % under.width, row % under.height)
+        }
+      })
+    }
+  }
+}
+
+test "a tiling with too many alignments fails, and leaves the picture as it was" {
+  var art = Canvas.new()
+  art.paint(5, 5, 1)
+  before = art.root
+  expect art.tile(everywhere, noise(101, 101, 1)) fails :pool_full
+  expect art.root == before and art.color_at(5, 5) == 1
+  expect art.count_live_nodes() == pool.blank_count + 19
+}
+
+test "an empty region is left alone, and an empty pattern is refused" {
+  var art = Canvas.new()
+  art.fill(region(5, 5, 0, 100), 1)
+  expect art.tile(everywhere, Image.filled(0, 3, 1)) fails :empty_pattern
+  expect art.fill(region(1, 0, side, 1), 1) fails :off_canvas
+  expect art.root == blank_root
+}

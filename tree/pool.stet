@@ -23,7 +23,7 @@ pub type Children = [NodeId; 4]
 const slot_count = 1 << 16
 
 // This id ends a list, and is never given to a node.
-const no_node: NodeId = 0
+pub const no_node: NodeId = 0
 
 // The level of a slot that has no node in it.
 const vacant: u8 = 0
