@@ -11,6 +11,7 @@ import ./tree/geometry { Area, Coordinate, whole_canvas }
 import ./tree/leaf
 import ./tree/pool { Capacity, NodeId, Pool }
 import ./tree/reading
+import ./tree/snapshots { Snapshots }
 import ./tree/tiling
 
 // The canvas's width and height. Cell (0, 0) is at the top left.
@@ -25,11 +26,12 @@ pub type Color = leaf.Color
 pub type Region = geometry.Region
 pub type Image = image.Image
 pub type ParseError = image.ParseError
+pub type Snapshot = snapshots.Snapshot
 
 pub const everywhere: Region = Region { x: 0, y: 0, width: side, height: side }
 
-// A call that fails leaves the picture as it was.
-pub type CanvasError = off_canvas | pool_full | empty_pattern
+// A call that fails leaves the picture and the snapshots as they were.
+pub type CanvasError = off_canvas | pool_full | empty_pattern | unknown_snapshot
 
 CanvasError is Shown {
   fn text(self) -> Text {
@@ -37,20 +39,21 @@ CanvasError is Shown {
       :off_canvas => "that isn't a place on the canvas"
       :pool_full => "the picture would have more distinct squares than the pool can hold"
       :empty_pattern => "a pattern with no cells can't tile a region"
+      :unknown_snapshot => "the canvas has no such snapshot, or it has been released"
     }
   }
 }
 
 const blank_root = pool.blank(pool.root_level)
 
-pub type Canvas { nodes: Box<Pool>, root: NodeId }
+pub type Canvas { nodes: Box<Pool>, root: NodeId, snapshots: Snapshots }
 
 pub fn Canvas.new() -> Canvas { Canvas.with_capacity(capacity) }
 
 fn Canvas.with_capacity(node_count: Capacity) -> Canvas {
   var nodes = Pool.new(node_count)
   nodes.hold(blank_root)
-  Canvas { nodes, root: blank_root }
+  Canvas { nodes, root: blank_root, snapshots: Snapshots.new() }
 }
 
 pub fn Canvas.color_at(self, x: Int, y: Int) -> Color fails CanvasError {
@@ -92,7 +95,26 @@ pub fn Canvas.fill(edit self, region: Region, color: Color) fails CanvasError {
 // Sets every cell to color 0. This needs no new nodes, so it works even when the pool is full.
 pub fn Canvas.clear(edit self) { @set_root(blank_root) }
 
-// Returns how many of the pool's nodes are needed, out of `capacity`. It sweeps to find out.
+// Keeps the picture as it is now, without copying it. Its nodes stay in the pool until the snapshot
+// is released.
+pub fn Canvas.snapshot(edit self) -> Snapshot { @snapshots.add(edit @nodes.value, @root) }
+
+// Puts a snapshot's picture back, and keeps the snapshot. This works even when the pool is full.
+pub fn Canvas.restore(edit self, snapshot: Snapshot) fails CanvasError {
+  @set_root(@root_of(snapshot))
+}
+
+pub fn Canvas.view_snapshot(self, snapshot: Snapshot, region: Region) -> Image fails CanvasError {
+  reading.view(@nodes.value, @root_of(snapshot), area_of(region))
+}
+
+// Gives up a snapshot, so that the nodes that only it needs can be swept up.
+pub fn Canvas.release(edit self, snapshot: Snapshot) fails CanvasError {
+  if not @snapshots.remove(edit @nodes.value, snapshot) { fail :unknown_snapshot }
+}
+
+// Returns how many nodes the picture and the snapshots need, out of `capacity`. It sweeps the pool
+// to find out.
 pub fn Canvas.count_live_nodes(edit self) -> Int {
   @nodes.sweep()
   @nodes.used
@@ -111,6 +133,10 @@ inline fn Canvas.apply(edit self, draw: fn(edit Pool, NodeId) -> NodeId?) {
 fn Canvas.set_root(edit self, root: NodeId) {
   @nodes.hold(root)
   @nodes.release(replace(edit @root, root))
+}
+
+fn Canvas.root_of(self, snapshot: Snapshot) -> NodeId {
+  @snapshots.root_of(snapshot) else fail CanvasError.unknown_snapshot
 }
 
 fn coordinate(n: Int) -> Coordinate { Coordinate.of(n) else fail CanvasError.off_canvas }

@@ -203,3 +203,49 @@ test "an empty region is left alone, and an empty pattern is refused" {
   expect art.fill(region(1, 0, side, 1), 1) fails :off_canvas
   expect art.root == blank_root
 }
+
+test "a snapshot outlasts any number of edits and sweeps" {
+  var art = Canvas.with_capacity(pool.blank_count + 300)
+  sprite = region(0, 0, 32, 32)
+  art.stamp(0, 0, noise(32, 32, 0))
+  first = art.snapshot()
+  for seed in 1..10 { art.stamp(0, 0, noise(32, 32, seed)) }
+
+  expect art.view_snapshot(first, sprite) == noise(32, 32, 0)
+  expect art.view(sprite) == noise(32, 32, 9)
+  art.restore(first)
+  art.release(first)
+  expect art.count_live_nodes() == pool.blank_count + 100
+  expect art.view(sprite) == noise(32, 32, 0)
+}
+
+test "releasing a snapshot makes room for an edit that didn't fit" {
+  var art = Canvas.with_capacity(pool.blank_count + 2 * 19)
+  art.paint(0, 0, 1)
+  kept = art.snapshot()
+  art.paint(0, 0, 2)
+  expect art.paint(0, 0, 3) fails :pool_full
+  art.release(kept)
+  art.paint(0, 0, 3)
+}
+
+test "a released snapshot is refused, even after others are taken" {
+  var art = Canvas.new()
+  released = art.snapshot()
+  art.release(released)
+  expect art.snapshot() != released
+  expect art.restore(released) fails :unknown_snapshot
+  expect art.view_snapshot(released, region(0, 0, 1, 1)) fails :unknown_snapshot
+  expect art.release(released) fails :unknown_snapshot
+}
+
+test "one picture can have more snapshots than a u16 counts" {
+  var art = Canvas.new()
+  art.paint(0, 0, 1)
+  taken = List.filled_by(70_000, _ => art.snapshot())
+  art.clear()
+  for snapshot in taken[1..] { art.release(snapshot) }
+  expect art.count_live_nodes() == pool.blank_count + 19
+  art.release(taken[0])
+  expect art.count_live_nodes() == pool.blank_count
+}
