@@ -9,10 +9,12 @@ import ./image
 import ./tree/drawing { Stamp }
 import ./tree/geometry { Area, Coordinate, whole_canvas }
 import ./tree/leaf
-import ./tree/pool { Capacity, NodeId, Pool }
+import ./tree/pool { NodeId, Pool }
 import ./tree/reading
 import ./tree/snapshots { Snapshots }
 import ./tree/tiling
+
+pub type Capacity = pool.Capacity
 
 // The canvas's width and height. Cell (0, 0) is at the top left.
 pub const side = geometry.side
@@ -50,7 +52,9 @@ pub type Canvas { nodes: Box<Pool>, root: NodeId, snapshots: Snapshots }
 
 pub fn Canvas.new() -> Canvas { Canvas.with_capacity(capacity) }
 
-fn Canvas.with_capacity(node_count: Capacity) -> Canvas {
+// Makes a canvas whose pool fills sooner, for testing how a program copes with that. It takes the
+// same memory. A blank canvas needs 19 nodes.
+pub fn Canvas.with_capacity(node_count: Capacity) -> Canvas {
   var nodes = Pool.new(node_count)
   nodes.hold(blank_root)
   Canvas { nodes, root: blank_root, snapshots: Snapshots.new() }

@@ -54,7 +54,6 @@ pub type Pool {
   pub readonly used: Int = 0,
 }
 
-// Tests pass a small capacity, so that the pool fills quickly.
 pub fn Pool.new(capacity: Capacity) -> Box<Pool> {
   var pool = Box.of(Pool {})
   pool.set_up(capacity)

@@ -1,0 +1,52 @@
+// Compares overlapping tilings of any size with a plain list of them, in which a cell's color comes
+// from the last one that covers it.
+import canvas { Canvas, Color, Image, Region, side }
+import random { Rng }
+
+data Layer { region: Region, pattern: Image }
+
+fn plain_color_at(layers: [Layer], x: Int, y: Int) -> Color {
+  for Layer { region, pattern } in reverse layers {
+    (column, row) = (x - region.x, y - region.y)
+    if 0 <= column < region.width and 0 <= row < region.height {
+      return pattern.cells[row % pattern.height * pattern.width + column % pattern.width]
+    }
+  }
+
+  0
+}
+
+// Returns a start and a size, each of which may be small, vast, aligned or not.
+fn random_span(edit rng: Rng) -> (Int, Int) {
+  start = rng.below(side).round_down(1 << rng.below(21))
+  size = (1 << rng.between(3, 21)) - rng.below(2) * rng.below(8)
+  (start, min(size, side - start))
+}
+
+// Returns the start of 8 cells that lie across one end of a span, or anywhere within it.
+fn random_probe(edit rng: Rng, start: Int, size: Int) -> Int {
+  middle = [start, start + size, start + rng.below(size)][rng.below(3)]
+  (middle - 4).clamp(0, side - 8)
+}
+
+test "vast tilings agree with a plain list of layers" (seed: u32) {
+  set_time_limit(120s)
+  var rng = random.new(seed), art = Canvas.new(), layers = List<Layer>()
+  for _ in 0..6 {
+    ((x, width), (y, height)) = (random_span(edit rng), random_span(edit rng))
+    region = Region { x, y, width, height }
+    pattern = Image.filled_by(1 + rng.below(8), 1 + rng.below(8), (_, _) => u8(rng.below(16)))
+    art.tile(region, pattern)
+    layers.push(Layer { region, pattern })
+  }
+
+  for Layer { region, .. } in layers {
+    for _ in 0..12 {
+      x = random_probe(edit rng, region.x, region.width)
+      y = random_probe(edit rng, region.y, region.height)
+      expected = Image.filled_by(8, 8, (dx, dy) => plain_color_at(layers, x + dx, y + dy))
+      expect art.view(Region { x, y, width: 8, height: 8 }) == expected
+      expect art.color_at(x, y) == expected.cells[0]
+    }
+  }
+}
