@@ -1,0 +1,108 @@
+// Times a few hundred thousand edits of each kind on a full-size pool, and checks what they leave.
+import canvas { Canvas, Image, Region, Snapshot, everywhere, side }
+import random { Rng }
+
+const edit_count = 300_000
+
+// The spec asks for "seconds". This is far more than a load takes, to allow for a busy machine.
+const time_limit = 20s
+
+data Failed { what: Text }
+
+fn verify(is_true: Bool, what: Str) {
+  if not is_true { fail Failed { what } }
+}
+
+fn noise(edit rng: Rng, width: Size, height: Size) -> Image {
+  Image.filled_by(width, height, (_, _) => u8(rng.below(16)))
+}
+
+// Paints random cells of a square. If it's large they fill the pool, and most are then refused.
+fn paint_cells(edit art: Canvas, edit rng: Rng, size: Size) {
+  var expected = Image.filled(size, size, 0)
+  corner = (side - size) / 2
+  for _ in 0..edit_count {
+    (x, y, color) = (rng.below(size), rng.below(size), u8(rng.below(16)))
+    art.paint(corner + x, corner + y, color) catch :pool_full { continue }
+    expected.paint(x, y, color)
+  }
+
+  visible = Region { x: corner, y: corner, width: size, height: size }
+  verify(art.view(visible) == expected, "painted cells read back")
+}
+
+// Leaves room for about two edits, so that the pool is swept all the time.
+fn paint_when_nearly_full(edit art: Canvas, edit rng: Rng) {
+  art.paint(0, 0, 1)
+  while art.count_live_nodes() < canvas.capacity - 60 {
+    art.paint(rng.below(side), rng.below(side), 1)
+  }
+
+  for _ in 0..edit_count {
+    (x, y, color) = (rng.below(4), rng.below(4), u8(rng.below(16)))
+    art.paint(x, y, color)
+    verify(art.color_at(x, y) == color, "a cell reads back from a nearly full pool")
+  }
+}
+
+// Lays sprites on a tiled background, with 100 steps of undo.
+fn stamp_sprites(edit art: Canvas, edit rng: Rng) {
+  sprites = List.filled_by(32, _ => noise(edit rng, 16, 16))
+  var undo = Deque<(Snapshot, Region, Int)>()
+  art.tile(everywhere, noise(edit rng, 8, 8))
+  for _ in 0..edit_count {
+    (x, y, pick) = (16 * rng.below(256), 16 * rng.below(256), rng.below(sprites.size))
+    art.stamp(x, y, sprites[pick])
+    undo.push_back((art.snapshot(), Region { x, y, width: 16, height: 16 }, pick))
+    if undo.size > 100 and undo.pop_front() is some((oldest, place, stamped)) {
+      verify(art.view_snapshot(oldest, place) == sprites[stamped], "a snapshot keeps its sprite")
+      art.release(oldest)
+    }
+  }
+}
+
+fn fill_rectangles(edit art: Canvas, edit rng: Rng) {
+  for _ in 0..edit_count {
+    (width, height) = (rng.between(1, 32), rng.between(1, 32))
+    (x, y, color) = (rng.below(512), rng.below(512), u8(rng.below(16)))
+    art.fill(Region { x, y, width, height }, color)
+    verify(art.color_at(x + width - 1, y + height - 1) == color, "a fill reaches its far corner")
+  }
+}
+
+// The pattern's sides are odd, so it meets the tree in all of its million alignments.
+fn tile_large_pattern(edit art: Canvas) {
+  stripe = Image.filled_by(1001, 1001, (x, y) => if (x + y) % 1001 < 40 { 1 } else { 2 })
+  art.tile(everywhere, stripe)
+  far = Region { x: 1001 * 1000, y: 1001 * 777, width: 1001, height: 1001 }
+  verify(art.view(far) == stripe, "a large pattern repeats")
+}
+
+fn view_screens(edit art: Canvas, edit rng: Rng) {
+  pattern = noise(edit rng, 24, 24)
+  art.tile(everywhere, pattern)
+  for _ in 0..100 {
+    (x, y) = (rng.below(side - 1920), rng.below(side - 1080))
+    screen = art.view(Region { x, y, width: 1920, height: 1080 })
+    verify(screen.color_at(0, 0) == pattern.color_at(x % 24, y % 24), "a screen shows the tiles")
+  }
+}
+
+fn time<E>(name: Str, load: fn(edit Canvas, edit Rng) fails E) {
+  var art = Canvas.new(), rng = random.new(1)
+  start = Clock.monotonic()
+  load(edit art, edit rng)
+  elapsed = Clock.monotonic() - start
+  Console.print("{name}: {elapsed.ms()} ms, {art.count_live_nodes()} live nodes")
+  verify(elapsed < time_limit, "{name} takes only seconds")
+}
+
+fn main() {
+  time("paint", (edit art, edit rng) => paint_cells(edit art, edit rng, 512))
+  time("paint until refused", (edit art, edit rng) => paint_cells(edit art, edit rng, 2048))
+  time("paint when nearly full", paint_when_nearly_full)
+  time("stamp with undo", stamp_sprites)
+  time("fill", fill_rectangles)
+  time("tile a large pattern", (edit art, edit _rng) => tile_large_pattern(edit art))
+  time("view 100 screens", view_screens)
+}
