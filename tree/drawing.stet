@@ -25,9 +25,7 @@ pub fn paint(
   // Come back up, with one child replaced at each level.
   var node = try nodes.leaf(after)
   for level in leaf.level + 1..=root_level {
-    var children = nodes.children(path[level])
-    children[quadrant_of(level, x, y)] = node
-    node = try nodes.branch(level, children)
+    node = try nodes.with_child(path[level], quadrant_of(level, x, y), node)
   }
 
   node

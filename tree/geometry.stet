@@ -1,6 +1,6 @@
 // Positions on the canvas, and how they map onto the quadtree. The origin is the top left cell.
 import ./leaf { Offset }
-import ./pool { Level, root_level }
+import ./pool { Level, Quadrant, root_level }
 
 pub const side = 1 << root_level
 
@@ -8,7 +8,7 @@ pub const side = 1 << root_level
 pub type Coordinate = Int where 0 <= it < side
 
 // Returns which child of a square at this level holds the cell.
-pub inline fn quadrant_of(level: Level, x: Coordinate, y: Coordinate) -> Int {
+pub inline fn quadrant_of(level: Level, x: Coordinate, y: Coordinate) -> Quadrant {
   ((x >> (level - 1)) & 1) + 2 * ((y >> (level - 1)) & 1)
 }
 
@@ -54,7 +54,7 @@ pub const whole_canvas = Square { level: root_level, x: 0, y: 0 }
 
 pub inline fn Square.side(self) -> Int { 1 << @level }
 
-pub inline fn Square.child(self, quadrant: Int) -> Square {
+pub inline fn Square.child(self, quadrant: Quadrant) -> Square {
   half = @side() / 2
   Square { level: @level - 1, x: @x + half * (quadrant & 1), y: @y + half * (quadrant >> 1) }
 }

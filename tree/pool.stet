@@ -18,6 +18,7 @@ pub type Level = Int where leaf.level <= it <= root_level
 
 // In the order top left, top right, bottom left, bottom right.
 pub type Children = [NodeId; 4]
+pub type Quadrant = Int where 0 <= it < 4
 
 // Each array has an entry for every u16, so looking up an id needs no range check.
 const slot_count = 1 << 16
@@ -75,14 +76,14 @@ pub inline fn blank(level: Level) -> NodeId { u16(level - leaf.level + 1) }
 
 pub inline fn Pool.cells(self, id: NodeId) -> Leaf { @words[id] }
 
-pub inline fn Pool.child(self, id: NodeId, quadrant: Int) -> NodeId {
-  require 0 <= quadrant < 4
-
+pub inline fn Pool.child(self, id: NodeId, quadrant: Quadrant) -> NodeId {
   u16.wrap(@words[id] >> (16 * quadrant))
 }
 
-pub inline fn Pool.children(self, id: NodeId) -> Children {
-  [@child(id, 0), @child(id, 1), @child(id, 2), @child(id, 3)]
+pub inline fn Pool.children(self, id: NodeId) -> Children { unpack(@words[id]) }
+
+inline fn unpack(word: u64) -> Children {
+  [u16.wrap(word), u16.wrap(word >> 16), u16.wrap(word >> 32), u16.wrap(word >> 48)]
 }
 
 // Returns the node with these cells, or none if it's new and there's no room for it.
@@ -94,10 +95,27 @@ pub inline fn Pool.leaf(edit self, cells: Leaf) -> NodeId? {
 pub inline fn Pool.branch(edit self, level: Level, children: Children) -> NodeId? {
   [a, b, c, d] = children
   word = u64(a) | (u64(b) << 16) | (u64(c) << 32) | (u64(d) << 48)
-  if @find(level, word) is some(existing) { return existing }
+  @find(level, word) else @add_branch(level, word)
+}
 
+// Returns the node that's like `parent` apart from one child, or none if there's no room for it.
+pub inline fn Pool.with_child(
+  edit self,
+  parent: NodeId,
+  quadrant: Quadrant,
+  child: NodeId,
+) -> NodeId? {
+  (level, shift) = (@levels[parent], 16 * quadrant)
+  word = (@words[parent] & ~(u64(0xffff) << shift)) | (u64(child) << shift)
+
+  // If the child has no parents, as when it has just been made, the lookup would find nothing.
+  if @references[child] != 0 and @find(level, word) is some(existing) { return existing }
+  @add_branch(level, word)
+}
+
+inline fn Pool.add_branch(edit self, level: Level, word: u64) -> NodeId? {
   id = try @add(level, word)
-  each_distinct(children, child => { @references[child] += 1 })
+  each_distinct(unpack(word), child => { @references[child] += 1 })
   id
 }
 

@@ -138,3 +138,13 @@ test "a leaf can be in most quadrants of nearly every node in the pool" {
   pool.sweep()
   expect pool.used == blank_count
 }
+
+test "replacing a child gives the same node as building the branch whole" {
+  var pool = Pool.new(100), children = [blank(2); 4]
+  quadrant = each(0..4)
+  children[quadrant] = pool.new_leaf(7)
+  replaced = pool.with_child(blank(3), quadrant, children[quadrant])
+  expect pool.branch(3, children) == replaced
+  expect pool.with_child(blank(3), quadrant, children[quadrant]) == replaced
+  expect pool.used == blank_count + 2
+}
