@@ -42,8 +42,20 @@ pub inline fn Area.touches(self, square: Square) -> Bool {
 // Calls visit with each cell that's in both the area and a leaf's square, as a column and a row of
 // the leaf.
 pub inline fn Area.each_cell_in(self, square: Square, visit: fn(Offset, Offset)) {
-  for row in max(@top - square.y, 0)..min(@bottom - square.y, leaf.side) {
-    for column in max(@left - square.x, 0)..min(@right - square.x, leaf.side) { visit(column, row) }
+  (left, right) = (@left - square.x, @right - square.x)
+  (top, bottom) = (@top - square.y, @bottom - square.y)
+
+  // Most leaves are wholly inside. With constant bounds, the compiler unrolls their loops.
+  if max(left, top) <= 0 and min(right, bottom) >= leaf.side {
+    for row in 0..leaf.side {
+      for column in 0..leaf.side { visit(column, row) }
+    }
+
+    return
+  }
+
+  for row in max(top, 0)..min(bottom, leaf.side) {
+    for column in max(left, 0)..min(right, leaf.side) { visit(column, row) }
   }
 }
 
