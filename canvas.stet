@@ -14,13 +14,14 @@ import ./tree/reading
 import ./tree/snapshots { Snapshots }
 import ./tree/tiling
 
-pub type Capacity = pool.Capacity
-
 // The canvas's width and height. Cell (0, 0) is at the top left.
 pub const side = geometry.side
 
 // How many distinct squares the pool can hold, of all sizes from 4 by 4 up to the whole canvas.
 pub const capacity = pool.max_capacity
+
+// A number of nodes, from 19 to `capacity`.
+pub type Capacity = pool.Capacity
 
 // A number from 0 to 15. A new canvas has color 0 throughout.
 pub type Color = leaf.Color
@@ -64,12 +65,16 @@ pub fn Canvas.color_at(self, x: Int, y: Int) -> Color fails CanvasError {
   reading.color_at(@nodes.value, @root, coordinate(x), coordinate(y))
 }
 
-// Reads out a viewport. The image takes a byte for each cell, outside the pool.
+// Reads out a viewport. The image takes a byte for each cell, outside the pool, so the region has
+// to be small enough for memory. All of the canvas would take a terabyte.
 pub fn Canvas.view(self, region: Region) -> Image fails CanvasError {
   reading.view(@nodes.value, @root, area_of(region))
 }
 
 pub fn Canvas.paint(edit self, x: Int, y: Int, color: Color) fails CanvasError {
+  claim never allocates
+  claim if fails { @has_roots_of(old self) }
+
   (column, row) = (coordinate(x), coordinate(y))
   @apply((edit nodes, root) => drawing.paint(edit nodes, root, column, row, color))
 }
@@ -78,6 +83,9 @@ pub fn Canvas.paint(edit self, x: Int, y: Int, color: Color) fails CanvasError {
 // color, the canvas keeps what it had.
 pub fn Canvas.stamp(edit self, x: Int, y: Int, pattern: Image, transparent: Color? = none)
     fails CanvasError {
+  claim never allocates
+  claim if fails { @has_roots_of(old self) }
+
   area = area_of(Region { x, y, width: pattern.width, height: pattern.height })
   stamp = Stamp { image: pattern, area, transparent }
   @apply((edit nodes, root) => stamp.draw(edit nodes, root, whole_canvas))
@@ -87,12 +95,16 @@ pub fn Canvas.stamp(edit self, x: Int, y: Int, pattern: Image, transparent: Colo
 // the right and the bottom are cut to fit. A pattern whose sides are powers of two repeats in step
 // with the tree, and takes far fewer nodes than any other.
 pub fn Canvas.tile(edit self, region: Region, pattern: Image) fails CanvasError {
+  claim if fails { @has_roots_of(old self) }
+
   area = area_of(region)
   if pattern.cells.is_empty() { fail :empty_pattern }
   @apply((edit nodes, root) => tiling.tile(edit nodes, root, area, pattern))
 }
 
 pub fn Canvas.fill(edit self, region: Region, color: Color) fails CanvasError {
+  claim if fails { @has_roots_of(old self) }
+
   @tile(region, Image.filled(1, 1, color))
 }
 
@@ -137,6 +149,12 @@ inline fn Canvas.apply(edit self, draw: fn(edit Pool, NodeId) -> NodeId?) {
 fn Canvas.set_root(edit self, root: NodeId) {
   @nodes.hold(root)
   @nodes.release(replace(edit @root, root))
+}
+
+// Whether the picture and each snapshot have the same root in both. That the nodes below a held
+// root never change is tested, and isn't proved.
+spec fn Canvas.has_roots_of(self, other: Canvas) -> Bool {
+  @root == other.root and identical(@snapshots, other.snapshots)
 }
 
 fn Canvas.root_of(self, snapshot: Snapshot) -> NodeId {

@@ -35,6 +35,8 @@ pub fn paint(
 pub data Stamp { image: read Image, area: Area, transparent: Color? }
 
 pub fn Stamp.draw(self, edit nodes: Pool, node: NodeId, square: Square) -> NodeId? {
+  decreases square.level
+
   if not @area.touches(square) { return node }
 
   if square.level == leaf.level {

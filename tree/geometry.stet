@@ -25,6 +25,17 @@ pub data Area { left: Edge, top: Edge, right: Edge, bottom: Edge }
 
 // Returns none if the region has a negative size, or if any of it is off the canvas.
 pub fn Area.of(region: Region) -> Area? {
+  claim (result is not none)
+    == (min(region.x, region.y) >= 0
+      and min(region.width, region.height) >= 0
+      and max(region.x + region.width, region.y + region.height) <= 1_048_576)
+  claim if result is some(area) {
+    area.left == region.x
+      and area.top == region.y
+      and area.width() == region.width
+      and area.height() == region.height
+  }
+
   Region { x, y, width, height } = region
   if not (0 <= x <= side and 0 <= width <= side - x) { return none }
   if not (0 <= y <= side and 0 <= height <= side - y) { return none }

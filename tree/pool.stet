@@ -154,6 +154,8 @@ fn Pool.free(edit self, id: NodeId) {
   if level == leaf.level { return }
   each_distinct(@children(id), child => {
     @references[child] -= 1
+
+    // allow(may-not-terminate): a child is one level below its parent, and there are 19 levels.
     if @references[child] == 0 { @free(child) }
   })
 }

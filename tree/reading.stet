@@ -20,6 +20,8 @@ pub fn view(nodes: Pool, root: NodeId, area: Area) -> Image {
 }
 
 fn copy_square(nodes: Pool, node: NodeId, square: Square, area: Area, edit image: Image) {
+  decreases square.level
+
   // The image starts out blank, so blank squares can be skipped.
   if not area.touches(square) or node == pool.blank(square.level) { return }
 

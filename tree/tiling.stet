@@ -84,6 +84,7 @@ inline fn Tiling.draw_inside(edit self, edit nodes: Pool, square: Square) -> Nod
   if grid.nodes[place] != no_node { return grid.nodes[place] }
 
   // Every cell is painted over, so what was there before doesn't matter.
+  // allow(may-not-terminate): each call is for a square one level down, so there are 19 at most.
   node = try @build(edit nodes, pool.blank(square.level), square)
   @inside[square.level - leaf.level].nodes[place] = node
   node
