@@ -12,3 +12,10 @@
 5. I'm told that the pool is full only if the edit wouldn't fit even after a sweep.
 6. The pool and its lookup table fit in a megabyte, whatever I draw.
 7. A few hundred thousand edits take seconds at most, even when the pool is nearly full.
+
+## Other rules
+- A region with no cells is accepted if its corner is on the canvas or its border, and an edit of it does nothing. A negative size fails with `:off_canvas`.
+- The 19 blank squares always count as live, even if the picture has none of them.
+- A released snapshot is refused from then on, and so is releasing it again. Restoring one doesn't release it, and clearing the canvas keeps them all.
+- There's no limit on the number of snapshots, apart from the nodes that they need.
+- `tile` has no transparent color. Only `stamp` does.
