@@ -40,7 +40,7 @@ CanvasError is Shown {
   fn text(self) -> Text {
     match self {
       :off_canvas => "that isn't a place on the canvas"
-      :pool_full => "the picture would have more distinct squares than the pool can hold"
+      :pool_full => "the pool has no room for the edit's new squares"
       :empty_pattern => "a pattern with no cells can't tile a region"
       :unknown_snapshot => "the canvas has no such snapshot, or it has been released"
     }
@@ -93,7 +93,7 @@ pub fn Canvas.stamp(edit self, x: Int, y: Int, pattern: Image, transparent: Colo
 
 // Covers a region with copies of a pattern, starting at the region's top left cell. The copies at
 // the right and the bottom are cut to fit. A pattern whose sides are powers of two repeats in step
-// with the tree, and takes far fewer nodes than any other.
+// with the tree, and so takes the fewest nodes for its size.
 pub fn Canvas.tile(edit self, region: Region, pattern: Image) fails CanvasError {
   claim if fails { @has_roots_of(old self) }
 
