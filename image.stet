@@ -35,6 +35,11 @@ pub fn Image.filled_by(width: Size, height: Size, color_at: fn(Int, Int) -> Colo
   }
 }
 
+// Makes an image from its cells, which go row by row from the top left.
+pub fn of_cells(width: Size, height: Size, take cells: List<Color>) -> Image {
+  Image { width, height, cells }
+}
+
 // Reads a line for each row, with a hex digit for each cell. A period is color 0.
 pub fn Image.parse(drawing: Str) -> Image fails ParseError {
   lines = drawing.lines()

@@ -45,6 +45,11 @@ pub fn Area.of(region: Region) -> Area? {
 pub inline fn Area.width(self) -> Int { @right - @left }
 pub inline fn Area.height(self) -> Int { @bottom - @top }
 
+// Returns the level of the smallest square that has all of an area, which mustn't be empty.
+pub inline fn Area.enclosing_level(self) -> Level {
+  max(((@left ^ (@right - 1)) | (@top ^ (@bottom - 1))).bit_width(), leaf.level)
+}
+
 pub inline fn Area.touches(self, square: Square) -> Bool {
   max(@left, square.x) < min(@right, square.x + square.side())
     and max(@top, square.y) < min(@bottom, square.y + square.side())

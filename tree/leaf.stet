@@ -31,3 +31,14 @@ pub inline fn with_color(cells: Leaf, x: Offset, y: Offset, color: Color) -> Lea
 }
 
 inline fn shift_of(x: Offset, y: Offset) -> Int { 4 * (side * y + x) }
+
+// Returns the 4 by 4 cells that start `columns` into `left`, and go on into the leaf beside it.
+pub inline fn slide_right(left: Leaf, right: Leaf, columns: Offset) -> Leaf {
+  from_left = (u64(0xffff) >> (4 * columns)) * 0x0001_0001_0001_0001
+  ((left >> (4 * columns)) & from_left) | ((right <<% (16 - 4 * columns)) & ~from_left)
+}
+
+// Returns the 4 by 4 cells that start `rows` into `top`, and go on into the leaf below it.
+pub inline fn slide_down(top: Leaf, bottom: Leaf, rows: Offset) -> Leaf {
+  (top >> (16 * rows)) | ((bottom <<% 16) <<% (48 - 16 * rows))
+}

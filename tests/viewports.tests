@@ -1,0 +1,46 @@
+// Compares viewports of all shapes and alignments with a plain picture.
+import canvas { Canvas, Color, Image, Region, everywhere, side }
+import random { Rng }
+
+// The viewports are taken from a window of this size.
+const window = 220
+
+fn noise(edit rng: Rng, width: Size, height: Size) -> Image {
+  Image.filled_by(width, height, (_, _) => u8(rng.below(16)))
+}
+
+// Returns a start and a size in the window. The sizes favor those where the reader changes method.
+fn random_span(edit rng: Rng) -> (Int, Int) {
+  size = [rng.between(1, 7), rng.between(62, 66), rng.between(1, window)][rng.below(3)]
+  ([0, window - size, rng.between(0, window - size)][rng.below(3)], size)
+}
+
+test "a viewport shows a patch of noise on a papered canvas" (seed: u32) {
+  set_time_limit(120s)
+  var rng = random.new(seed), art = Canvas.new()
+  origin = [0, 1001, side / 2 - 99, side - window][rng.below(4)]
+  (paper, patch) = (noise(edit rng, [1, 8, 3][rng.below(3)], 4), noise(edit rng, 70, 70))
+  (left, top) = (rng.below(window - 70), rng.below(window - 70))
+  art.tile(everywhere, paper)
+  art.stamp(origin + left, origin + top, patch)
+
+  for _ in 0..4 {
+    ((x, width), (y, height)) = (random_span(edit rng), random_span(edit rng))
+    expected = Image.filled_by(width, height, (dx, dy) => {
+      (column, row) = (x + dx, y + dy)
+      if left <= column < left + 70 and top <= row < top + 70 {
+        patch.color_at(column - left, row - top)
+      } else {
+        paper.color_at((origin + column) % paper.width, (origin + row) % paper.height)
+      }
+    })
+
+    expect art.view(Region { x: origin + x, y: origin + y, width, height }) == expected
+  }
+}
+
+test "an empty viewport keeps its other side" {
+  art = Canvas.new()
+  expect art.view(Region { x: 0, y: 5, width: side, height: 0 }) == Image.filled(side, 0, 0)
+  expect art.view(Region { x: side, y: 5, width: 0, height: 70 }) == Image.filled(0, 70, 0)
+}
