@@ -133,7 +133,7 @@ pub fn Canvas.release(edit self, snapshot: Snapshot) fails CanvasError {
 // to find out.
 pub fn Canvas.count_live_nodes(edit self) -> Int {
   @nodes.sweep()
-  @nodes.used
+  @nodes.used()
 }
 
 // Makes an edit. `draw` builds the new tree beside the old one, and the root is switched last.

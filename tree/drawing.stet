@@ -5,7 +5,7 @@ import ./geometry { Area, Coordinate, Square, quadrant_of }
 import ./leaf { Color }
 import ./pool { NodeId, Pool, root_level }
 
-pub fn paint(
+pub simd fn paint(
   edit nodes: Pool,
   root: NodeId,
   x: Coordinate,
@@ -34,7 +34,7 @@ pub fn paint(
 // An image and the area that it's to cover, which is the same size.
 pub data Stamp { image: read Image, area: Area, transparent: Color? }
 
-pub fn Stamp.draw(self, edit nodes: Pool, node: NodeId, square: Square) -> NodeId? {
+pub simd fn Stamp.draw(self, edit nodes: Pool, node: NodeId, square: Square) -> NodeId? {
   decreases square.level
 
   if not @area.touches(square) { return node }
@@ -54,5 +54,5 @@ pub fn Stamp.draw(self, edit nodes: Pool, node: NodeId, square: Square) -> NodeI
     children[quadrant] = try @draw(edit nodes, children[quadrant], square.child(quadrant))
   }
 
-  nodes.branch(square.level, children)
+  nodes.branch(pool.pack(children))
 }

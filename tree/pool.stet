@@ -1,6 +1,6 @@
 // A fixed pool of quadtree nodes, in which each distinct square is stored once.
 //
-// A node is a level and one 64-bit word, which holds either a leaf's cells or the ids of four
+// A node is one 64-bit word, which holds either a leaf's cells or the ids of four
 // children. It never changes once it's made. Every node is looked up before it's made, so two
 // squares look the same exactly when their ids are equal.
 //
@@ -8,7 +8,9 @@
 // sweep frees it. The sweep goes by reference counts, which are exact because a tree has no cycles.
 // So its work depends on how much it frees. Marking all the live nodes instead would cost as much
 // to free twenty nodes as to free them all, and a nearly full pool is swept on nearly every edit.
+import masks
 import ./leaf { Leaf }
+import ./lookup { Lookup }
 
 pub type NodeId = u16
 
@@ -23,11 +25,19 @@ pub type Quadrant = Int where 0 <= it < 4
 // Each array has an entry for every u16, so looking up an id needs no range check.
 const slot_count = 1 << 16
 
-// This id ends a list, and is never given to a node.
+// This id is never given to a node.
 pub const no_node: NodeId = 0
 
-// The level of a slot that has no node in it.
-const vacant: u8 = 0
+// Slots are handed out and checked for garbage in groups of 64, which have a word in each bitmap.
+const group_count = slot_count / 64
+type Group = Int where 0 <= it < group_count
+
+// A sweep frees this many nodes at a time, so that their reads of memory overlap.
+const batch_size = 64
+
+// The sweep starts on fewer than two batches of nodes. Each of the 18 generations below those has
+// no more than one batch's children waiting, since the youngest are freed first.
+const max_waiting = 2 * batch_size + 18 * 4 * batch_size
 
 // A blank square of each level is always in the pool.
 pub const blank_count = root_level - leaf.level + 1
@@ -36,23 +46,27 @@ pub type Capacity = Int where blank_count <= it <= max_capacity
 
 pub type Pool {
   words: [u64; slot_count] = [0; slot_count],
-  levels: [u8; slot_count] = [vacant; slot_count],
 
   // How many nodes have this one as a child, or for a root, how many holds it has. A parent counts
   // once even if it has the same child several times, which is why a u16 is enough.
   references: [u16; slot_count] = [0; slot_count],
+  table: Lookup = lookup.empty,
 
-  // A bit for each node that has been made or released since the last sweep. A node with no
-  // references is always one of these.
-  suspects: [u64; slot_count / 64] = [0; slot_count / 64],
+  // A bit for each free slot, apart from those in `ready`, and how many there are.
+  free: [u64; group_count] = [0; group_count],
+  free_count: Int = 0,
 
-  // The lookup table. Each bucket starts a list of the nodes that hash to it.
-  buckets: [NodeId; slot_count] = [no_node; slot_count],
+  // The free slots of the group that's being handed out. The groups before it have none.
+  ready: u64 = 0,
+  ready_group: Group = 0,
 
-  // Links a node to the next in its bucket, and a free slot to the next free slot.
-  next: [NodeId; slot_count] = [no_node; slot_count],
-  first_free: NodeId = no_node,
-  pub readonly used: Int = 0,
+  // A bit for each group in which a node has been made or released since the last sweep. A node
+  // with no references is always in one of these.
+  suspects: [u64; group_count / 64] = [0; group_count / 64],
+
+  // A sweep's stack of nodes to free.
+  waiting: [NodeId; max_waiting] = [no_node; max_waiting],
+  capacity: Capacity = max_capacity,
 }
 
 pub fn Pool.new(capacity: Capacity) -> Box<Pool> {
@@ -62,17 +76,30 @@ pub fn Pool.new(capacity: Capacity) -> Box<Pool> {
 }
 
 fn Pool.set_up(edit self, capacity: Capacity) {
-  // The slots are handed out in order at first, which gives the ids that `blank` expects.
-  for id in 1..capacity { @next[id] = u16(id + 1) }
-  @first_free = 1
+  for group in 0..=capacity / 64 {
+    @free[group] = u64.max_value() >> max(64 * group + 63 - capacity, 0)
+  }
 
+  @free[0] &= ~1
+  (@capacity, @free_count) = (capacity, capacity)
+
+  // Slots that aren't to be used have a reference, so that a sweep doesn't take them for garbage.
+  @references[no_node] = 1
+  for id in capacity + 1..(capacity + 1).round_up(64) { @references[id] = 1 }
+
+  // The slots are handed out in order, which gives the ids that `blank` expects.
   _ = @leaf(0)
-  for level in leaf.level + 1..=root_level { _ = @branch(level, [blank(level - 1); 4]) }
+  for level in leaf.level + 1..=root_level { _ = @branch(pack([blank(level - 1); 4])) }
   @hold(blank(root_level))
 }
 
 // Returns the square that has color 0 throughout.
 pub inline fn blank(level: Level) -> NodeId { u16(level - leaf.level + 1) }
+
+// Returns how many more nodes can be made before a sweep.
+pub inline fn Pool.room(self) -> Int { @free_count + @ready.count_ones() }
+
+pub inline fn Pool.used(self) -> Int { @capacity - @room() }
 
 pub inline fn Pool.cells(self, id: NodeId) -> Leaf { @words[id] }
 
@@ -82,20 +109,36 @@ pub inline fn Pool.child(self, id: NodeId, quadrant: Quadrant) -> NodeId {
 
 pub inline fn Pool.children(self, id: NodeId) -> Children { unpack(@words[id]) }
 
+pub inline fn pack(children: Children) -> u64 {
+  [a, b, c, d] = children
+  u64(a) | (u64(b) << 16) | (u64(c) << 32) | (u64(d) << 48)
+}
+
 inline fn unpack(word: u64) -> Children {
   [u16.wrap(word), u16.wrap(word >> 16), u16.wrap(word >> 32), u16.wrap(word >> 48)]
 }
 
 // Returns the node with these cells, or none if it's new and there's no room for it.
 pub inline fn Pool.leaf(edit self, cells: Leaf) -> NodeId? {
-  @find(leaf.level, cells) else @add(leaf.level, cells)
+  key = lookup.key_of(cells, is_leaf: true)
+  @table.find(key, id => @words[id] == cells) else @add(key, cells)
 }
 
 // Returns the node with these children, or none if it's new and there's no room for it.
-pub inline fn Pool.branch(edit self, level: Level, children: Children) -> NodeId? {
-  [a, b, c, d] = children
-  word = u64(a) | (u64(b) << 16) | (u64(c) << 32) | (u64(d) << 48)
-  @find(level, word) else @add_branch(level, word)
+pub inline fn Pool.branch(edit self, word: u64) -> NodeId? {
+  key = lookup.key_of(word, is_leaf: false)
+  if @table.find(key, id => @words[id] == word) is some(existing) { return existing }
+
+  id = try @add(key, word)
+
+  // All four counts are read before any is written, so a child that's repeated counts once.
+  [a, b, c, d] = unpack(word)
+  counts = [@references[a], @references[b], @references[c], @references[d]]
+  @references[a] = counts[0] + 1
+  @references[b] = counts[1] + 1
+  @references[c] = counts[2] + 1
+  @references[d] = counts[3] + 1
+  id
 }
 
 // Returns the node that's like `parent` apart from one child, or none if there's no room for it.
@@ -105,18 +148,30 @@ pub inline fn Pool.with_child(
   quadrant: Quadrant,
   child: NodeId,
 ) -> NodeId? {
-  (level, shift) = (@levels[parent], 16 * quadrant)
-  word = (@words[parent] & ~(u64(0xffff) << shift)) | (u64(child) << shift)
-
-  // If the child has no parents, as when it has just been made, the lookup would find nothing.
-  if @references[child] != 0 and @find(level, word) is some(existing) { return existing }
-  @add_branch(level, word)
+  shift = 16 * quadrant
+  @branch((@words[parent] & ~(u64(0xffff) << shift)) | (u64(child) << shift))
 }
 
-inline fn Pool.add_branch(edit self, level: Level, word: u64) -> NodeId? {
-  id = try @add(level, word)
-  each_distinct(unpack(word), child => { @references[child] += 1 })
+inline fn Pool.add(edit self, key: lookup.Key, word: u64) -> NodeId? {
+  if @ready == 0 and not @open_next_group() { return none }
+
+  id = u16(64 * @ready_group + @ready.trailing_zeros())
+  @ready &= @ready - 1
+  @words[id] = word
+  @table.insert(key, id)
   id
+}
+
+// Returns false if there are no free slots.
+fn Pool.open_next_group(edit self) -> Bool {
+  if @free_count == 0 { return false }
+
+  @ready_group += @free[@ready_group..].find_where(bits => bits != 0)
+    else panic("free slots are counted")
+  @ready = replace(edit @free[@ready_group], 0)
+  @free_count -= @ready.count_ones()
+  @suspect(@ready_group)
+  true
 }
 
 // Keeps a root, and all that it reaches, from being swept until it has been released.
@@ -124,89 +179,76 @@ pub inline fn Pool.hold(edit self, root: NodeId) { @references[root] += 1 }
 
 pub inline fn Pool.release(edit self, root: NodeId) {
   @references[root] -= 1
-  @suspect(root)
+  @suspect(root / 64)
 }
 
+inline fn Pool.suspect(edit self, group: Group) { @suspects[group / 64] |= u64(1) << (group % 64) }
+
 // Frees every node that no held root reaches. Any other id that the caller has is then invalid.
-pub fn Pool.sweep(edit self) {
-  for group in 0..@suspects.size {
-    var bits = @suspects[group]
-    if bits == 0 { continue }
+pub simd fn Pool.sweep(edit self) {
+  @free[@ready_group] |= @ready
+  @free_count += @ready.count_ones()
+  (@ready, @ready_group) = (0, 0)
 
-    @suspects[group] = 0
-    while bits != 0 {
-      id = u16(64 * group + bits.trailing_zeros())
-      bits &= bits - 1
+  var count = 0
+  for i in 0..@suspects.size {
+    each_bit(replace(edit @suspects[i], 0), bit => {
+      group: Group = 64 * i + bit
+      unreferenced = masks.bitmask_x64(k => @references[64 * group + k] == 0)
+      each_bit(unreferenced & ~@free[group], k => {
+        @waiting[count] = u16(64 * group + k)
+        count += 1
+      })
 
-      // It may have been freed already, along with a parent.
-      if @references[id] == 0 and @levels[id] != vacant { @free(id) }
+      if count >= batch_size { @free_waiting(replace(edit count, 0)) }
+    })
+  }
+
+  @free_waiting(count)
+}
+
+// Frees the first nodes in `waiting`, and any of their descendants that nothing else refers to.
+// Which nodes are branches and which children die can't be predicted, so each is written to a list
+// regardless, and the list only grows if it belongs there.
+simd fn Pool.free_waiting(edit self, first_count: Int) {
+  var count = first_count, branches = [u64(0); batch_size]
+  while count > 0 {
+    size = min(count, batch_size)
+    count -= size
+    @free_count += size
+
+    var branch_count = 0
+    for i in 0..size {
+      id = @waiting[count + i]
+      word = @words[id]
+      @free[id / 64] |= u64(1) << (id % 64)
+      branches[branch_count] = word
+      branch_count += Int(not @table.remove(word, id))
+    }
+
+    for word in branches[..branch_count] {
+      [a, b, c, d] = unpack(word)
+      counts = [@references[a], @references[b], @references[c], @references[d]]
+      @references[a] = counts[0] - 1
+      @references[b] = counts[1] - 1
+      @references[c] = counts[2] - 1
+      @references[d] = counts[3] - 1
+      @waiting[count] = a
+      count += Int(counts[0] == 1)
+      @waiting[count] = b
+      count += Int((counts[1] == 1) & (b != a))
+      @waiting[count] = c
+      count += Int((counts[2] == 1) & (c != a) & (c != b))
+      @waiting[count] = d
+      count += Int((counts[3] == 1) & (d != a) & (d != b) & (d != c))
     }
   }
 }
 
-// Frees a node, and any of its descendants that nothing else refers to.
-fn Pool.free(edit self, id: NodeId) {
-  @remove_from_table(id)
-  @next[id] = replace(edit @first_free, id)
-  @used -= 1
-
-  level = replace(edit @levels[id], vacant)
-  if level == leaf.level { return }
-  each_distinct(@children(id), child => {
-    @references[child] -= 1
-
-    // allow(may-not-terminate): a child is one level below its parent, and there are 19 levels.
-    if @references[child] == 0 { @free(child) }
-  })
-}
-
-inline fn Pool.remove_from_table(edit self, id: NodeId) {
-  bucket = bucket_of(@words[id])
-  var previous = @buckets[bucket]
-  if previous == id {
-    @buckets[bucket] = @next[id]
-    return
+inline fn each_bit(mask: u64, visit: fn(Int)) {
+  var rest = mask
+  while rest != 0 {
+    visit(rest.trailing_zeros())
+    rest &= rest - 1
   }
-
-  while @next[previous] != id { previous = @next[previous] }
-  @next[previous] = @next[id]
-}
-
-inline fn Pool.suspect(edit self, id: NodeId) { @suspects[id / 64] |= u64(1) << (id % 64) }
-
-inline fn each_distinct(children: Children, visit: fn(NodeId)) {
-  [a, b, c, d] = children
-  visit(a)
-  if b != a { visit(b) }
-  if c != a and c != b { visit(c) }
-  if d != a and d != b and d != c { visit(d) }
-}
-
-inline fn Pool.find(self, level: Level, word: u64) -> NodeId? {
-  var id = @buckets[bucket_of(word)]
-  while id != no_node {
-    // A leaf's cells can have the same bits as a branch's children, so the level matters too.
-    if @words[id] == word and @levels[id] == level { return id }
-    id = @next[id]
-  }
-
-  none
-}
-
-inline fn Pool.add(edit self, level: Level, word: u64) -> NodeId? {
-  id = @first_free
-  if id == no_node { return none }
-  @first_free = @next[id]
-  @used += 1
-
-  @words[id] = word
-  @levels[id] = u8(level)
-  @next[id] = replace(edit @buckets[bucket_of(word)], id)
-  @suspect(id)
-  id
-}
-
-// The factor is 2^64 over the golden ratio. The fold lets the word's top bits reach the whole hash.
-inline fn bucket_of(word: u64) -> u16 {
-  u16(((word ^ (word >> 29)) *% 0x9e37_79b9_7f4a_7c15) >> 48)
 }

@@ -2,15 +2,19 @@ import bytes
 
 fn Pool.new_leaf(edit self, cells: Leaf) -> NodeId { @leaf(cells) else panic("the pool is full") }
 
-fn Pool.new_branch(edit self, level: Level, children: Children) -> NodeId {
-  @branch(level, children) else panic("the pool is full")
+fn Pool.new_branch(edit self, children: Children) -> NodeId {
+  @branch(pack(children)) else panic("the pool is full")
+}
+
+fn Pool.find_leaf(self, cells: Leaf) -> NodeId? {
+  @table.find(lookup.key_of(cells, is_leaf: true), id => @words[id] == cells)
 }
 
 // Returns leaves that all hash to the same bucket.
 fn colliding_leaves(count: Size) -> List<Leaf> {
   var found = List<Leaf>(), cells: Leaf = 1
   while found.size < count {
-    if bucket_of(cells) == bucket_of(1) { found.push(cells) }
+    if lookup.home_of(cells) == lookup.home_of(1) { found.push(cells) }
     cells += 1
   }
 
@@ -23,18 +27,18 @@ test "the pool and its table fit in a megabyte" {
 
 test "a new pool has a blank square of each level" {
   pool = Pool.new(blank_count)
-  expect pool.used == blank_count and pool.cells(blank(leaf.level)) == 0
+  expect pool.used() == blank_count and pool.cells(blank(leaf.level)) == 0
   for level in 3..=root_level { expect pool.children(blank(level)) == [blank(level - 1); 4] }
 }
 
 test "a square that's made twice is stored once" {
   var pool = Pool.new(100)
   dot = pool.new_leaf(7)
-  corner = pool.new_branch(3, [dot, blank(2), blank(2), blank(2)])
+  corner = pool.new_branch([dot, blank(2), blank(2), blank(2)])
   expect pool.leaf(7) == dot
-  expect pool.branch(3, [dot, blank(2), blank(2), blank(2)]) == corner
-  expect pool.used == blank_count + 2
-  expect pool.branch(3, [blank(2), dot, blank(2), blank(2)]) != corner
+  expect pool.branch(pack([dot, blank(2), blank(2), blank(2)])) == corner
+  expect pool.used() == blank_count + 2
+  expect pool.branch(pack([blank(2), dot, blank(2), blank(2)])) != corner
 }
 
 test "a leaf isn't mistaken for a branch with the same bits" {
@@ -55,14 +59,14 @@ test "a full pool refuses a new square, and still finds the old ones" {
   for n in 1..=max_capacity - blank_count { _ = pool.new_leaf(u64(n)) }
   expect pool.leaf(u64.max_value()) is none
   for n in 1..=max_capacity - blank_count { expect pool.cells(pool.new_leaf(u64(n))) == u64(n) }
-  expect pool.used == max_capacity
+  expect pool.used() == max_capacity
 }
 
 // Returns a root whose top left leaf has these cells, and which is blank elsewhere.
 fn Pool.new_tree(edit self, cells: Leaf) -> NodeId {
   var node = @new_leaf(cells)
   for level in 3..=root_level {
-    node = @new_branch(level, [node, blank(level - 1), blank(level - 1), blank(level - 1)])
+    node = @new_branch([node, blank(level - 1), blank(level - 1), blank(level - 1)])
   }
 
   node
@@ -77,11 +81,11 @@ test "a sweep frees a tree once its last hold has been released" {
 
   pool.release(root)
   pool.sweep()
-  expect pool.used == blank_count + 19 and pool.new_tree(1) == root
+  expect pool.used() == blank_count + 19 and pool.new_tree(1) == root
 
   pool.release(root)
   pool.sweep()
-  expect pool.used == blank_count
+  expect pool.used() == blank_count
 }
 
 test "a released tree that's found again before a sweep is kept whole" {
@@ -91,7 +95,7 @@ test "a released tree that's found again before a sweep is kept whole" {
   pool.release(root)
   pool.hold(pool.new_tree(1))
   pool.sweep()
-  expect pool.used == blank_count + 19 and pool.new_tree(1) == root
+  expect pool.used() == blank_count + 19 and pool.new_tree(1) == root
 }
 
 test "freeing a square leaves the others in its bucket" {
@@ -104,22 +108,20 @@ test "freeing a square leaves the others in its bucket" {
   }
 
   pool.sweep()
-  for i, cells in leaves {
-    expect (pool.find(leaf.level, cells) is none) == (i == dropped)
-  }
+  for i, cells in leaves { expect (pool.find_leaf(cells) is none) == (i == dropped) }
 }
 
 test "a parent counts once, in however many quadrants it has the child" {
   var pool = Pool.new(100)
   leaves = [pool.new_leaf(1), pool.new_leaf(2), pool.new_leaf(3), pool.new_leaf(4)]
   children = [leaves[0], leaves[each(0..2)], leaves[each(0..3)], leaves[each(0..4)]]
-  _ = pool.new_branch(3, children)
+  _ = pool.new_branch(children)
   for id in leaves {
     expect pool.references[id] == if children.has(id) { 1 } else { 0 }
   }
 
   pool.sweep()
-  expect pool.used == blank_count
+  expect pool.used() == blank_count
 }
 
 test "a leaf can be in most quadrants of nearly every node in the pool" {
@@ -130,13 +132,13 @@ test "a leaf can be in most quadrants of nearly every node in the pool" {
     for quadrant in 0..4 {
       var children = [common; 4]
       children[quadrant] = other
-      _ = pool.new_branch(3, children)
+      _ = pool.new_branch(children)
     }
   }
 
   expect pool.references[common] == 52_000
   pool.sweep()
-  expect pool.used == blank_count
+  expect pool.used() == blank_count
 }
 
 test "replacing a child gives the same node as building the branch whole" {
@@ -144,7 +146,35 @@ test "replacing a child gives the same node as building the branch whole" {
   quadrant = each(0..4)
   children[quadrant] = pool.new_leaf(7)
   replaced = pool.with_child(blank(3), quadrant, children[quadrant])
-  expect pool.branch(3, children) == replaced
+  expect pool.branch(pack(children)) == replaced
   expect pool.with_child(blank(3), quadrant, children[quadrant]) == replaced
-  expect pool.used == blank_count + 2
+  expect pool.used() == blank_count + 2
+}
+
+test "a sweep frees a tree in which nearly every node has four children of its own" {
+  var pool = Pool.new(max_capacity)
+  var row = List.filled_by(1 << 14, n => pool.new_leaf(u64(n + 1)))
+  while row.size > 1 {
+    row = List.filled_by(row.size / 4, i => {
+      pool.new_branch([row[4 * i], row[4 * i + 1], row[4 * i + 2], row[4 * i + 3]])
+    })
+  }
+
+  pool.hold(row[0])
+  pool.sweep()
+  expect pool.used() == blank_count + 21_845
+  pool.release(row[0])
+  pool.sweep()
+  expect pool.used() == blank_count
+}
+
+test "a pool holds exactly its capacity, before and after a sweep" {
+  capacity = each(19, 62, 63, 64, 65, 127, 128)
+  var pool = Pool.new(capacity)
+  for _ in 0..2 {
+    for n in 1..=capacity - blank_count { _ = pool.new_leaf(u64(n)) }
+    expect pool.leaf(u64.max_value()) is none
+    pool.sweep()
+    expect pool.used() == blank_count
+  }
 }

@@ -103,7 +103,7 @@ inline fn Tiling.draw_border(
   node
 }
 
-fn Tiling.build(edit self, edit nodes: Pool, before: NodeId, square: Square) -> NodeId? {
+simd fn Tiling.build(edit self, edit nodes: Pool, before: NodeId, square: Square) -> NodeId? {
   if square.level == leaf.level { return nodes.leaf(@paint_leaf(nodes.cells(before), square)) }
 
   var children = nodes.children(before)
@@ -111,7 +111,7 @@ fn Tiling.build(edit self, edit nodes: Pool, before: NodeId, square: Square) -> 
     children[quadrant] = try @draw(edit nodes, children[quadrant], square.child(quadrant))
   }
 
-  nodes.branch(square.level, children)
+  nodes.branch(pool.pack(children))
 }
 
 fn Tiling.paint_leaf(self, before: Leaf, square: Square) -> Leaf {
