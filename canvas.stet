@@ -88,7 +88,7 @@ pub fn Canvas.stamp(edit self, x: Int, y: Int, pattern: Image, transparent: Colo
 
   area = area_of(Region { x, y, width: pattern.width, height: pattern.height })
   stamp = Stamp { image: pattern, area, transparent }
-  @apply((edit nodes, root) => stamp.draw(edit nodes, root, whole_canvas))
+  @apply((edit nodes, root) => stamp.draw(edit nodes, root))
 }
 
 // Covers a region with copies of a pattern, starting at the region's top left cell. The copies at

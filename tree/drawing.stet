@@ -1,6 +1,8 @@
 // Builds the tree for an edited picture, which shares all that it can with the old tree and leaves
 // that one as it was. Each function returns the new root, or none if the pool runs out.
 import ../image { Image }
+import ./block
+import ./rebuilding
 import ./geometry { Area, Coordinate, Square, quadrant_of }
 import ./leaf { Color }
 import ./pool { NodeId, Pool, root_level }
@@ -34,25 +36,23 @@ pub simd fn paint(
 // An image and the area that it's to cover, which is the same size.
 pub data Stamp { image: read Image, area: Area, transparent: Color? }
 
-pub simd fn Stamp.draw(self, edit nodes: Pool, node: NodeId, square: Square) -> NodeId? {
-  decreases square.level
+pub simd fn Stamp.draw(self, edit nodes: Pool, root: NodeId) -> NodeId? {
+  rebuilding.around(
+    edit nodes,
+    root,
+    @area,
+    (edit into, node, square) => @draw_square(edit into, node, square),
+  )
+}
 
-  if not @area.touches(square) { return node }
+simd fn Stamp.draw_square(self, edit nodes: Pool, before: NodeId, square: Square) -> NodeId? {
+  rebuilding.children(edit nodes, before, square, @area, (edit into, node, child) => {
+    // allow(may-not-terminate): each call is for a square one level down.
+    if child.level > block.level { return @draw_square(edit into, node, child) }
 
-  if square.level == leaf.level {
-    var cells = nodes.cells(node)
-    @area.each_cell_in(square, (column, row) => {
-      color = @image.color_at(square.x + column - @area.left, square.y + row - @area.top)
-      if color != @transparent { cells = leaf.with_color(cells, column, row, color) }
-    })
-
-    return nodes.leaf(cells)
-  }
-
-  var children = nodes.children(node)
-  for quadrant in 0..4 {
-    children[quadrant] = try @draw(edit nodes, children[quadrant], square.child(quadrant))
-  }
-
-  nodes.branch(pool.pack(children))
+    cells = block.read_overhanging(@image, child.x - @area.left, child.y - @area.top)
+    var mask = block.covered_by(@area, child)
+    if @transparent is some(color) { mask = block.without_color(mask, cells, color) }
+    rebuilding.paint_block(edit into, node, cells, mask)
+  })
 }

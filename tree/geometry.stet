@@ -50,6 +50,14 @@ pub inline fn Area.enclosing_level(self) -> Level {
   max(((@left ^ (@right - 1)) | (@top ^ (@bottom - 1))).bit_width(), leaf.level)
 }
 
+// Returns a bit for each quadrant that an area touches, of a square that it touches.
+pub inline fn Area.quadrants_in(self, square: Square) -> u32 {
+  half = square.side() / 2
+  columns = u32(@left < square.x + half) * 0b0101 + u32(@right > square.x + half) * 0b1010
+  rows = u32(@top < square.y + half) * 0b0011 + u32(@bottom > square.y + half) * 0b1100
+  columns & rows
+}
+
 pub inline fn Area.touches(self, square: Square) -> Bool {
   max(@left, square.x) < min(@right, square.x + square.side())
     and max(@top, square.y) < min(@bottom, square.y + square.side())
@@ -76,7 +84,7 @@ pub inline fn Area.each_cell_in(self, square: Square, visit: fn(Offset, Offset))
 }
 
 // The place on the canvas that a node stands for. (x, y) is its top left cell.
-pub data Square { level: Level, x: Int, y: Int }
+pub data Square { level: Level, x: Coordinate, y: Coordinate }
 
 pub const whole_canvas = Square { level: root_level, x: 0, y: 0 }
 

@@ -1,0 +1,69 @@
+// The steps that every edit of an area takes to build its tree. The new tree shares all that it can
+// with the old one, which is left as it was. Each function returns a node of the new tree, or none
+// if the pool runs out.
+//
+// No step makes a node that the finished tree won't have, or an edit that fits could be refused.
+import ./block { Block }
+import ./geometry { Area, Coordinate, Square, quadrant_of }
+import ./pool { NodeId, Pool, Quadrant, root_level }
+
+// Calls `draw` on the smallest square that has all of an area, and returns the new root.
+pub inline fn around(
+  edit nodes: Pool,
+  root: NodeId,
+  area: Area,
+  draw: fn(edit Pool, NodeId, Square) -> NodeId?,
+) -> NodeId? {
+  if area.width() == 0 or area.height() == 0 { return root }
+
+  level = max(area.enclosing_level(), block.level + 1)
+  (x, y): (Coordinate, Coordinate) = (area.left >> level << level, area.top >> level << level)
+  var path = [root; root_level + 1], before = root
+  for above in reverse level + 1..=root_level {
+    path[above] = before
+    before = nodes.child(before, quadrant_of(above, x, y))
+  }
+
+  var node = try draw(edit nodes, before, Square { level, x, y })
+  if node == before { return root }
+
+  for above in level + 1..=root_level {
+    node = try nodes.with_child(path[above], quadrant_of(above, x, y), node)
+  }
+
+  node
+}
+
+// Calls `draw` on each child of a square that an area touches.
+pub inline fn children(
+  edit nodes: Pool,
+  before: NodeId,
+  square: Square,
+  area: Area,
+  draw: fn(edit Pool, NodeId, Square) -> NodeId?,
+) -> NodeId? {
+  old_word = nodes.cells(before)
+  var word = old_word, touched = area.quadrants_in(square)
+  while touched != 0 {
+    quadrant: Quadrant = touched.trailing_zeros()
+    touched &= touched - 1
+    child = u16.wrap(old_word >> (16 * quadrant))
+    drawn = try draw(edit nodes, child, square.child(quadrant))
+    word ^= u64(child ^ drawn) << (16 * quadrant)
+  }
+
+  if word == old_word { before } else { nodes.branch(word) }
+}
+
+// Paints the cells of a block that are in a mask.
+pub inline fn paint_block(edit nodes: Pool, before: NodeId, cells: Block, mask: Block) -> NodeId? {
+  (new_leaves, masks) = (block.leaves_of(cells), block.leaves_of(mask))
+  var ids = nodes.children(before)
+  for q in 0..4 {
+    old_leaf = nodes.cells(ids[q])
+    change = (old_leaf ^ new_leaves[q]) & masks[q]
+    if change != 0 { ids[q] = try nodes.leaf(old_leaf ^ change) }
+  }
+
+  nodes.branch(pool.pack(ids))
+}
