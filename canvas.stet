@@ -7,7 +7,7 @@ pub module
 
 import ./image
 import ./tree/drawing { Stamp }
-import ./tree/geometry { Area, Coordinate, whole_canvas }
+import ./tree/geometry { Area, Coordinate }
 import ./tree/leaf
 import ./tree/pool { NodeId, Pool }
 import ./tree/reading
@@ -105,7 +105,8 @@ pub fn Canvas.tile(edit self, region: Region, pattern: Image) fails CanvasError 
 pub fn Canvas.fill(edit self, region: Region, color: Color) fails CanvasError {
   claim if fails { @has_roots_of(old self) }
 
-  @tile(region, Image.filled(1, 1, color))
+  area = area_of(region)
+  @apply((edit nodes, root) => tiling.fill(edit nodes, root, area, color))
 }
 
 // Sets every cell to color 0. This needs no new nodes, so it works even when the pool is full.

@@ -4,17 +4,15 @@
 import canvas { Canvas, Color, Image, Region, Snapshot }
 import random { Rng }
 
-// All the drawing is done in a window of this size, and the rest of the canvas stays blank.
-const window = 20
-
 type Grid = List<Color>
 
-// The window's top left cell is at (origin, origin).
-type Model { origin: Int, grid: Grid, saved: List<(Snapshot, Grid)> }
+// All the drawing is done in a square window whose top left cell is at (origin, origin). The rest
+// of the canvas stays blank.
+type Model { window: Size, origin: Int, grid: Grid, saved: List<(Snapshot, Grid)> }
 
 fn Model.color_at(self, grid: Grid, x: Int, y: Int) -> Color {
   (column, row) = (x - @origin, y - @origin)
-  if 0 <= column < window and 0 <= row < window { grid[row * window + column] } else { 0 }
+  if 0 <= column < @window and 0 <= row < @window { grid[row * @window + column] } else { 0 }
 }
 
 // Returns a number that's the same for squares of the same size and cells.
@@ -27,7 +25,7 @@ fn Model.number_square(
   size: Int,
 ) -> Int {
   // The first 19 numbers are for the blank squares, from 4 by 4 up.
-  is_outside = min(x, y) + size <= @origin or max(x, y) >= @origin + window
+  is_outside = min(x, y) + size <= @origin or max(x, y) >= @origin + @window
   if is_outside { return size.trailing_zeros() - 2 }
 
   half = size / 2
@@ -61,7 +59,7 @@ fn Model.drawn(self, region: Region, pattern: Image, transparent: Color?) -> Gri
   for y in 0..region.height {
     for x in 0..region.width {
       color = pattern.cells[y % pattern.height * pattern.width + x % pattern.width]
-      place = (region.y + y - @origin) * window + region.x + x - @origin
+      place = (region.y + y - @origin) * @window + region.x + x - @origin
       if color != transparent { grid[place] = color }
     }
   }
@@ -78,7 +76,7 @@ fn random_image(edit rng: Rng, width: Int, height: Int) -> Image {
 
 // Makes a random edit, and expects it to fail exactly when the model says that it can't fit.
 fn draw(edit rng: Rng, edit art: Canvas, edit model: Model, capacity: Int) {
-  kind = rng.below(4)
+  (kind, window) = (rng.below(4), model.window)
   (x, y) = (rng.below(window), rng.below(window))
   (width, height) = if kind == 0 {
     (1, 1)
@@ -90,7 +88,7 @@ fn draw(edit rng: Rng, edit art: Canvas, edit model: Model, capacity: Int) {
   transparent: Color? = if kind == 1 and rng.chance(0.5) { 0 } else { none }
   pattern = match kind {
     1 => random_image(edit rng, width, height)
-    2 => random_image(edit rng, 1 + rng.below(6), 1 + rng.below(6))
+    2 => random_image(edit rng, 1 + rng.below(window * 3 / 10), 1 + rng.below(window * 3 / 10))
     else => Image.filled(1, 1, u8(rng.below(16)))
   }
 
@@ -111,16 +109,13 @@ fn draw(edit rng: Rng, edit art: Canvas, edit model: Model, capacity: Int) {
   if did_fit { model.grid = after }
 }
 
-test "a canvas with a small pool agrees with plain grids" (seed: u32) {
-  set_time_limit(120s)
-  var rng = random.new(seed)
-  capacity = 60 + rng.below(240)
+fn compare_with_model(edit rng: Rng, window: Size, capacity: Int, steps: Int) {
   origin = [0, 1001, canvas.side / 2 - 9, canvas.side - window][rng.below(4)]
   visible = Region { x: origin, y: origin, width: window, height: window }
   blank: Grid = List.filled(window * window, 0)
-  var art = Canvas.with_capacity(capacity), model = Model { origin, grid: blank, saved: [] }
+  var art = Canvas.with_capacity(capacity), model = Model { window, origin, grid: blank, saved: [] }
 
-  for _ in 0..100 {
+  for _ in 0..steps {
     pick = rng.below(max(model.saved.size, 1))
     match rng.below(20) {
       0 | 1 => model.saved.push((art.snapshot(), model.grid))
@@ -145,4 +140,18 @@ test "a canvas with a small pool agrees with plain grids" (seed: u32) {
   }
 
   expect art.count_live_nodes() == model.squares_with(blank)
+}
+
+test "a canvas with a small pool agrees with plain grids" (seed: u32) {
+  set_time_limit(120s)
+  var rng = random.new(seed)
+  capacity = 60 + rng.below(240)
+  compare_with_model(edit rng, window: 20, capacity, steps: 100)
+}
+
+test "so do edits that are large enough to have repeating squares" (seed: u32) {
+  set_time_limit(120s)
+  var rng = random.new(seed)
+  capacity = 100 + rng.below(900)
+  compare_with_model(edit rng, window: 170, capacity, steps: 6)
 }

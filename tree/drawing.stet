@@ -46,7 +46,8 @@ pub simd fn Stamp.draw(self, edit nodes: Pool, root: NodeId) -> NodeId? {
 }
 
 simd fn Stamp.draw_square(self, edit nodes: Pool, before: NodeId, square: Square) -> NodeId? {
-  rebuilding.children(edit nodes, before, square, @area, (edit into, node, child) => {
+  touched = @area.quadrants_in(square)
+  rebuilding.children(edit nodes, before, square, touched, (edit into, node, child) => {
     // allow(may-not-terminate): each call is for a square one level down.
     if child.level > block.level { return @draw_square(edit into, node, child) }
 

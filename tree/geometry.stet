@@ -1,5 +1,5 @@
 // Positions on the canvas, and how they map onto the quadtree. The origin is the top left cell.
-import ./leaf { Offset }
+import ./leaf
 import ./pool { Level, Quadrant, root_level }
 
 pub const side = 1 << root_level
@@ -58,35 +58,15 @@ pub inline fn Area.quadrants_in(self, square: Square) -> u32 {
   columns & rows
 }
 
-pub inline fn Area.touches(self, square: Square) -> Bool {
-  max(@left, square.x) < min(@right, square.x + square.side())
-    and max(@top, square.y) < min(@bottom, square.y + square.side())
-}
-
-// Calls visit with each cell that's in both the area and a leaf's square, as a column and a row of
-// the leaf.
-pub inline fn Area.each_cell_in(self, square: Square, visit: fn(Offset, Offset)) {
-  (left, right) = (@left - square.x, @right - square.x)
-  (top, bottom) = (@top - square.y, @bottom - square.y)
-
-  // Most leaves are wholly inside. With constant bounds, the compiler unrolls their loops.
-  if max(left, top) <= 0 and min(right, bottom) >= leaf.side {
-    for row in 0..leaf.side {
-      for column in 0..leaf.side { visit(column, row) }
-    }
-
-    return
-  }
-
-  for row in max(top, 0)..min(bottom, leaf.side) {
-    for column in max(left, 0)..min(right, leaf.side) { visit(column, row) }
-  }
+pub inline fn Area.covers(self, square: Square) -> Bool {
+  (@left <= square.x)
+    & (square.x + square.side() <= @right)
+    & (@top <= square.y)
+    & (square.y + square.side() <= @bottom)
 }
 
 // The place on the canvas that a node stands for. (x, y) is its top left cell.
 pub data Square { level: Level, x: Coordinate, y: Coordinate }
-
-pub const whole_canvas = Square { level: root_level, x: 0, y: 0 }
 
 pub inline fn Square.side(self) -> Int { 1 << @level }
 

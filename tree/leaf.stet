@@ -13,6 +13,8 @@ pub type Leaf = u64
 // A column or a row within a leaf.
 pub type Offset = Int where 0 <= it < side
 
+pub inline fn solid(color: Color) -> Leaf { u64(color) * 0x1111_1111_1111_1111 }
+
 pub inline fn color_at(cells: Leaf, x: Offset, y: Offset) -> Color {
   u8((cells >> shift_of(x, y)) & 0xf)
 }

@@ -34,16 +34,16 @@ pub inline fn around(
   node
 }
 
-// Calls `draw` on each child of a square that an area touches.
+// Calls `draw` on each child of a square that has a bit in `quadrants`.
 pub inline fn children(
   edit nodes: Pool,
   before: NodeId,
   square: Square,
-  area: Area,
+  quadrants: u32,
   draw: fn(edit Pool, NodeId, Square) -> NodeId?,
 ) -> NodeId? {
   old_word = nodes.cells(before)
-  var word = old_word, touched = area.quadrants_in(square)
+  var word = old_word, touched = quadrants
   while touched != 0 {
     quadrant: Quadrant = touched.trailing_zeros()
     touched &= touched - 1
