@@ -6,12 +6,13 @@
 pub module
 
 import ./image
-import ./tree/drawing { Stamp }
 import ./tree/geometry { Area, Coordinate }
 import ./tree/leaf
 import ./tree/pool { NodeId, Pool }
 import ./tree/reading
 import ./tree/snapshots { Snapshots }
+import ./tree/stamping { Stamp }
+import ./tree/stroke { Dot, Stroke }
 import ./tree/tiling
 
 // The canvas's width and height. Cell (0, 0) is at the top left.
@@ -49,7 +50,9 @@ CanvasError is Shown {
 
 const blank_root = pool.blank(pool.root_level)
 
-pub type Canvas { nodes: Box<Pool>, root: NodeId, snapshots: Snapshots }
+// The picture is the tree at `root`, with the cells in `pending` on top. The pool always has room
+// for those, and they're moved into the tree before anything else makes a node.
+pub type Canvas { nodes: Box<Pool>, root: NodeId, pending: Stroke, snapshots: Snapshots }
 
 pub fn Canvas.new() -> Canvas { Canvas.with_capacity(capacity) }
 
@@ -58,25 +61,30 @@ pub fn Canvas.new() -> Canvas { Canvas.with_capacity(capacity) }
 pub fn Canvas.with_capacity(node_count: Capacity) -> Canvas {
   var nodes = Pool.new(node_count)
   nodes.hold(blank_root)
-  Canvas { nodes, root: blank_root, snapshots: Snapshots.new() }
+  Canvas { nodes, root: blank_root, pending: Stroke.new(), snapshots: Snapshots.new() }
 }
 
 pub fn Canvas.color_at(self, x: Int, y: Int) -> Color fails CanvasError {
-  reading.color_at(@nodes.value, @root, coordinate(x), coordinate(y))
+  (column, row) = (coordinate(x), coordinate(y))
+  @pending.color_at(column, row) else reading.color_at(@nodes.value, @root, column, row)
 }
 
 // Reads out a viewport. The image takes a byte for each cell, outside the pool, so the region has
 // to be small enough for memory. All of the canvas would take a terabyte.
 pub fn Canvas.view(self, region: Region) -> Image fails CanvasError {
-  reading.view(@nodes.value, @root, area_of(region))
+  area = area_of(region)
+  var viewport = reading.view(@nodes.value, @root, area)
+  @pending.show_on(edit viewport, area)
+  viewport
 }
 
 pub fn Canvas.paint(edit self, x: Int, y: Int, color: Color) fails CanvasError {
   claim never allocates
   claim if fails { @has_roots_of(old self) }
 
-  (column, row) = (coordinate(x), coordinate(y))
-  @apply((edit nodes, root) => drawing.paint(edit nodes, root, column, row, color))
+  dot = Dot { x: coordinate(x), y: coordinate(y), color }
+  if @pending.add(dot, @nodes.room()) { return }
+  @apply((edit nodes, root) => stroke.paint(edit nodes, root, [dot]))
 }
 
 // Draws a pattern once, with its top left cell at (x, y). Where the pattern has the `transparent`
@@ -114,7 +122,10 @@ pub fn Canvas.clear(edit self) { @set_root(blank_root) }
 
 // Keeps the picture as it is now, without copying it. Its nodes stay in the pool until the snapshot
 // is released.
-pub fn Canvas.snapshot(edit self) -> Snapshot { @snapshots.add(edit @nodes.value, @root) }
+pub fn Canvas.snapshot(edit self) -> Snapshot {
+  @settle()
+  @snapshots.add(edit @nodes.value, @root)
+}
 
 // Puts a snapshot's picture back, and keeps the snapshot. This works even when the pool is full.
 pub fn Canvas.restore(edit self, snapshot: Snapshot) fails CanvasError {
@@ -133,12 +144,14 @@ pub fn Canvas.release(edit self, snapshot: Snapshot) fails CanvasError {
 // Returns how many nodes the picture and the snapshots need, out of `capacity`. It sweeps the pool
 // to find out.
 pub fn Canvas.count_live_nodes(edit self) -> Int {
+  @settle()
   @nodes.sweep()
   @nodes.used()
 }
 
 // Makes an edit. `draw` builds the new tree beside the old one, and the root is switched last.
 inline fn Canvas.apply(edit self, draw: fn(edit Pool, NodeId) -> NodeId?) {
+  @settle()
   if draw(edit @nodes.value, @root) is some(root) { return @set_root(root) }
 
   // An edit only sweeps here, between two attempts, so no node can be taken from under `draw`. The
@@ -147,15 +160,26 @@ inline fn Canvas.apply(edit self, draw: fn(edit Pool, NodeId) -> NodeId?) {
   @set_root(draw(edit @nodes.value, @root) else fail CanvasError.pool_full)
 }
 
+// Moves the pending cells into the tree.
+inline fn Canvas.settle(edit self) {
+  if @pending.is_empty() { return }
+
+  root = stroke.paint(edit @nodes.value, @root, @pending.dots())
+  @set_root(root else panic("a cell is only left pending if there's room for it"))
+}
+
+// Replaces the whole picture.
 fn Canvas.set_root(edit self, root: NodeId) {
+  @pending.clear()
   @nodes.hold(root)
   @nodes.release(replace(edit @root, root))
 }
 
-// Whether the picture and each snapshot have the same root in both. That the nodes below a held
-// root never change is tested, and isn't proved.
-spec fn Canvas.has_roots_of(self, other: Canvas) -> Bool {
-  @root == other.root and identical(@snapshots, other.snapshots)
+// Whether each snapshot has the same root in both, and the picture does too unless it had cells
+// pending. That the nodes below a held root never change is tested, and isn't proved.
+spec fn Canvas.has_roots_of(self, earlier: Canvas) -> Bool {
+  identical(@snapshots, earlier.snapshots)
+    and (not earlier.pending.is_empty() or (@pending.is_empty() and @root == earlier.root))
 }
 
 fn Canvas.root_of(self, snapshot: Snapshot) -> NodeId {

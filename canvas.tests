@@ -34,9 +34,12 @@ test "a cell outside the canvas is refused" {
 test "the same picture has the same root, however it was drawn" {
   var art = Canvas.new()
   art.paint(5, 5, 1)
+  art.settle()
   one_dot = art.root
   art.paint(900_000, 17, 2)
+  art.settle()
   art.paint(900_000, 17, 0)
+  art.settle()
   expect art.root == one_dot
 }
 
@@ -65,6 +68,33 @@ test "clearing works when the pool is full, and makes room" {
   art.clear()
   art.paint(last, last, 2)
   expect art.color_at(5, 5) == 0 and art.color_at(last, last) == 2
+}
+
+test "a stroke reads back at every step, however long it is and wherever it doubles back" {
+  var art = Canvas.new(), rng = random.new(1), expected = Image.filled(12, 12, 0)
+  corner = each(0, side / 2 - 6)
+  visible = region(corner, corner, 12, 12)
+  for _ in 0..200 {
+    (x, y, color) = (rng.below(12), rng.below(12), u8(rng.below(16)))
+    art.paint(corner + x, corner + y, color)
+    expected.paint(x, y, color)
+    expect art.color_at(corner + x, corner + y) == color and art.view(visible) == expected
+  }
+
+  kept = art.snapshot()
+  expect art.view_snapshot(kept, visible) == expected
+}
+
+test "cells that were just painted go when the picture is replaced, and only then" {
+  var art = Canvas.new()
+  (kept, released) = (art.snapshot(), art.snapshot())
+  art.paint(5, 5, 1)
+  art.release(released)
+  expect art.restore(released) fails :unknown_snapshot
+  expect art.color_at(5, 5) == 1 and art.view_snapshot(kept, region(5, 5, 1, 1)).cells == [0]
+
+  if each(true, false) { art.restore(kept) } else { art.clear() }
+  expect art.color_at(5, 5) == 0 and art.count_live_nodes() == pool.blank_count
 }
 
 fn region(x: Int, y: Int, width: Int, height: Int) -> Region { Region { x, y, width, height } }
@@ -190,6 +220,7 @@ test "a vast tiling that's out of step with the tree is right at its corners, si
 test "a tiling with too many alignments fails, and leaves the picture as it was" {
   var art = Canvas.new()
   art.paint(5, 5, 1)
+  art.settle()
   before = art.root
   expect art.tile(everywhere, noise(101, 101, 1)) fails :pool_full
   expect art.root == before and art.color_at(5, 5) == 1

@@ -12,6 +12,16 @@ pub inline fn quadrant_of(level: Level, x: Coordinate, y: Coordinate) -> Quadran
   ((x >> (level - 1)) & 1) + 2 * ((y >> (level - 1)) & 1)
 }
 
+// Returns the level of the smallest square that has both of two cells.
+pub inline fn common_level(
+  x: Coordinate,
+  y: Coordinate,
+  other_x: Coordinate,
+  other_y: Coordinate,
+) -> Level {
+  max(((x ^ other_x) | (y ^ other_y)).bit_width(), leaf.level)
+}
+
 // A rectangle of cells, as a caller gives it. (x, y) is its top left cell.
 pub data Region { x: Int, y: Int, width: Int, height: Int }
 
@@ -47,7 +57,7 @@ pub inline fn Area.height(self) -> Int { @bottom - @top }
 
 // Returns the level of the smallest square that has all of an area, which mustn't be empty.
 pub inline fn Area.enclosing_level(self) -> Level {
-  max(((@left ^ (@right - 1)) | (@top ^ (@bottom - 1))).bit_width(), leaf.level)
+  common_level(@left, @top, @right - 1, @bottom - 1)
 }
 
 // Returns a bit for each quadrant that an area touches, of a square that it touches.

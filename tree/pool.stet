@@ -104,10 +104,18 @@ pub inline fn Pool.used(self) -> Int { @capacity - @room() }
 pub inline fn Pool.cells(self, id: NodeId) -> Leaf { @words[id] }
 
 pub inline fn Pool.child(self, id: NodeId, quadrant: Quadrant) -> NodeId {
-  u16.wrap(@words[id] >> (16 * quadrant))
+  child_in(@words[id], quadrant)
 }
 
 pub inline fn Pool.children(self, id: NodeId) -> Children { unpack(@words[id]) }
+
+pub inline fn child_in(word: u64, quadrant: Quadrant) -> NodeId {
+  u16.wrap(word >> (16 * quadrant))
+}
+
+pub inline fn with_child(word: u64, quadrant: Quadrant, child: NodeId) -> u64 {
+  (word & ~(u64(0xffff) << (16 * quadrant))) | (u64(child) << (16 * quadrant))
+}
 
 pub inline fn pack(children: Children) -> u64 {
   [a, b, c, d] = children
@@ -139,17 +147,6 @@ pub inline fn Pool.branch(edit self, word: u64) -> NodeId? {
   @references[c] = counts[2] + 1
   @references[d] = counts[3] + 1
   id
-}
-
-// Returns the node that's like `parent` apart from one child, or none if there's no room for it.
-pub inline fn Pool.with_child(
-  edit self,
-  parent: NodeId,
-  quadrant: Quadrant,
-  child: NodeId,
-) -> NodeId? {
-  shift = 16 * quadrant
-  @branch((@words[parent] & ~(u64(0xffff) << shift)) | (u64(child) << shift))
 }
 
 inline fn Pool.add(edit self, key: lookup.Key, word: u64) -> NodeId? {

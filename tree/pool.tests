@@ -145,9 +145,9 @@ test "replacing a child gives the same node as building the branch whole" {
   var pool = Pool.new(100), children = [blank(2); 4]
   quadrant = each(0..4)
   children[quadrant] = pool.new_leaf(7)
-  replaced = pool.with_child(blank(3), quadrant, children[quadrant])
+  replaced = pool.branch(with_child(pool.cells(blank(3)), quadrant, children[quadrant]))
   expect pool.branch(pack(children)) == replaced
-  expect pool.with_child(blank(3), quadrant, children[quadrant]) == replaced
+  expect pool.branch(with_child(pool.cells(blank(3)), quadrant, children[quadrant])) == replaced
   expect pool.used() == blank_count + 2
 }
 

@@ -18,17 +18,17 @@ pub inline fn around(
 
   level = max(area.enclosing_level(), block.level + 1)
   (x, y): (Coordinate, Coordinate) = (area.left >> level << level, area.top >> level << level)
-  var path = [root; root_level + 1], before = root
+  var path = [u64(0); root_level + 1], before = root
   for above in reverse level + 1..=root_level {
-    path[above] = before
-    before = nodes.child(before, quadrant_of(above, x, y))
+    path[above] = nodes.cells(before)
+    before = pool.child_in(path[above], quadrant_of(above, x, y))
   }
 
   var node = try draw(edit nodes, before, Square { level, x, y })
   if node == before { return root }
 
   for above in level + 1..=root_level {
-    node = try nodes.with_child(path[above], quadrant_of(above, x, y), node)
+    node = try nodes.branch(pool.with_child(path[above], quadrant_of(above, x, y), node))
   }
 
   node
@@ -47,7 +47,7 @@ pub inline fn children(
   while touched != 0 {
     quadrant: Quadrant = touched.trailing_zeros()
     touched &= touched - 1
-    child = u16.wrap(old_word >> (16 * quadrant))
+    child = pool.child_in(old_word, quadrant)
     drawn = try draw(edit nodes, child, square.child(quadrant))
     word ^= u64(child ^ drawn) << (16 * quadrant)
   }
