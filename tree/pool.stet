@@ -174,6 +174,8 @@ fn Pool.open_next_group(edit self) -> Bool {
 // Keeps a root, and all that it reaches, from being swept until it has been released.
 pub inline fn Pool.hold(edit self, root: NodeId) { @references[root] += 1 }
 
+pub inline fn Pool.holds_on(self, root: NodeId) -> Int { @references[root] }
+
 pub inline fn Pool.release(edit self, root: NodeId) {
   @references[root] -= 1
   @suspect(root / 64)

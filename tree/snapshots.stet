@@ -3,43 +3,60 @@ import ./pool { NodeId, Pool }
 
 // Names a version of a canvas's picture. Nothing ties it to one canvas, so use it only with the
 // canvas that it came from.
-pub type Snapshot { number: Int }
+pub type Snapshot { number: Int, slot: Int }
 
 pub Snapshot is Equal
 
+type Slot = kept(Int, NodeId) | vacant(Int?)
+
 pub type Snapshots {
-  roots: Map<Int, NodeId> = Map(),
+  // A slot has a snapshot's number and root, or else links to the next vacant slot.
+  slots: List<Slot> = [],
+  first_vacant: Int? = none,
 
   // Numbers aren't reused, so a snapshot that has been released can't lead to a later picture.
   next_number: Int = 0,
 
-  // How many snapshots have each root. They share one hold on it, since the pool counts holds in a
-  // u16, and there's no limit on the snapshots of one picture.
-  counts: Map<NodeId, Int> = Map(),
+  // The pool counts holds in a u16, and there's no limit on the snapshots of one picture. So those
+  // beyond `max_holds` are counted here instead.
+  extra_holds: Map<NodeId, Int> = Map(),
 }
+
+// This leaves the canvas room for its own holds.
+const max_holds = 60_000
 
 pub fn Snapshots.new() -> Snapshots { Snapshots {} }
 
 pub fn Snapshots.add(edit self, edit nodes: Pool, root: NodeId) -> Snapshot {
-  edit count = @counts.get_or_insert(root, 0)
-  if count == 0 { nodes.hold(root) }
-  count += 1
+  if nodes.holds_on(root) < max_holds { nodes.hold(root) } else { @extra_holds.increment(root) }
 
   number = @next_number
   @next_number += 1
-  @roots[number] = root
-  Snapshot { number }
+  slot = @first_vacant else {
+    @slots.push(:kept(number, root))
+    return Snapshot { number, slot: @slots.size - 1 }
+  }
+
+  :vacant(next) =
+    replace(edit @slots[slot], :kept(number, root)) else panic("only vacant slots are linked")
+  @first_vacant = next
+  Snapshot { number, slot }
 }
 
-pub fn Snapshots.root_of(self, snapshot: Snapshot) -> NodeId? { @roots.get(snapshot.number) }
+pub fn Snapshots.root_of(self, snapshot: Snapshot) -> NodeId? {
+  :kept(number, root) = try @slots.get(snapshot.slot) else return none
+  if number == snapshot.number { root } else { none }
+}
 
 // Returns false if there's no such snapshot.
 pub fn Snapshots.remove(edit self, edit nodes: Pool, snapshot: Snapshot) -> Bool {
-  root = @roots.swap_remove(snapshot.number) else return false
-  edit count = @counts.get(root) else panic("every snapshot's root is counted")
-  count -= 1
-  if count == 0 {
-    _ = @counts.swap_remove(root)
+  root = @root_of(snapshot) else return false
+  @slots[snapshot.slot] = :vacant(replace(edit @first_vacant, snapshot.slot))
+
+  if edit @extra_holds.get(root) is some(count) {
+    count -= 1
+    if count == 0 { _ = @extra_holds.swap_remove(root) }
+  } else {
     nodes.release(root)
   }
 
