@@ -44,3 +44,20 @@ pub inline fn slide_right(left: Leaf, right: Leaf, columns: Offset) -> Leaf {
 pub inline fn slide_down(top: Leaf, bottom: Leaf, rows: Offset) -> Leaf {
   (top >> (16 * rows)) | ((bottom <<% 16) <<% (48 - 16 * rows))
 }
+
+// Writes eight leaves that are side by side as 4 rows of 32 cells, which start `stride` apart.
+pub inline fn unpack(leaves: [Leaf; 8], edit out: [Color], start: Size, stride: Size) {
+  require start + 3 * stride + 32 <= out.size
+
+  var bytes = [u8(0); 64]
+  for k in 0..64 { bytes[k] = u8.wrap(leaves[k / 8] >> (8 * (k % 8))) }
+  for row in 0..side {
+    // Each byte has two cells, which are spread out to a byte each.
+    var pairs = [u16(0); 16]
+    for k in 0..16 { pairs[k] = bytes[k / 2 * 8 + 2 * row + k % 2] }
+    for k in 0..16 { pairs[k] |= pairs[k] << 4 }
+    for k in 0..32 {
+      out[start + row * stride + k] = u8((pairs[k / 2] >> (8 * (k % 2))) & 0xf)
+    }
+  }
+}

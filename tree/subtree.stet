@@ -1,0 +1,17 @@
+// Finds the node for a square of the picture.
+import ./geometry { Area, Coordinate, quadrant_of }
+import ./pool { Level, NodeId, Pool, root_level }
+
+pub data Subtree { node: NodeId, level: Level }
+
+// Returns the square of one level that has a cell.
+pub inline fn at(nodes: Pool, root: NodeId, x: Coordinate, y: Coordinate, level: Level) -> Subtree {
+  var node = root
+  for above in reverse level + 1..=root_level { node = nodes.child(node, quadrant_of(above, x, y)) }
+  Subtree { node, level }
+}
+
+// Returns the smallest square, from one level up, that has all of an area.
+pub inline fn around(nodes: Pool, root: NodeId, area: Area, min_level: Level) -> Subtree {
+  at(nodes, root, area.left, area.top, max(area.enclosing_level(), min_level))
+}
