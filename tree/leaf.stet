@@ -45,18 +45,23 @@ pub inline fn slide_down(top: Leaf, bottom: Leaf, rows: Offset) -> Leaf {
   (top >> (16 * rows)) | ((bottom <<% 16) <<% (48 - 16 * rows))
 }
 
-// Writes eight leaves that are side by side as 4 rows of 32 cells, which start `stride` apart.
-pub inline fn unpack(leaves: [Leaf; 8], edit out: [Color], start: Size, stride: Size) {
-  require start + 3 * stride + 32 <= out.size
+// Writes leaves that are side by side as 4 rows of cells, which start `stride` apart.
+pub inline fn unpack<n>(leaves: [Leaf; n], edit out: [Color], start: Size, stride: Size) {
+  require n % 8 == 0, start + 3 * stride + side * n <= out.size
 
-  var bytes = [u8(0); 64]
-  for k in 0..64 { bytes[k] = u8.wrap(leaves[k / 8] >> (8 * (k % 8))) }
+  var bytes = [u8(0); 8 * n]
+  for part in 0..n / 8 {
+    for k in 0..64 {
+      bytes[64 * part + k] = u8.wrap(leaves[8 * part + k / 8] >> (8 * (k % 8)))
+    }
+  }
+
   for row in 0..side {
     // Each byte has two cells, which are spread out to a byte each.
-    var pairs = [u16(0); 16]
-    for k in 0..16 { pairs[k] = bytes[k / 2 * 8 + 2 * row + k % 2] }
-    for k in 0..16 { pairs[k] |= pairs[k] << 4 }
-    for k in 0..32 {
+    var pairs = [u16(0); 2 * n]
+    for k in 0..2 * n { pairs[k] = bytes[k / 2 * 8 + 2 * row + k % 2] }
+    for k in 0..2 * n { pairs[k] |= pairs[k] <<% 4 }
+    for k in 0..side * n {
       out[start + row * stride + k] = u8((pairs[k / 2] >> (8 * (k % 2))) & 0xf)
     }
   }

@@ -83,26 +83,24 @@ inline fn split(nodes: Pool, count: Int, parent_at: fn(Int, Int) -> NodeId) -> G
 inline fn unpack(leaves: Leaves, x: Coordinate, y: Coordinate, edit out: [Color], stride: Size) {
   require out.size >= (side - 1) * stride + side
 
-  for half in 0..2 {
-    (first_column, first_row) = (x / leaf.side % 2 + 8 * half, y / leaf.side % 2)
-    var above = slide_row(leaves[first_row], first_column, x % leaf.side)
-    for row in 0..16 {
-      below = slide_row(leaves[first_row + row + 1], first_column, x % leaf.side)
-      var aligned = [Leaf(0); 8]
-      for k in 0..8 {
-        aligned[k] = leaf.slide_down(above[k], below[k], y % leaf.side)
-      }
-
-      leaf.unpack(aligned, edit out, leaf.side * row * stride + 32 * half, stride)
-      above = copy below
+  (first_column, first_row) = (x / leaf.side % 2, y / leaf.side % 2)
+  var above = slide_row(leaves[first_row], first_column, x % leaf.side)
+  for row in 0..16 {
+    below = slide_row(leaves[first_row + row + 1], first_column, x % leaf.side)
+    var aligned = [Leaf(0); 16]
+    for k in 0..16 {
+      aligned[k] = leaf.slide_down(above[k], below[k], y % leaf.side)
     }
+
+    leaf.unpack(aligned, edit out, leaf.side * row * stride, stride)
+    above = copy below
   }
 }
 
-// Returns eight leaves' worth of a row, starting some cells into one of its leaves.
-inline fn slide_row(row: [Leaf; 18], first: Int, cells: leaf.Offset) -> [Leaf; 8] {
-  var slid = [Leaf(0); 8]
-  for k in 0..8 {
+// Returns 16 leaves' worth of a row, starting some cells into one of its leaves.
+inline fn slide_row(row: [Leaf; 18], first: Int, cells: leaf.Offset) -> [Leaf; 16] {
+  var slid = [Leaf(0); 16]
+  for k in 0..16 {
     slid[k] = leaf.slide_right(row[first + k], row[first + k + 1], cells)
   }
 
