@@ -1,13 +1,13 @@
 // The pool's lookup table, which finds a node's id from its word.
 //
-// Entries are kept in buckets of 16. Each has a tag of one byte from its hash, so one vector
+// Entries are kept in buckets of 20. Each has a tag of one byte from its hash, so one vector
 // comparison searches a bucket, and the pool's words are seldom read except to confirm a match. An
 // entry whose bucket is full goes in the next one that has room.
 import masks
 
-// With every node in use, a bucket has 10 entries on average.
-pub const bucket_count = 6500
-const bucket_size = 16
+// With every node in use, a bucket has 13 entries on average.
+pub const bucket_count = 5070
+const bucket_size = 20
 
 type Bucket = Int where 0 <= it < bucket_count
 
@@ -15,13 +15,14 @@ type Bucket = Int where 0 <= it < bucket_count
 // tags. A leaf's is odd, and a branch's is even.
 const vacant: u8 = 0
 
-pub type Lookup {
-  tags: [[u8; bucket_size]; bucket_count] = [[vacant; bucket_size]; bucket_count],
-  ids: [[u16; bucket_size]; bucket_count] = [[0; bucket_size]; bucket_count],
+// A bucket fills one cache line. It starts with its tags, and ends with its ids. Between them is
+// a count of the entries that had to go past it, since a search can stop where none has.
+type Line = [u8; 64]
+const passed_at = bucket_size
+const ids_at = 64 - 2 * bucket_size
+const all_slots: u32 = (1 << bucket_size) - 1
 
-  // How many entries had to go past each bucket. A search can stop at one that none has passed.
-  passed: [u16; bucket_count] = [0; bucket_count],
-}
+pub type Lookup { lines: [Line; bucket_count] = [[0; 64]; bucket_count] }
 
 pub const empty = Lookup {}
 
@@ -42,21 +43,25 @@ inline fn next_after(bucket: Bucket) -> Bucket {
   if bucket == bucket_count - 1 { 0 } else { bucket + 1 }
 }
 
-inline fn Lookup.tagged(self, bucket: Bucket, tag: u8) -> u16 {
-  masks.bitmask_x16(k => @tags[bucket][k] == tag)
+inline fn Lookup.tagged(self, bucket: Bucket, tag: u8) -> u32 {
+  masks.bitmask_x32(k => @lines[bucket][k] == tag) & all_slots
 }
+
+inline fn Lookup.passed(self, bucket: Bucket) -> u16 { @lines[bucket].load_le16(passed_at) }
+
+pub inline fn Lookup.prefetch(self, word: u64) { @lines.prefetch(home_of(word)) }
 
 pub inline fn Lookup.find(self, key: Key, is_match: fn(u16) -> Bool) -> u16? {
   var bucket = key.home
   for _ in 0..bucket_count {
     var candidates = @tagged(bucket, key.tag)
     while candidates != 0 {
-      id = @ids[bucket][candidates.trailing_zeros()]
+      id = @lines[bucket].load_le16(ids_at + 2 * candidates.trailing_zeros())
       if is_match(id) { return id }
       candidates &= candidates - 1
     }
 
-    if @passed[bucket] == 0 { break }
+    if @passed(bucket) == 0 { break }
     bucket = next_after(bucket)
   }
 
@@ -68,12 +73,12 @@ pub inline fn Lookup.insert(edit self, key: Key, id: u16) {
   loop {
     vacancies = @tagged(bucket, vacant)
     if vacancies != 0 {
-      @tags[bucket][vacancies.trailing_zeros()] = key.tag
-      @ids[bucket][vacancies.trailing_zeros()] = id
+      @lines[bucket][vacancies.trailing_zeros()] = key.tag
+      @lines[bucket].store_le16(ids_at + 2 * vacancies.trailing_zeros(), id)
       return
     }
 
-    @passed[bucket] += 1
+    @lines[bucket].store_le16(passed_at, @passed(bucket) + 1)
     bucket = next_after(bucket)
   }
 }
@@ -82,13 +87,15 @@ pub inline fn Lookup.insert(edit self, key: Key, id: u16) {
 pub inline fn Lookup.remove(edit self, word: u64, id: u16) -> Bool {
   var bucket = home_of(word)
   loop {
-    found = masks.bitmask_x16(k => @ids[bucket][k] == id)
+    var halves = [u16(0); 32]
+    for k in 0..32 { halves[k] = @lines[bucket].load_le16(2 * k) }
+    found = masks.bitmask_x32(k => halves[k] == id) >> (ids_at / 2)
     if found != 0 {
-      @ids[bucket][found.trailing_zeros()] = 0
-      return replace(edit @tags[bucket][found.trailing_zeros()], vacant) & 1 == 1
+      @lines[bucket].store_le16(ids_at + 2 * found.trailing_zeros(), 0)
+      return replace(edit @lines[bucket][found.trailing_zeros()], vacant) & 1 == 1
     }
 
-    @passed[bucket] -= 1
+    @lines[bucket].store_le16(passed_at, @passed(bucket) - 1)
     bucket = next_after(bucket)
   }
 }

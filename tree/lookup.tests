@@ -16,19 +16,19 @@ fn Lookup.has(self, word: u64, id: u16) -> Bool {
 test "entries that overflow a bucket are found, whichever others are removed" {
   // These take up three buckets. From the last one, they wrap around to the first.
   home: Bucket = each(7, bucket_count - 1)
-  words = words_at_home(home, 40)
+  words = words_at_home(home, 50)
   var table = Box.of(Lookup {})
   for i, word in words { table.insert(key_of(word, is_leaf: i % 2 == 1), u16(i + 1)) }
 
-  var is_removed = [false; 40]
-  for step in 0..40 {
-    gone = step * 7 % 40
+  var is_removed = [false; 50]
+  for step in 0..50 {
+    gone = step * 7 % 50
     expect table.remove(words[gone], u16(gone + 1)) == (gone % 2 == 1)
     is_removed[gone] = true
     for i, word in words { expect table.has(word, u16(i + 1)) != is_removed[i] }
   }
 
-  expect table.passed.all(count => count == 0)
+  expect table.value == Lookup {}
 }
 
 test "a leaf and a branch never have the same tag, and neither looks vacant" (word: u64) {

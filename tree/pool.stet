@@ -126,6 +126,8 @@ inline fn unpack(word: u64) -> Children {
   [u16.wrap(word), u16.wrap(word >> 16), u16.wrap(word >> 32), u16.wrap(word >> 48)]
 }
 
+pub inline fn Pool.prefetch(self, word: u64) { @table.prefetch(word) }
+
 // Returns the node with these cells, or none if it's new and there's no room for it.
 pub inline fn Pool.leaf(edit self, cells: Leaf) -> NodeId? {
   key = lookup.key_of(cells, is_leaf: true)

@@ -58,12 +58,26 @@ pub inline fn children(
 // Paints the cells of a block that are in a mask.
 pub inline fn paint_block(edit nodes: Pool, before: NodeId, cells: Block, mask: Block) -> NodeId? {
   (new_leaves, masks) = (block.leaves_of(cells), block.leaves_of(mask))
-  var ids = nodes.children(before)
+  old_word = nodes.cells(before)
+  var old_leaves = [u64(0); 4], leaves = [u64(0); 4], changed: u32 = 0
+  for q in 0..4 { old_leaves[q] = nodes.cells(pool.child_in(old_word, q)) }
   for q in 0..4 {
-    old_leaf = nodes.cells(ids[q])
-    change = (old_leaf ^ new_leaves[q]) & masks[q]
-    if change != 0 { ids[q] = try nodes.leaf(old_leaf ^ change) }
+    leaves[q] = old_leaves[q] ^ ((old_leaves[q] ^ new_leaves[q]) & masks[q])
   }
 
-  nodes.branch(pool.pack(ids))
+  for q in 0..4 {
+    changed |= if leaves[q] != old_leaves[q] { u32(1) << q } else { 0 }
+  }
+
+  if changed == 0 { return before }
+
+  for q in 0..4 { nodes.prefetch(leaves[q]) }
+  var word = old_word
+  while changed != 0 {
+    q: Quadrant = changed.trailing_zeros()
+    changed &= changed - 1
+    word = pool.with_child(word, q, try nodes.leaf(leaves[q]))
+  }
+
+  nodes.branch(word)
 }
