@@ -18,19 +18,14 @@ pub inline fn solid(color: Color) -> Block { [u32(color) * each_cell; side] }
 pub inline fn read(image: Image, x: Int, y: Int) -> Block {
   (start, stride) = (y * image.width + x, image.width)
   source = image.cells[start..start + (side - 1) * stride + side]
-  var cells = [u8(0); 64], pairs = [u8(0); 32], rows: Block = [0; side]
+  var cells = [u8(0); 64], pairs = [u16(0); 32], packed = [u8(0); 32], rows: Block = [0; side]
   for row in 0..side {
     for column in 0..side { cells[side * row + column] = source[row * stride + column] }
   }
 
-  for k in 0..32 { pairs[k] = cells[2 * k] | (cells[2 * k + 1] <<% 4) }
-  for row in 0..side {
-    rows[row] = u32(pairs[4 * row])
-      | (u32(pairs[4 * row + 1]) << 8)
-      | (u32(pairs[4 * row + 2]) << 16)
-      | (u32(pairs[4 * row + 3]) << 24)
-  }
-
+  for k in 0..32 { pairs[k] = cells.load_le16(2 * k) }
+  for k in 0..32 { packed[k] = u8.wrap(pairs[k] | (pairs[k] >> 4)) }
+  for row in 0..side { rows[row] = packed.load_le32(4 * row) }
   rows
 }
 
@@ -90,15 +85,12 @@ pub inline fn without_color(mask: Block, cells: Block, color: Color) -> Block {
 
 // Returns a block's leaves, in the order of a node's children.
 pub inline fn leaves_of(rows: Block) -> [Leaf; 4] {
-  var halves = [u16(0); 16], ordered = [u16(0); 16], leaves = [Leaf(0); 4]
-  for k in 0..16 { halves[k] = u16.wrap(rows[k / 2] >> (16 * (k % 2))) }
-  for k in 0..16 { ordered[k] = halves[k / 8 * 8 + k % 4 * 2 + k / 4 % 2] }
-  for q in 0..4 {
-    leaves[q] = u64(ordered[4 * q])
-      | (u64(ordered[4 * q + 1]) << 16)
-      | (u64(ordered[4 * q + 2]) << 32)
-      | (u64(ordered[4 * q + 3]) << 48)
+  var bytes = [u8(0); 32], ordered = [u8(0); 32], leaves = [Leaf(0); 4]
+  for k in 0..32 { bytes[k] = u8.wrap(rows[k / 4] >> (8 * (k % 4))) }
+  for k in 0..32 {
+    ordered[k] = bytes[k / 16 * 16 + k % 8 / 2 * 4 + k / 8 % 2 * 2 + k % 2]
   }
 
+  for q in 0..4 { leaves[q] = ordered.load_le64(8 * q) }
   leaves
 }

@@ -12,7 +12,7 @@ const bucket_size = 20
 type Bucket = Int where 0 <= it < bucket_count
 
 // A leaf's cells can have the same bits as a branch's children, so they're told apart by their
-// tags. A leaf's is odd, and a branch's is even.
+// tags. A leaf's is even, and a branch's is odd.
 const vacant: u8 = 0
 
 // A bucket fills one cache line. It starts with its tags, and ends with its ids. Between them is
@@ -29,15 +29,14 @@ pub const empty = Lookup {}
 pub type Key { home: Bucket, tag: u8 }
 
 pub inline fn key_of(word: u64, is_leaf: Bool) -> Key {
-  hash = hash_of(word)
-  byte = u8.wrap(hash >> 40)
-  Key { home: home_of(word), tag: if is_leaf { byte | 1 } else { max(byte & 0xfe, 2) } }
+  byte = u8.wrap(hash_of(word) >> 43)
+  Key { home: home_of(word), tag: if is_leaf { max(byte & 0xfe, 2) } else { byte | 1 } }
 }
 
-// The factor is 2^64 over the golden ratio. The fold lets the word's top bits reach the whole hash.
-inline fn hash_of(word: u64) -> u64 { (word ^ (word >> 29)) *% 0x9e37_79b9_7f4a_7c15 }
+// The factor is 2^64 over the golden ratio.
+inline fn hash_of(word: u64) -> u64 { word *% 0x9e37_79b9_7f4a_7c15 }
 
-pub inline fn home_of(word: u64) -> Bucket { Int(((hash_of(word) >> 32) * bucket_count) >> 32) }
+pub inline fn home_of(word: u64) -> Bucket { Int(hash_of(word).mul_high(bucket_count)) }
 
 inline fn next_after(bucket: Bucket) -> Bucket {
   if bucket == bucket_count - 1 { 0 } else { bucket + 1 }
@@ -49,7 +48,7 @@ inline fn Lookup.tagged(self, bucket: Bucket, tag: u8) -> u32 {
 
 inline fn Lookup.passed(self, bucket: Bucket) -> u16 { @lines[bucket].load_le16(passed_at) }
 
-pub inline fn Lookup.prefetch(self, word: u64) { @lines.prefetch(home_of(word)) }
+pub inline fn Lookup.prefetch(self, word: u64) { @lines[home_of(word)].prefetch(0) }
 
 pub inline fn Lookup.find(self, key: Key, is_match: fn(u16) -> Bool) -> u16? {
   var bucket = key.home
@@ -83,7 +82,7 @@ pub inline fn Lookup.insert(edit self, key: Key, id: u16) {
   }
 }
 
-// Returns whether the node was a leaf.
+// Returns whether the node was a branch.
 pub inline fn Lookup.remove(edit self, word: u64, id: u16) -> Bool {
   var bucket = home_of(word)
   loop {

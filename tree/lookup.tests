@@ -23,7 +23,7 @@ test "entries that overflow a bucket are found, whichever others are removed" {
   var is_removed = [false; 50]
   for step in 0..50 {
     gone = step * 7 % 50
-    expect table.remove(words[gone], u16(gone + 1)) == (gone % 2 == 1)
+    expect table.remove(words[gone], u16(gone + 1)) == (gone % 2 == 0)
     is_removed[gone] = true
     for i, word in words { expect table.has(word, u16(i + 1)) != is_removed[i] }
   }

@@ -8,6 +8,7 @@
 // sweep frees it. The sweep goes by reference counts, which are exact because a tree has no cycles.
 // So its work depends on how much it frees. Marking all the live nodes instead would cost as much
 // to free twenty nodes as to free them all, and a nearly full pool is swept on nearly every edit.
+import hint
 import masks
 import ./leaf { Leaf }
 import ./lookup { Lookup }
@@ -143,11 +144,11 @@ pub inline fn Pool.branch(edit self, word: u64) -> NodeId? {
 
   // All four counts are read before any is written, so a child that's repeated counts once.
   [a, b, c, d] = unpack(word)
-  counts = [@references[a], @references[b], @references[c], @references[d]]
-  @references[a] = counts[0] + 1
-  @references[b] = counts[1] + 1
-  @references[c] = counts[2] + 1
-  @references[d] = counts[3] + 1
+  counts = [Int(@references[a]), Int(@references[b]), Int(@references[c]), Int(@references[d])]
+  @references[a] = u16(counts[0] + 1)
+  @references[b] = u16(counts[1] + 1)
+  @references[c] = u16(counts[2] + 1)
+  @references[d] = u16(counts[3] + 1)
   id
 }
 
@@ -155,7 +156,7 @@ inline fn Pool.add(edit self, key: lookup.Key, word: u64) -> NodeId? {
   if @ready == 0 and not @open_next_group() { return none }
 
   id = u16(64 * @ready_group + @ready.trailing_zeros())
-  @ready &= @ready - 1
+  @ready = masks.clear_first_set_bit(@ready)
   @words[id] = word
   @table.insert(key, id)
   id
@@ -163,6 +164,7 @@ inline fn Pool.add(edit self, key: lookup.Key, word: u64) -> NodeId? {
 
 // Returns false if there are no free slots.
 fn Pool.open_next_group(edit self) -> Bool {
+  hint.no_inline()
   if @free_count == 0 { return false }
 
   @ready_group += @free[@ready_group..].find_where(bits => bits != 0)
@@ -211,39 +213,64 @@ pub simd fn Pool.sweep(edit self) {
 // Frees the first nodes in `waiting`, and any of their descendants that nothing else refers to.
 // Which nodes are branches and which children die can't be predicted, so each is written to a list
 // regardless, and the list only grows if it belongs there.
-simd fn Pool.free_waiting(edit self, first_count: Int) {
-  var count = first_count, branches = [u64(0); batch_size]
+simd fn Pool.free_waiting(edit self, first_count: Size) {
+  var count = first_count, branches = [u64(0); batch_size], children = [no_node; 4 * batch_size]
   while count > 0 {
     size = min(count, batch_size)
     count -= size
     @free_count += size
 
-    var branch_count = 0
-    for i in 0..size {
-      id = @waiting[count + i]
-      word = @words[id]
+    batch = @waiting[count..count + size]
+    for i, id in batch {
+      branches[i] = @words[id]
+      @table.prefetch(branches[i])
       @free[id / 64] |= u64(1) << (id % 64)
-      branches[branch_count] = word
-      branch_count += Int(not @table.remove(word, id))
     }
 
-    for word in branches[..branch_count] {
-      [a, b, c, d] = unpack(word)
-      counts = [@references[a], @references[b], @references[c], @references[d]]
-      @references[a] = counts[0] - 1
-      @references[b] = counts[1] - 1
-      @references[c] = counts[2] - 1
-      @references[d] = counts[3] - 1
-      @waiting[count] = a
-      count += Int(counts[0] == 1)
-      @waiting[count] = b
-      count += Int((counts[1] == 1) & (b != a))
-      @waiting[count] = c
-      count += Int((counts[2] == 1) & (c != a) & (c != b))
-      @waiting[count] = d
-      count += Int((counts[3] == 1) & (d != a) & (d != b) & (d != c))
+    var branch_count = 0
+    for i, id in batch {
+      word = branches[i]
+      branches[branch_count] = word
+      branch_count += Int(@table.remove(word, id))
+    }
+
+    for i in 0..branch_count by 4 {
+      var ids = [no_node; 16]
+      for k in 0..16 { ids[k] = u16.wrap(branches[i + k / 4] >> (16 * (k % 4))) }
+      distinct = without_repeats(ids)
+      for k in 0..16 { children[4 * i + k] = distinct[k] }
+    }
+
+    // The repeats count down from here, and never reach 0.
+    @references[no_node] = 4 * batch_size
+    edit dead = @waiting[count..count + 4 * branch_count]
+    var dead_count = 0
+    for child in children[..4 * branch_count] {
+      remaining = Int(@references[child]) - 1
+      @references[child] = u16(remaining)
+      dead[dead_count] = child
+      dead_count += Int(remaining == 0)
+    }
+
+    count += dead_count
+  }
+}
+
+// Takes four branches' children, and replaces each that's like an earlier sibling with `no_node`.
+inline fn without_repeats(ids: [NodeId; 16]) -> [NodeId; 16] {
+  var distinct = copy ids
+  for back in 1..4 {
+    var earlier = [no_node; 16]
+    for k in 0..16 {
+      earlier[k] = if k % 4 >= back { ids[k - back] } else { no_node }
+    }
+
+    for k in 0..16 {
+      distinct[k] = if ids[k] == earlier[k] { no_node } else { distinct[k] }
     }
   }
+
+  distinct
 }
 
 inline fn each_bit(mask: u64, visit: fn(Int)) {
