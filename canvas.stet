@@ -152,10 +152,14 @@ pub fn Canvas.count_live_nodes(edit self) -> Int {
 // Makes an edit. `draw` builds the new tree beside the old one, and the root is switched last.
 inline fn Canvas.apply(edit self, draw: fn(edit Pool, NodeId) -> NodeId?) {
   @settle()
-  if draw(edit @nodes.value, @root) is some(root) { return @set_root(root) }
 
-  // An edit only sweeps here, between two attempts, so no node can be taken from under `draw`. The
-  // sweep frees what the first attempt made, and the second starts again from the old root.
+  // With less room than a single cell can take, an attempt would nearly always be wasted.
+  if @nodes.room() >= stroke.nodes_per_dot and draw(edit @nodes.value, @root) is some(root) {
+    return @set_root(root)
+  }
+
+  // An edit only sweeps here, outside any attempt, so no node can be taken from under `draw`. The
+  // sweep frees what a first attempt made, and this one starts again from the old root.
   @nodes.sweep()
   @set_root(draw(edit @nodes.value, @root) else fail CanvasError.pool_full)
 }

@@ -32,6 +32,7 @@ pub const no_node: NodeId = 0
 // Slots are handed out and checked for garbage in groups of 64, which have a word in each bitmap.
 const group_count = slot_count / 64
 type Group = Int where 0 <= it < group_count
+type GroupSet = [u64; group_count / 64]
 
 // A sweep frees this many nodes at a time, so that their reads of memory overlap.
 const batch_size = 64
@@ -57,13 +58,16 @@ pub type Pool {
   free: [u64; group_count] = [0; group_count],
   free_count: Int = 0,
 
+  // A bit for each word of `free` that isn't 0.
+  groups_with_room: GroupSet = [0; group_count / 64],
+
   // The free slots of the group that's being handed out. The groups before it have none.
   ready: u64 = 0,
   ready_group: Group = 0,
 
   // A bit for each group in which a node has been made or released since the last sweep. A node
   // with no references is always in one of these.
-  suspects: [u64; group_count / 64] = [0; group_count / 64],
+  suspects: GroupSet = [0; group_count / 64],
 
   // A sweep's stack of nodes to free.
   waiting: [NodeId; max_waiting] = [no_node; max_waiting],
@@ -83,6 +87,7 @@ fn Pool.set_up(edit self, capacity: Capacity) {
 
   @free[0] &= ~1
   (@capacity, @free_count) = (capacity, capacity)
+  @find_groups_with_room()
 
   // Slots that aren't to be used have a reference, so that a sweep doesn't take them for garbage.
   @references[no_node] = 1
@@ -167,8 +172,11 @@ fn Pool.open_next_group(edit self) -> Bool {
   hint.no_inline()
   if @free_count == 0 { return false }
 
-  @ready_group += @free[@ready_group..].find_where(bits => bits != 0)
-    else panic("free slots are counted")
+  i = (@groups_with_room[@ready_group / 64..].find_where(bits => bits != 0)
+      else panic("free slots are counted"))
+    + @ready_group / 64
+  @ready_group = 64 * i + @groups_with_room[i].trailing_zeros()
+  @groups_with_room[i] = masks.clear_first_set_bit(@groups_with_room[i])
   @ready = replace(edit @free[@ready_group], 0)
   @free_count -= @ready.count_ones()
   @suspect(@ready_group)
@@ -208,35 +216,41 @@ pub simd fn Pool.sweep(edit self) {
   }
 
   @free_waiting(count)
+  @find_groups_with_room()
+}
+
+simd fn Pool.find_groups_with_room(edit self) {
+  for i in 0..@groups_with_room.size {
+    @groups_with_room[i] = masks.bitmask_x64(k => @free[64 * i + k] != 0)
+  }
 }
 
 // Frees the first nodes in `waiting`, and any of their descendants that nothing else refers to.
 // Which nodes are branches and which children die can't be predicted, so each is written to a list
 // regardless, and the list only grows if it belongs there.
 simd fn Pool.free_waiting(edit self, first_count: Size) {
-  var count = first_count, branches = [u64(0); batch_size], children = [no_node; 4 * batch_size]
+  var count = first_count, branches = [no_node; batch_size], children = [no_node; 4 * batch_size]
   while count > 0 {
     size = min(count, batch_size)
     count -= size
     @free_count += size
 
     batch = @waiting[count..count + size]
-    for i, id in batch {
-      branches[i] = @words[id]
-      @table.prefetch(branches[i])
+    for id in batch {
+      @table.prefetch(@words[id])
       @free[id / 64] |= u64(1) << (id % 64)
     }
 
     var branch_count = 0
-    for i, id in batch {
-      word = branches[i]
-      branches[branch_count] = word
-      branch_count += Int(@table.remove(word, id))
+    for id in batch {
+      branches[branch_count] = id
+      branch_count += Int(@table.remove(@words[id], id))
     }
 
     for i in 0..branch_count by 4 {
-      var ids = [no_node; 16]
-      for k in 0..16 { ids[k] = u16.wrap(branches[i + k / 4] >> (16 * (k % 4))) }
+      var words = [u64(0); 4], ids = [no_node; 16]
+      for k in 0..4 { words[k] = @words[branches[i + k]] }
+      for k in 0..16 { ids[k] = u16.wrap(words[k / 4] >> (16 * (k % 4))) }
       distinct = without_repeats(ids)
       for k in 0..16 { children[4 * i + k] = distinct[k] }
     }

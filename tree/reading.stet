@@ -8,7 +8,7 @@ import ./strips
 import ./subtree
 
 // A wider viewport is quicker to read in strips, which write to memory in order.
-const max_width_for_panes = 256
+const max_width_for_panes = 128
 
 pub fn color_at(nodes: Pool, root: NodeId, x: Coordinate, y: Coordinate) -> Color {
   node = subtree.at(nodes, root, x, y, leaf.level).node

@@ -10,7 +10,7 @@ import ./pool { Level, NodeId, Pool, root_level }
 pub data Dot { x: Coordinate, y: Coordinate, color: Color }
 
 // A dot makes at most one node at each level.
-const nodes_per_dot = root_level - leaf.level + 1
+pub const nodes_per_dot = root_level - leaf.level + 1
 const max_dots = 64
 
 // Cells that have been painted and aren't in the tree yet, oldest first.
