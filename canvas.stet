@@ -6,6 +6,7 @@
 pub module
 
 import ./image
+import ./tree/filling
 import ./tree/geometry { Area, Coordinate }
 import ./tree/leaf
 import ./tree/pool { NodeId, Pool }
@@ -114,7 +115,7 @@ pub fn Canvas.fill(edit self, region: Region, color: Color) fails CanvasError {
   claim if fails { @has_roots_of(old self) }
 
   area = area_of(region)
-  @apply((edit nodes, root) => tiling.fill(edit nodes, root, area, color))
+  @apply((edit nodes, root) => filling.fill(edit nodes, root, area, color))
 }
 
 // Sets every cell to color 0. This needs no new nodes, so it works even when the pool is full.

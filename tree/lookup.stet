@@ -6,7 +6,7 @@
 import masks
 
 // With every node in use, a bucket has 13 entries on average.
-pub const bucket_count = 5070
+const bucket_count = 5070
 const bucket_size = 20
 
 type Bucket = Int where 0 <= it < bucket_count
@@ -24,7 +24,7 @@ const all_slots: u32 = (1 << bucket_size) - 1
 
 pub type Lookup { lines: [Line; bucket_count] = [[0; 64]; bucket_count] }
 
-pub const empty = Lookup {}
+pub inline fn Lookup.new() -> Lookup { Lookup {} }
 
 pub type Key { home: Bucket, tag: u8 }
 
@@ -50,6 +50,7 @@ inline fn Lookup.passed(self, bucket: Bucket) -> u16 { @lines[bucket].load_le16(
 
 pub inline fn Lookup.prefetch(self, word: u64) { @lines[home_of(word)].prefetch(0) }
 
+// Returns the first id under a key that `is_match` accepts.
 pub inline fn Lookup.find(self, key: Key, is_match: fn(u16) -> Bool) -> u16? {
   var bucket = key.home
   for _ in 0..bucket_count {
@@ -67,6 +68,7 @@ pub inline fn Lookup.find(self, key: Key, is_match: fn(u16) -> Bool) -> u16? {
   none
 }
 
+// The table has more slots than the pool has ids, so there's always a vacancy. No id is 0.
 pub inline fn Lookup.insert(edit self, key: Key, id: u16) {
   var bucket = key.home
   loop {
@@ -82,7 +84,7 @@ pub inline fn Lookup.insert(edit self, key: Key, id: u16) {
   }
 }
 
-// Returns whether the node was a branch.
+// Removes a node that's in the table, and returns whether it was a branch.
 pub inline fn Lookup.remove(edit self, word: u64, id: u16) -> Bool {
   var bucket = home_of(word)
   loop {

@@ -60,7 +60,7 @@ inline fn find_leaves(
     for column in 0..9 {
       children = nodes.children(of_8[row + y / 8 % 2][column + x / 8 % 2])
       for q in 0..4 {
-        leaves[2 * row + q / 2][2 * column + q % 2] = nodes.cells(children[q])
+        leaves[2 * row + q / 2][2 * column + q % 2] = nodes.word(children[q])
       }
     }
   }

@@ -1,14 +1,13 @@
 // A fixed pool of quadtree nodes, in which each distinct square is stored once.
 //
-// A node is one 64-bit word, which holds either a leaf's cells or the ids of four
-// children. It never changes once it's made. Every node is looked up before it's made, so two
-// squares look the same exactly when their ids are equal.
+// A node is one 64-bit word, which holds either a leaf's cells or the ids of four children. It
+// never changes once it's made. Every node is looked up before it's made, so two squares look the
+// same exactly when their ids are equal.
 //
 // A node that nothing reaches stays in the table, where it can be found and used again, until a
 // sweep frees it. The sweep goes by reference counts, which are exact because a tree has no cycles.
 // So its work depends on how much it frees. Marking all the live nodes instead would cost as much
 // to free twenty nodes as to free them all, and a nearly full pool is swept on nearly every edit.
-import hint
 import masks
 import ./leaf { Leaf }
 import ./lookup { Lookup }
@@ -52,7 +51,9 @@ pub type Pool {
   // How many nodes have this one as a child, or for a root, how many holds it has. A parent counts
   // once even if it has the same child several times, which is why a u16 is enough.
   references: [u16; slot_count] = [0; slot_count],
-  table: Lookup = lookup.empty,
+
+  // A large Box starts on a cache line, and so do the table's buckets while this comes next.
+  table: Lookup = Lookup.new(),
 
   // A bit for each free slot, apart from those in `ready`, and how many there are.
   free: [u64; group_count] = [0; group_count],
@@ -107,7 +108,7 @@ pub inline fn Pool.room(self) -> Int { @free_count + @ready.count_ones() }
 
 pub inline fn Pool.used(self) -> Int { @capacity - @room() }
 
-pub inline fn Pool.cells(self, id: NodeId) -> Leaf { @words[id] }
+pub inline fn Pool.word(self, id: NodeId) -> u64 { @words[id] }
 
 pub inline fn Pool.child(self, id: NodeId, quadrant: Quadrant) -> NodeId {
   child_in(@words[id], quadrant)
@@ -132,6 +133,7 @@ inline fn unpack(word: u64) -> Children {
   [u16.wrap(word), u16.wrap(word >> 16), u16.wrap(word >> 32), u16.wrap(word >> 48)]
 }
 
+// Starts to fetch the part of the table that a lookup of this word will need.
 pub inline fn Pool.prefetch(self, word: u64) { @table.prefetch(word) }
 
 // Returns the node with these cells, or none if it's new and there's no room for it.
@@ -140,7 +142,7 @@ pub inline fn Pool.leaf(edit self, cells: Leaf) -> NodeId? {
   @table.find(key, id => @words[id] == cells) else @add(key, cells)
 }
 
-// Returns the node with these children, or none if it's new and there's no room for it.
+// Returns the node with these packed children, or none if it's new and there's no room for it.
 pub inline fn Pool.branch(edit self, word: u64) -> NodeId? {
   key = lookup.key_of(word, is_leaf: false)
   if @table.find(key, id => @words[id] == word) is some(existing) { return existing }
@@ -168,13 +170,11 @@ inline fn Pool.add(edit self, key: lookup.Key, word: u64) -> NodeId? {
 }
 
 // Returns false if there are no free slots.
-fn Pool.open_next_group(edit self) -> Bool {
-  hint.no_inline()
+simd fn Pool.open_next_group(edit self) -> Bool {
   if @free_count == 0 { return false }
 
-  i = (@groups_with_room[@ready_group / 64..].find_where(bits => bits != 0)
-      else panic("free slots are counted"))
-    + @ready_group / 64
+  var i = @ready_group / 64
+  while @groups_with_room[i] == 0 { i += 1 }
   @ready_group = 64 * i + @groups_with_room[i].trailing_zeros()
   @groups_with_room[i] = masks.clear_first_set_bit(@groups_with_room[i])
   @ready = replace(edit @free[@ready_group], 0)
@@ -291,6 +291,6 @@ inline fn each_bit(mask: u64, visit: fn(Int)) {
   var rest = mask
   while rest != 0 {
     visit(rest.trailing_zeros())
-    rest &= rest - 1
+    rest = masks.clear_first_set_bit(rest)
   }
 }

@@ -27,7 +27,7 @@ test "the pool and its table fit in a megabyte" {
 
 test "a new pool has a blank square of each level" {
   pool = Pool.new(blank_count)
-  expect pool.used() == blank_count and pool.cells(blank(leaf.level)) == 0
+  expect pool.used() == blank_count and pool.word(blank(leaf.level)) == 0
   for level in 3..=root_level { expect pool.children(blank(level)) == [blank(level - 1); 4] }
 }
 
@@ -50,7 +50,7 @@ test "squares in the same bucket are told apart" {
   var pool = Pool.new(100)
   leaves = colliding_leaves(3)
   ids = leaves.map(cells => pool.new_leaf(cells))
-  expect ids.map(id => pool.cells(id)) == leaves
+  expect ids.map(id => pool.word(id)) == leaves
   expect leaves.map(cells => pool.new_leaf(cells)) == ids
 }
 
@@ -58,7 +58,7 @@ test "a full pool refuses a new square, and still finds the old ones" {
   var pool = Pool.new(max_capacity)
   for n in 1..=max_capacity - blank_count { _ = pool.new_leaf(u64(n)) }
   expect pool.leaf(u64.max_value()) is none
-  for n in 1..=max_capacity - blank_count { expect pool.cells(pool.new_leaf(u64(n))) == u64(n) }
+  for n in 1..=max_capacity - blank_count { expect pool.word(pool.new_leaf(u64(n))) == u64(n) }
   expect pool.used() == max_capacity
 }
 
@@ -145,9 +145,9 @@ test "replacing a child gives the same node as building the branch whole" {
   var pool = Pool.new(100), children = [blank(2); 4]
   quadrant = each(0..4)
   children[quadrant] = pool.new_leaf(7)
-  replaced = pool.branch(with_child(pool.cells(blank(3)), quadrant, children[quadrant]))
+  replaced = pool.branch(with_child(pool.word(blank(3)), quadrant, children[quadrant]))
   expect pool.branch(pack(children)) == replaced
-  expect pool.branch(with_child(pool.cells(blank(3)), quadrant, children[quadrant])) == replaced
+  expect pool.branch(with_child(pool.word(blank(3)), quadrant, children[quadrant])) == replaced
   expect pool.used() == blank_count + 2
 }
 

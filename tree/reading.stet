@@ -12,7 +12,7 @@ const max_width_for_panes = 128
 
 pub fn color_at(nodes: Pool, root: NodeId, x: Coordinate, y: Coordinate) -> Color {
   node = subtree.at(nodes, root, x, y, leaf.level).node
-  leaf.color_at(nodes.cells(node), x % leaf.side, y % leaf.side)
+  leaf.color_at(nodes.word(node), x % leaf.side, y % leaf.side)
 }
 
 pub fn view(nodes: Pool, root: NodeId, area: Area) -> Image {

@@ -20,7 +20,7 @@ pub inline fn around(
   (x, y): (Coordinate, Coordinate) = (area.left >> level << level, area.top >> level << level)
   var path = [u64(0); root_level + 1], before = root
   for above in reverse level + 1..=root_level {
-    path[above] = nodes.cells(before)
+    path[above] = nodes.word(before)
     before = pool.child_in(path[above], quadrant_of(above, x, y))
   }
 
@@ -42,7 +42,7 @@ pub inline fn children(
   quadrants: u32,
   draw: fn(edit Pool, NodeId, Square) -> NodeId?,
 ) -> NodeId? {
-  old_word = nodes.cells(before)
+  old_word = nodes.word(before)
   var word = old_word, touched = quadrants
   while touched != 0 {
     quadrant: Quadrant = touched.trailing_zeros()
@@ -58,9 +58,9 @@ pub inline fn children(
 // Paints the cells of a block that are in a mask.
 pub inline fn paint_block(edit nodes: Pool, before: NodeId, cells: Block, mask: Block) -> NodeId? {
   (new_leaves, masks) = (block.leaves_of(cells), block.leaves_of(mask))
-  old_word = nodes.cells(before)
+  old_word = nodes.word(before)
   var old_leaves = [u64(0); 4], leaves = [u64(0); 4], changed: u32 = 0
-  for q in 0..4 { old_leaves[q] = nodes.cells(pool.child_in(old_word, q)) }
+  for q in 0..4 { old_leaves[q] = nodes.word(pool.child_in(old_word, q)) }
   for q in 0..4 {
     leaves[q] = old_leaves[q] ^ ((old_leaves[q] ^ new_leaves[q]) & masks[q])
   }
@@ -71,6 +71,7 @@ pub inline fn paint_block(edit nodes: Pool, before: NodeId, cells: Block, mask: 
 
   if changed == 0 { return before }
 
+  // The four lookups' reads of memory overlap, even if a branch between them is mispredicted.
   for q in 0..4 { nodes.prefetch(leaves[q]) }
   var word = old_word
   while changed != 0 {

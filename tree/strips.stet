@@ -54,7 +54,7 @@ simd fn find_pieces(nodes: Pool, tree: Subtree, area: Area, y: Coordinate, edit 
   for edit column in columns {
     quarters = nodes.children(column.square)
     for half in 0..2 {
-      (left, right) = (nodes.cells(quarters[2 * half]), nodes.cells(quarters[2 * half + 1]))
+      (left, right) = (nodes.word(quarters[2 * half]), nodes.word(quarters[2 * half + 1]))
       column.pieces[2 * half] = (left & 0xffff_ffff) | (right <<% 32)
       column.pieces[2 * half + 1] = (left >> 32) | (right & 0xffff_ffff_0000_0000)
     }
@@ -80,15 +80,15 @@ simd fn unpack_strip(
 
     columns[i].in_buffer = piece
     blocks = [
-      nodes.cells(u16.wrap(piece)),
-      nodes.cells(u16.wrap(piece >> 16)),
-      nodes.cells(u16.wrap(piece >> 32)),
-      nodes.cells(u16.wrap(piece >> 48)),
+      nodes.word(u16.wrap(piece)),
+      nodes.word(u16.wrap(piece >> 16)),
+      nodes.word(u16.wrap(piece >> 32)),
+      nodes.word(u16.wrap(piece >> 48)),
     ]
     for half in 0..2 {
       var leaves = [Leaf(0); 8]
       for k in 0..8 {
-        leaves[k] = nodes.cells(pool.child_in(blocks[k / 2], 2 * half + k % 2))
+        leaves[k] = nodes.word(pool.child_in(blocks[k / 2], 2 * half + k % 2))
       }
 
       leaf.unpack(leaves, edit buffer, leaf.side * half * stride + square_side * i, stride)

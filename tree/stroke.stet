@@ -49,12 +49,12 @@ pub inline fn Stroke.show_on(self, edit viewport: Image, area: Area) {
 // garbage behind, but a single dot makes only nodes that the new tree has.
 pub simd fn paint(edit nodes: Pool, root: NodeId, dots: [Dot]) -> NodeId? {
   // The squares that the brush is in, by level: each one's old node, and its word so far.
-  var before = [root; root_level + 1], words = [nodes.cells(root); root_level + 1]
+  var before = [root; root_level + 1], words = [nodes.word(root); root_level + 1]
   var top: Level = root_level
   for i, Dot { x, y, color } in dots {
     for level in reverse leaf.level..top {
       before[level] = pool.child_in(words[level + 1], quadrant_of(level + 1, x, y))
-      words[level] = nodes.cells(before[level])
+      words[level] = nodes.word(before[level])
     }
 
     words[leaf.level] = leaf.with_color(words[leaf.level], x % leaf.side, y % leaf.side, color)
@@ -67,7 +67,7 @@ pub simd fn paint(edit nodes: Pool, root: NodeId, dots: [Dot]) -> NodeId? {
     }
 
     for level in leaf.level..top {
-      if words[level] == nodes.cells(before[level]) { continue }
+      if words[level] == nodes.word(before[level]) { continue }
 
       node = try if level == leaf.level {
         nodes.leaf(words[level])

@@ -1,0 +1,68 @@
+// Covers an area with one color.
+import ./block
+import ./borders { Borders }
+import ./geometry { Area, Square }
+import ./leaf { Color }
+import ./pool { Level, NodeId, Pool, no_node, root_level }
+import ./rebuilding
+
+// Returns the new root, or none if the pool runs out.
+pub simd fn fill(edit nodes: Pool, root: NodeId, area: Area, color: Color) -> NodeId? {
+  var filling = Filling { area, color, borders: Borders.new(area, 1, 1) }
+  rebuilding.around(edit nodes, root, area, (edit into, before, square) => {
+    filling.draw(edit into, before, square)
+  })
+}
+
+type Filling {
+  area: Area,
+  color: Color,
+
+  // The square of each level that has only this color, once it has been built.
+  solids: [NodeId; root_level + 1] = [no_node; root_level + 1],
+  borders: Borders,
+}
+
+simd fn Filling.draw(edit self, edit nodes: Pool, before: NodeId, square: Square) -> NodeId? {
+  key = @borders.key_of(@area, before, square)
+  if @borders.recall(key) is some(known) { return known }
+
+  touched = @area.quadrants_in(square)
+
+  // allow(may-not-terminate): each call is for a square one level down.
+  node = try rebuilding.children(edit nodes, before, square, touched, (edit into, id, child) => {
+    @draw_child(edit into, id, child)
+  })
+
+  @borders.remember(key, node)
+  node
+}
+
+inline fn Filling.draw_child(
+  edit self,
+  edit nodes: Pool,
+  before: NodeId,
+  square: Square,
+) -> NodeId? {
+  if @area.covers(square) {
+    known = @solids[square.level]
+    if known != no_node { known } else { @build_solid(edit nodes, square.level) }
+  } else if square.level > block.level {
+    @draw(edit nodes, before, square)
+  } else {
+    mask = block.covered_by(@area, square)
+    rebuilding.paint_block(edit nodes, before, block.solid(@color), mask)
+  }
+}
+
+// Solid squares are only built as they're needed, since the finished tree may have none.
+simd fn Filling.build_solid(edit self, edit nodes: Pool, level: Level) -> NodeId? {
+  if @solids[leaf.level] == no_node { @solids[leaf.level] = try nodes.leaf(leaf.solid(@color)) }
+  for above in leaf.level + 1..=level {
+    if @solids[above] == no_node {
+      @solids[above] = try nodes.branch(pool.pack([@solids[above - 1]; 4]))
+    }
+  }
+
+  @solids[level]
+}
