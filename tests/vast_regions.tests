@@ -1,5 +1,5 @@
-// Compares overlapping tilings of any size with a plain list of them, in which a cell's color comes
-// from the last one that covers it.
+// Compares overlapping tilings and fills of any size with a plain list of them, in which a cell's
+// color comes from the last one that covers it.
 import canvas { Canvas, Color, Image, Region, side }
 import random { Rng }
 
@@ -29,12 +29,18 @@ fn random_probe(edit rng: Rng, start: Int, size: Int) -> Int {
   (middle - 4).clamp(0, side - 8)
 }
 
-test "vast tilings agree with a plain list of layers" (seed: u32) {
-  set_time_limit(120s)
+fn compare_with_layers(seed: u32, fill_chance: F64) {
   var rng = random.new(seed), art = Canvas.new(), layers = List<Layer>()
   for _ in 0..6 {
     ((x, width), (y, height)) = (random_span(edit rng), random_span(edit rng))
     region = Region { x, y, width, height }
+    if rng.chance(fill_chance) {
+      color = u8(rng.below(16))
+      art.fill(region, color)
+      layers.push(Layer { region, pattern: Image.filled(1, 1, color) })
+      continue
+    }
+
     pattern = Image.filled_by(1 + rng.below(8), 1 + rng.below(8), (_, _) => u8(rng.below(16)))
     art.tile(region, pattern)
     layers.push(Layer { region, pattern })
@@ -49,4 +55,14 @@ test "vast tilings agree with a plain list of layers" (seed: u32) {
       expect art.color_at(x, y) == expected.cells[0]
     }
   }
+}
+
+test "vast tilings agree with a plain list of layers" (seed: u32) {
+  set_time_limit(120s)
+  compare_with_layers(seed, fill_chance: 0.0)
+}
+
+test "so do vast fills among them" (seed: u32) {
+  set_time_limit(120s)
+  compare_with_layers(seed, fill_chance: 0.6)
 }
