@@ -17,14 +17,14 @@ const vacant: u8 = 0
 
 // A bucket fills one cache line. It starts with its tags, and ends with its ids. Between them is
 // a count of the entries that had to go past it, since a search can stop where none has.
-type Line = [u8; 64]
+pub type Line = [u8; 64]
 const passed_at = bucket_size
 const ids_at = 64 - 2 * bucket_size
 const all_slots: u32 = (1 << bucket_size) - 1
 
-pub type Lookup { lines: [Line; bucket_count] = [[0; 64]; bucket_count] }
-
-pub inline fn Lookup.new() -> Lookup { Lookup {} }
+// This is `data` so that the pool can zero it in place. A value that came from a function would be
+// copied from 324,000 zeros in the program's file.
+pub data Lookup { lines: [Line; bucket_count] = [[0; 64]; bucket_count] }
 
 pub type Key { home: Bucket, tag: u8 }
 

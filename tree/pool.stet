@@ -53,7 +53,7 @@ pub type Pool {
   references: [u16; slot_count] = [0; slot_count],
 
   // A large Box starts on a cache line, and so do the table's buckets while this comes next.
-  table: Lookup = Lookup.new(),
+  table: Lookup = Lookup {},
 
   // A bit for each free slot, apart from those in `ready`, and how many there are.
   free: [u64; group_count] = [0; group_count],
