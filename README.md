@@ -52,28 +52,33 @@ Each different square takes a node, from the 4 by 4 leaves up to the whole canva
 
 An edit needs room for its new squares beside the old ones, so in a full pool even erasing can fail. `clear`, `restore` and `release` need no room.
 
-Images and the list of snapshots are outside the megabyte. So are the tables that `tile` and `fill` keep while they run, which grow with the pattern's area and with the variety of squares along the region's sides. A 1001 by 1001 pattern over the whole canvas takes about 20 MB.
+Images and the list of snapshots are outside the megabyte. So is the working memory of a call: `view` keeps 8 rows of its viewport, and `tile` and `fill` keep tables that grow with the pattern's area and with the variety of squares along the region's sides. A 1001 by 1001 pattern over the whole canvas takes about 20 MB.
 
 ## Speed
-test/full_size.stet measured these on one core of a Xeon server.
+These were measured on one core of a Xeon server with AVX-512. The first comes from test/editor_session.stet, and the rest from test/full_size.stet.
 
 | Load | Time |
 |-|-|
-| 300,000 cells painted, whether the pool is roomy, nearly full or refusing them | 0.2 to 0.3 s |
-| 300,000 stamps of 16 by 16, each with a snapshot | 0.9 s |
-| 300,000 fills of up to 32 by 32 | 1.5 s |
-| A 1001 by 1001 pattern tiled over the whole canvas | 0.5 s |
-| A 1920 by 1080 viewport | 2 ms |
+| A session in an editor: 300,000 mixed edits with undo, 130,000 viewports of 64 by 64 and 600 of 1920 by 1080 | 0.8 s |
+| 300,000 cells painted at random, whether the pool is roomy, nearly full or refusing them | 0.2 to 0.4 s |
+| 300,000 stamps of 16 by 16, each with a snapshot | 0.35 s |
+| 300,000 fills of up to 32 by 32 | 0.55 s |
+| A 1001 by 1001 pattern tiled over the whole canvas | 0.7 s |
+| A 1920 by 1080 viewport | 0.2 ms |
+
+Cells that are painted near each other, with no snapshot or other edit between them, are several times quicker than scattered ones. Up to 64 wait beside the tree, while the pool is sure to have room for them, and go in together. Every read includes them.
+
+To time the session, run `stet build test/editor_session.stet -o tmp/session && tmp/session 5`.
 
 ## What's proved, and what's tested
 Proved:
-- Setting a cell in a 4 by 4 leaf gives it that color, and leaves the leaf's other cells alone.
+- Setting a cell in a 4 by 4 leaf, as `paint` does, gives it that color and leaves the leaf's other cells alone. The other edits set 8 by 8 cells at once, which is only tested.
 - A region passes the range check exactly when it lies on the canvas.
-- An edit that fails leaves the picture and every snapshot with the root node that they had. That the nodes under those roots stay the same is only tested.
+- An edit that fails leaves every snapshot with the root node that it had. It leaves the picture's root too, if no painted cells were waiting to go into the tree. That the picture stays the same when some were, and that the nodes under those roots do, is only tested.
 - `paint` and `stamp` never allocate memory, even when they sweep.
 
 Only tested:
-- Every cell reads back as last painted, no square is stored twice, a sweep takes nothing that's needed, a failed edit changes no cell, and an edit fails only if it can't fit. tests/small_pool.tests compares a pool that keeps filling up with plain grids, whose distinct squares it counts. tests/vast_regions.tests compares samples of huge tilings with a plain list of layers.
+- Every cell reads back as last painted, no square is stored twice, a sweep takes nothing that's needed, a failed edit changes no cell, and an edit fails only if it can't fit. tests/small_pool.tests compares a pool that keeps filling up with plain grids, whose distinct squares it counts. tests/vast_regions.tests compares samples of huge tilings and fills with a plain list of layers, and tests/viewports.tests compares viewports of all shapes with a plain picture. test/editor_session.stet checks that a whole session gives the answers that it did before the package was tuned.
 - The pool's size, and the speed.
 
 An `Image`'s own coordinates are checked at run time, and one that's out of range panics.

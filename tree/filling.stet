@@ -28,8 +28,6 @@ simd fn Filling.draw(edit self, edit nodes: Pool, before: NodeId, square: Square
   if @borders.recall(key) is some(known) { return known }
 
   touched = @area.quadrants_in(square)
-
-  // allow(may-not-terminate): each call is for a square one level down.
   node = try rebuilding.children(edit nodes, before, square, touched, (edit into, id, child) => {
     @draw_child(edit into, id, child)
   })
@@ -48,6 +46,7 @@ inline fn Filling.draw_child(
     known = @solids[square.level]
     if known != no_node { known } else { @build_solid(edit nodes, square.level) }
   } else if square.level > block.level {
+    // allow(may-not-terminate): each call is for a square one level down.
     @draw(edit nodes, before, square)
   } else {
     mask = block.covered_by(@area, square)

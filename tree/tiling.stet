@@ -87,8 +87,6 @@ simd fn Tiling.draw(edit self, edit nodes: Pool, before: NodeId, square: Square)
   if @borders.recall(key) is some(known) { return known }
 
   touched = @area.quadrants_in(square)
-
-  // allow(may-not-terminate): each call is for a square one level down.
   node = try rebuilding.children(edit nodes, before, square, touched, (edit into, id, child) => {
     @draw_child(edit into, id, child)
   })
@@ -107,6 +105,7 @@ inline fn Tiling.draw_child(
   if place is some(at) and @inside[at] != no_node { return @inside[at] }
 
   node = try if square.level > block.level {
+    // allow(may-not-terminate): each call is for a square one level down.
     @draw(edit nodes, before, square)
   } else {
     (x, y) = (phase(square.x - @area.left, @width), phase(square.y - @area.top, @height))
