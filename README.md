@@ -68,7 +68,7 @@ These were measured on one core of a Xeon server with AVX-512. The first comes f
 
 Cells that are painted near each other, with no snapshot or other edit between them, are several times quicker than scattered ones. Up to 64 wait beside the tree, while the pool is sure to have room for them, and go in together. Every read includes them.
 
-To time the session, run `stet build test/editor_session.stet -o tmp/session && tmp/session 5`.
+To time the session, run `stet build test/editor_session.stet -o tmp/session && tmp/session 5`. Time only what `stet build` or a release makes. `stet run` and `--dev` use no vectors, and take up to 20 times as long as this.
 
 ## What's proved, and what's tested
 Proved:
