@@ -280,3 +280,36 @@ test "one picture can have more snapshots than a u16 counts" {
   art.release(taken[0])
   expect art.count_live_nodes() == pool.blank_count
 }
+
+type Refusal = paint | stamp | tile | fill | empty_pattern | too_large | restore | release
+
+test "a call that's refused keeps the cells that are waiting, and the snapshots" {
+  var art = Canvas.with_capacity(2000), expected = Image.filled(8, 8, 1)
+  visible = region(0, 0, 8, 8)
+  art.fill(visible, 1)
+  (kept, released) = (art.snapshot(), art.snapshot())
+  art.release(released)
+  waiting = each(1, 64)
+  for n in 0..waiting {
+    art.paint(n % 8, n / 8, 2)
+    expected.paint(n % 8, n / 8, 2)
+  }
+
+  expect art.pending.dots().size == waiting
+  outside = region(1, 0, side, 1)
+  match each(Refusal.all) {
+    :paint => expect art.paint(side, 0, 3) fails :off_canvas
+    :stamp => expect art.stamp(last, 0, Image.parse("33")) fails :off_canvas
+    :tile => expect art.tile(outside, Image.parse("3")) fails :off_canvas
+    :fill => expect art.fill(outside, 3) fails :off_canvas
+    :empty_pattern => expect art.tile(visible, Image.parse("")) fails :empty_pattern
+    :too_large => expect art.stamp(0, 0, noise(200, 200, 1)) fails :pool_full
+    :restore => expect art.restore(released) fails :unknown_snapshot
+    :release => expect art.release(released) fails :unknown_snapshot
+  }
+
+  expect art.view(visible) == expected
+  _ = art.count_live_nodes()
+  expect art.view(visible) == expected
+  expect art.view_snapshot(kept, visible) == Image.filled(8, 8, 1)
+}
