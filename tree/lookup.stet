@@ -6,7 +6,7 @@
 import masks
 
 // With every node in use, a bucket has 13 entries on average.
-const bucket_count = 5070
+pub const bucket_count = 5070
 const bucket_size = 20
 
 type Bucket = Int where 0 <= it < bucket_count
