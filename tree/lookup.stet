@@ -5,11 +5,14 @@
 // entry whose bucket is full goes in the next one that has room.
 import masks
 
+part proofs/lookup
+
 // With every node in use, a bucket has 13 entries on average.
 pub const bucket_count = 5070
 const bucket_size = 20
 
 type Bucket = Int where 0 <= it < bucket_count
+type Slot = Int where 0 <= it < bucket_size
 
 // A leaf's cells can have the same bits as a branch's children, so they're told apart by their
 // tags. A leaf's is even, and a branch's is odd.
@@ -24,11 +27,21 @@ const all_slots: u32 = (1 << bucket_size) - 1
 
 // This is `data` so that the pool can zero it in place. A value that came from a function would be
 // copied from 324,000 zeros in the program's file.
-pub data Lookup { lines: [Line; bucket_count] = [[0; 64]; bucket_count] }
+pub data Lookup {
+  lines: [Line; bucket_count] = [[0; 64]; bucket_count],
+  entries: ProofOnly<[Entry; id_count]> = proof_only([Entry {}; id_count]),
+}
 
-pub type Key { home: Bucket, tag: u8 }
+const id_count = 1 << 16
+
+// Where an id is kept, and under which key. The tag is `vacant` if it isn't in the table.
+pub data Entry { key: Key = Key { home: 0, tag: vacant }, bucket: Bucket = 0, slot: Slot = 0 }
+
+pub data Key { home: Bucket, tag: u8 }
 
 pub inline fn key_of(word: u64, is_leaf: Bool) -> Key {
+  claim result.home == home_of(word), result.tag != vacant, (result.tag & 1 == 0) == is_leaf
+
   byte = u8.wrap(hash_of(word) >> 43)
   Key { home: home_of(word), tag: if is_leaf { max(byte & 0xfe, 2) } else { byte | 1 } }
 }
@@ -42,26 +55,97 @@ inline fn next_after(bucket: Bucket) -> Bucket {
   if bucket == bucket_count - 1 { 0 } else { bucket + 1 }
 }
 
-inline fn Lookup.tagged(self, bucket: Bucket, tag: u8) -> u32 {
-  masks.bitmask_x32(k => @lines[bucket][k] == tag) & all_slots
+// Returns a bit for each slot that has a tag.
+inline fn tagged(line: Line, tag: u8) -> u32 {
+  claim every k in 0..32 {
+    has_bit32(result, k) == (k < bucket_size and tag_in(line, k) == tag)
+  }
+
+  masks.bitmask_x32(k => line[k] == tag) & all_slots
 }
 
-inline fn Lookup.passed(self, bucket: Bucket) -> u16 { @lines[bucket].load_le16(passed_at) }
+// Returns a bit for each slot that has an id.
+inline fn holding(line: Line, id: u16) -> u32 {
+  claim every k in 0..32 {
+    has_bit32(result, k) == (k < bucket_size and id_in(line, k) == id)
+  }
+
+  var halves = [u16(0); 32]
+  for k in 0..32 { halves[k] = line.load_le16(2 * k) }
+  masks.bitmask_x32(k => halves[k] == id) >> (ids_at / 2)
+}
+
+inline fn read_id(line: Line, slot: Slot) -> u16 {
+  claim result == id_in(line, slot)
+
+  line.load_le16(ids_at + 2 * slot)
+}
+
+inline fn read_passed(line: Line) -> u16 {
+  claim result == passed_in(line)
+
+  line.load_le16(passed_at)
+}
+
+// Returns the tag that the slot had.
+inline fn write_slot(edit line: Line, slot: Slot, tag: u8, id: u16) -> u8 {
+  claim result == tag_in(old line, slot), passed_in(line) == passed_in(old line)
+  claim every k: Slot {
+    tag_in(line, k) == if k == slot { tag } else { tag_in(old line, k) }
+  }
+
+  claim every k: Slot {
+    id_in(line, k) == if k == slot { id } else { id_in(old line, k) }
+  }
+
+  line.store_le16(ids_at + 2 * slot, id)
+  replace(edit line[slot], tag)
+}
+
+inline fn write_passed(edit line: Line, count: u16) {
+  claim passed_in(line) == count, has_same_slots(line, old line)
+
+  line.store_le16(passed_at, count)
+}
 
 pub inline fn Lookup.prefetch(self, word: u64) { @lines[home_of(word)].prefetch(0) }
 
 // Returns the first id under a key that `is_match` accepts.
 pub inline fn Lookup.find(self, key: Key, is_match: fn(u16) -> Bool) -> u16? {
+  proved require @is_valid(), key.tag != vacant
+  claim if result is some(id) { @entries[id].key.tag == key.tag and is_match(id) }
+  claim if result is none {
+    every id: u16 { @entries[id].key != key or not is_match(id) }
+  }
+
   var bucket = key.home
-  for _ in 0..bucket_count {
-    var candidates = @tagged(bucket, key.tag)
+  for steps in 0..bucket_count {
+    invariant steps == bucket_count or distance(key.home, bucket) == steps
+    invariant every id: u16 {
+      if @entries[id].key == key and is_match(id) {
+        distance(key.home, @entries[id].bucket) >= steps
+      }
+    }
+
+    var candidates = tagged(@lines[bucket], key.tag)
     while candidates != 0 {
-      id = @lines[bucket].load_le16(ids_at + 2 * candidates.trailing_zeros())
+      invariant every k in 0..32 {
+        if has_bit32(candidates, k) { k < bucket_size and tag_in(@lines[bucket], k) == key.tag }
+      }
+
+      invariant every id: u16 {
+        if @entries[id].key == key and is_match(id) and @entries[id].bucket == bucket {
+          has_bit32(candidates, @entries[id].slot)
+        }
+      }
+
+      id = read_id(@lines[bucket], candidates.trailing_zeros())
       if is_match(id) { return id }
       candidates &= candidates - 1
     }
 
-    if @passed(bucket) == 0 { break }
+    proof none_passes(@entries, bucket)
+    if read_passed(@lines[bucket]) == 0 { break }
     bucket = next_after(bucket)
   }
 
@@ -70,33 +154,49 @@ pub inline fn Lookup.find(self, key: Key, is_match: fn(u16) -> Bool) -> u16? {
 
 // The table has more slots than the pool has ids, so there's always a vacancy. No id is 0.
 pub inline fn Lookup.insert(edit self, key: Key, id: u16) {
+  proved require @is_valid(), key.tag != vacant, id != 0, not @has_id(id)
+  claim @is_valid(), @entries[id].key == key
+  claim every other: u16 { other == id or @entries[other] == (old @entries)[other] }
+
+  spec open = @open_bucket()
   var bucket = key.home
   loop {
-    vacancies = @tagged(bucket, vacant)
+    invariant distance(key.home, bucket) <= distance(key.home, open)
+    invariant has_counted(@lines, old @lines, key.home, bucket, 1)
+
+    vacancies = tagged(@lines[bucket], vacant)
     if vacancies != 0 {
-      @lines[bucket][vacancies.trailing_zeros()] = key.tag
-      @lines[bucket].store_le16(ids_at + 2 * vacancies.trailing_zeros(), id)
+      slot: Slot = vacancies.trailing_zeros()
+      _ = write_slot(edit @lines[bucket], slot, key.tag, id)
+      @entries = proof_only(with_entry(@entries, id, Entry { key, bucket, slot }))
       return
     }
 
-    @lines[bucket].store_le16(passed_at, @passed(bucket) + 1)
+    write_passed(edit @lines[bucket], read_passed(@lines[bucket]) + 1)
     bucket = next_after(bucket)
   }
 }
 
 // Removes a node that's in the table, and returns whether it was a branch.
 pub inline fn Lookup.remove(edit self, word: u64, id: u16) -> Bool {
+  proved require @is_valid(), @has_id(id), @entries[id].key.home == home_of(word)
+  claim @is_valid(), not @has_id(id), result == ((old @entries)[id].key.tag & 1 == 1)
+  claim every other: u16 { other == id or @entries[other] == (old @entries)[other] }
+
+  spec entry = @entries[id]
   var bucket = home_of(word)
   loop {
-    var halves = [u16(0); 32]
-    for k in 0..32 { halves[k] = @lines[bucket].load_le16(2 * k) }
-    found = masks.bitmask_x32(k => halves[k] == id) >> (ids_at / 2)
+    invariant distance(entry.key.home, bucket) <= distance(entry.key.home, entry.bucket)
+    invariant has_counted(@lines, old @lines, entry.key.home, bucket, -1)
+
+    found = holding(@lines[bucket], id)
     if found != 0 {
-      @lines[bucket].store_le16(ids_at + 2 * found.trailing_zeros(), 0)
-      return replace(edit @lines[bucket][found.trailing_zeros()], vacant) & 1 == 1
+      prove bucket == entry.bucket and found.trailing_zeros() == entry.slot
+      @entries = proof_only(with_entry(@entries, id, Entry {}))
+      return write_slot(edit @lines[bucket], found.trailing_zeros(), vacant, 0) & 1 == 1
     }
 
-    @lines[bucket].store_le16(passed_at, @passed(bucket) - 1)
+    write_passed(edit @lines[bucket], read_passed(@lines[bucket]) - 1)
     bucket = next_after(bucket)
   }
 }

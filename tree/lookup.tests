@@ -28,7 +28,7 @@ test "entries that overflow a bucket are found, whichever others are removed" {
     for i, word in words { expect table.has(word, u16(i + 1)) != is_removed[i] }
   }
 
-  expect table.value == Lookup {}
+  expect table.lines == Lookup {}.lines
 }
 
 test "a leaf and a branch never have the same tag, and neither looks vacant" (word: u64) {
