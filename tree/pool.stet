@@ -12,6 +12,8 @@ import masks
 import ./leaf { Leaf }
 import ./lookup { Lookup }
 
+part proofs/pool, sweeping
+
 pub type NodeId = u16
 
 // A square at level n has 2^n cells on a side, and its children are at level n - 1.
@@ -33,12 +35,13 @@ const group_count = slot_count / 64
 type Group = Int where 0 <= it < group_count
 type GroupSet = [u64; group_count / 64]
 
-// A sweep frees this many nodes at a time, so that their reads of memory overlap.
-const batch_size = 64
+type Words = [u64; slot_count]
+type Counts = [u16; slot_count]
+type SlotSet = [u64; group_count]
 
-// The sweep starts on fewer than two batches of nodes. Each of the 18 generations below those has
-// no more than one batch's children waiting, since the youngest are freed first.
-const max_waiting = 2 * batch_size + 18 * 4 * batch_size
+// Each node's level, or `unused` for a slot that has no node.
+type Levels = [Int; slot_count]
+pub const unused = 0
 
 // A blank square of each level is always in the pool.
 pub const blank_count = root_level - leaf.level + 1
@@ -46,17 +49,17 @@ pub const max_capacity = slot_count - 1
 pub type Capacity = Int where blank_count <= it <= max_capacity
 
 pub type Pool {
-  words: [u64; slot_count] = [0; slot_count],
+  words: Words = [0; slot_count],
 
   // How many nodes have this one as a child, or for a root, how many holds it has. A parent counts
   // once even if it has the same child several times, which is why a u16 is enough.
-  references: [u16; slot_count] = [0; slot_count],
+  references: Counts = [0; slot_count],
 
   // A large Box starts on a cache line, and so do the table's buckets while this comes next.
   table: Lookup = Lookup {},
 
   // A bit for each free slot, apart from those in `ready`, and how many there are.
-  free: [u64; group_count] = [0; group_count],
+  free: SlotSet = [0; group_count],
   free_count: Int = 0,
 
   // A bit for each word of `free` that isn't 0.
@@ -73,30 +76,67 @@ pub type Pool {
   // A sweep's stack of nodes to free.
   waiting: [NodeId; max_waiting] = [no_node; max_waiting],
   capacity: Capacity = max_capacity,
+  levels: ProofOnly<Levels> = proof_only([unused; slot_count]),
 }
 
 pub fn Pool.new(capacity: Capacity) -> Box<Pool> {
+  claim result.is_valid()
+
   var pool = Box.of(Pool {})
-  pool.set_up(capacity)
+  pool.free_slots(capacity)
+  pool.add_blanks()
   pool
 }
 
-fn Pool.set_up(edit self, capacity: Capacity) {
-  for group in 0..=capacity / 64 {
-    @free[group] = u64.max_value() >> max(64 * group + 63 - capacity, 0)
+fn Pool.free_slots(edit self, capacity: Capacity) {
+  proved require @is_zeroed()
+  claim @is_valid(), every id: NodeId { @level_of(id) == unused }
+
+  for group in 0..capacity / 64 + 1 {
+    invariant every id: NodeId { has_slot(@free, id) == (id / 64 < group and id <= capacity) }
+
+    @free[group] = bits_up_to(capacity - 64 * group)
   }
 
+  proof lookup.starts_valid(@table)
   @free[0] &= ~1
-  (@capacity, @free_count) = (capacity, capacity)
-  @find_groups_with_room()
+  (@capacity, @free_count) = (capacity, @free.sum(word => word.count_ones()))
+  @groups_with_room = groups_in(@free)
 
   // Slots that aren't to be used have a reference, so that a sweep doesn't take them for garbage.
   @references[no_node] = 1
-  for id in capacity + 1..(capacity + 1).round_up(64) { @references[id] = 1 }
+  for id in capacity + 1..slot_count {
+    invariant every other: NodeId {
+      @references[other] == Int(other == no_node or capacity < other < id)
+    }
+
+    @references[id] = 1
+  }
+
+  prove every id: NodeId { parent_count(@words, @levels, id) == 0 } by {
+    has_no_parent(@words, @levels, id)
+  }
+}
+
+inline fn bits_up_to(last: Size) -> u64 {
+  claim every k in 0..64 { has_bit(result, k) == (k <= last) } by bits
+
+  u64.max_value() >> max(63 - last, 0)
+}
+
+fn Pool.add_blanks(edit self) {
+  proved require @is_valid()
+  claim @is_valid()
 
   // The slots are handed out in order, which gives the ids that `blank` expects.
-  _ = @leaf(0)
-  for level in leaf.level + 1..=root_level { _ = @branch(pack([blank(level - 1); 4])) }
+  for level in leaf.level..root_level + 1 {
+    invariant @is_valid()
+    invariant level == leaf.level or @level_of(blank(level - 1)) == level - 1
+
+    node = if level == leaf.level { @leaf(0) } else { @branch(pack([blank(level - 1); 4])) }
+    if node != blank(level) { panic("a new pool hands out its slots in order") }
+  }
+
   @hold(blank(root_level))
 }
 
@@ -121,15 +161,23 @@ pub inline fn child_in(word: u64, quadrant: Quadrant) -> NodeId {
 }
 
 pub inline fn with_child(word: u64, quadrant: Quadrant, child: NodeId) -> u64 {
+  claim every q in 0..4 {
+    child_in(result, q) == if q == quadrant { child } else { child_in(word, q) }
+  } by bits
+
   (word & ~(u64(0xffff) << (16 * quadrant))) | (u64(child) << (16 * quadrant))
 }
 
 pub inline fn pack(children: Children) -> u64 {
+  claim every q in 0..4 { child_in(result, q) == children[q] }
+
   [a, b, c, d] = children
   u64(a) | (u64(b) << 16) | (u64(c) << 32) | (u64(d) << 48)
 }
 
 inline fn unpack(word: u64) -> Children {
+  claim every q in 0..4 { result[q] == child_in(word, q) }
+
   [u16.wrap(word), u16.wrap(word >> 16), u16.wrap(word >> 32), u16.wrap(word >> 48)]
 }
 
@@ -138,159 +186,205 @@ pub inline fn Pool.prefetch(self, word: u64) { @table.prefetch(word) }
 
 // Returns the node with these cells, or none if it's new and there's no room for it.
 pub inline fn Pool.leaf(edit self, cells: Leaf) -> NodeId? {
+  proved require @is_valid()
+  claim @is_valid(), @extends(old self), @room() >= (old self).room() - 1
+  claim if result is some(id) {
+    @level_of(id) == leaf.level and @word(id) == cells
+  } else {
+    (old self).room() == 0
+  }
+
   key = lookup.key_of(cells, is_leaf: true)
-  @table.find(key, id => @words[id] == cells) else @add(key, cells)
+  @find(key, cells, proof_only(leaf.level)) else @add(key, cells, proof_only(leaf.level))
 }
 
 // Returns the node with these packed children, or none if it's new and there's no room for it.
 pub inline fn Pool.branch(edit self, word: u64) -> NodeId? {
+  spec level = (old self).level_of(child_in(word, 0)) + 1
+
+  proved require @is_valid(), leaf.level < level <= root_level, @has_parts(word, level)
+  claim @is_valid(), @extends(old self), @room() >= (old self).room() - 1
+  claim if result is some(id) {
+    @level_of(id) == level and @word(id) == word
+  } else {
+    (old self).room() == 0
+  }
+
   key = lookup.key_of(word, is_leaf: false)
-  if @table.find(key, id => @words[id] == word) is some(existing) { return existing }
+  if @find(key, word, proof_only(level)) is some(existing) { return existing }
 
-  id = try @add(key, word)
-
-  // All four counts are read before any is written, so a child that's repeated counts once.
-  [a, b, c, d] = unpack(word)
-  counts = [Int(@references[a]), Int(@references[b]), Int(@references[c]), Int(@references[d])]
-  @references[a] = u16(counts[0] + 1)
-  @references[b] = u16(counts[1] + 1)
-  @references[c] = u16(counts[2] + 1)
-  @references[d] = u16(counts[3] + 1)
+  id = try @add(key, word, proof_only(level))
+  count_parent(edit @references, word)
   id
 }
 
-inline fn Pool.add(edit self, key: lookup.Key, word: u64) -> NodeId? {
-  if @ready == 0 and not @open_next_group() { return none }
+inline fn count_parent(edit references: Counts, word: u64) {
+  claim every id: NodeId {
+    references[id] == (old references)[id] + Int(has_child(word, id))
+  }
 
-  id = u16(64 * @ready_group + @ready.trailing_zeros())
-  @ready = masks.clear_first_set_bit(@ready)
+  // All four counts are read before any is written, so a child that's repeated counts once.
+  [a, b, c, d] = unpack(word)
+  counts = [Int(references[a]), Int(references[b]), Int(references[c]), Int(references[d])]
+  references[a] = u16(counts[0] + 1)
+  references[b] = u16(counts[1] + 1)
+  references[c] = u16(counts[2] + 1)
+  references[d] = u16(counts[3] + 1)
+}
+
+inline fn Pool.find(self, key: lookup.Key, word: u64, level: ProofOnly<Level>) -> NodeId? {
+  proved require @is_valid(), key == key_at(word, level), @has_parts(word, level)
+  claim if result is some(id) {
+    @levels[id] == level and @words[id] == word
+  } else {
+    @lacks(word, level)
+  }
+
+  @table.find(key, id => @words[id] == word)
+}
+
+// Stores a new node. It's left to the caller to count it as a parent.
+inline fn Pool.add(edit self, key: lookup.Key, word: u64, level: ProofOnly<Level>) -> NodeId? {
+  proved require @is_valid(),
+    key == key_at(word, level),
+    @has_parts(word, level),
+    @lacks(word, level)
+  claim @has_sound_nodes(), @knows_free_slots(), @room() >= (old self).room() - 1
+  claim @references == old @references, @capacity == old @capacity, @keeps_nodes_of(old self)
+  claim if result is some(id) {
+    (old @levels)[id] == unused
+      and @references[id] == 0
+      and @words[id] == word
+      and @levels == with_level(old @levels, id, level)
+  } else {
+    identical(self, old self) and @room() == 0
+  }
+
+  claim if result is not none {
+    every id: NodeId {
+      parent_count(@words, @levels, id)
+        == parent_count(old @words, old @levels, id)
+          + Int(level > leaf.level and has_child(word, id))
+    }
+  }
+
+  id = try @take_slot()
+  proof has_no_parent(@words, @levels, id)
   @words[id] = word
   @table.insert(key, id)
+  @levels = proof_only(with_level(@levels, id, level))
+  prove every child: NodeId {
+    parent_count(@words, @levels, child)
+      == parent_count(old @words, old @levels, child)
+        + Int(level > leaf.level and has_child(word, child))
+  } by {
+    one_parent_differs(old @words, old @levels, @words, @levels, id, child)
+  }
+
+  prove is_indexed(@table, @words, @levels)
+  prove is_closed(@words, @levels)
+  prove is_distinct(@words, @levels)
   id
+}
+
+inline fn Pool.take_slot(edit self) -> NodeId? {
+  proved require @has_sound_slots()
+  claim @has_sound_slots(), @has_contents_of(old self)
+  claim if result is some(id) {
+    (old self).is_free(id)
+      and @room() == (old self).room() - 1
+      and (every other: NodeId {
+        @is_free(other) == (other != id and (old self).is_free(other))
+      })
+  } else {
+    identical(self, old self) and @room() == 0
+  }
+
+  if @ready == 0 and not @open_next_group() { return none }
+
+  u16(64 * @ready_group + take_first_bit(edit @ready))
 }
 
 // Returns false if there are no free slots.
 simd fn Pool.open_next_group(edit self) -> Bool {
+  proved require @has_sound_slots(), @ready == 0
+  claim @has_sound_slots(), @has_contents_of(old self), @room() == (old self).room()
+  claim every id: NodeId { @is_free(id) == (old self).is_free(id) }
+  claim if result { @ready != 0 } else { identical(self, old self) and @room() == 0 }
+  claim never panics
+
   if @free_count == 0 { return false }
 
+  spec open = group_with_room(@free)
   var i = @ready_group / 64
-  while @groups_with_room[i] == 0 { i += 1 }
-  @ready_group = 64 * i + @groups_with_room[i].trailing_zeros()
-  @groups_with_room[i] = masks.clear_first_set_bit(@groups_with_room[i])
+  while @groups_with_room[i] == 0 {
+    invariant 0 <= i <= open / 64
+    invariant every group: Group { group / 64 >= i or @free[group] == 0 }
+
+    i += 1
+  }
+
+  @ready_group = 64 * i + take_first_bit(edit @groups_with_room[i])
   @ready = replace(edit @free[@ready_group], 0)
   @free_count -= @ready.count_ones()
-  @suspect(@ready_group)
+  suspect(edit @suspects, @ready_group)
   true
 }
 
-// Keeps a root, and all that it reaches, from being swept until it has been released.
-pub inline fn Pool.hold(edit self, root: NodeId) { @references[root] += 1 }
+// Clears a mask's lowest bit, and returns its position.
+inline fn take_first_bit(edit mask: u64) -> Int {
+  proved require mask != 0
+  claim 0 <= result < 64,
+    has_bit(old mask, result),
+    mask.count_ones() == (old mask).count_ones() - 1
+  claim every k in 0..64 { has_bit(old mask, k) == (k == result or has_bit(mask, k)) }
+  claim every k in 0..64 { k > result or not has_bit(mask, k) }
 
-pub inline fn Pool.holds_on(self, root: NodeId) -> Int { @references[root] }
+  first = mask.trailing_zeros()
+  mask = masks.clear_first_set_bit(mask)
+  first
+}
+
+// Keeps a root, and all that it reaches, from being swept until it has been released.
+pub inline fn Pool.hold(edit self, root: NodeId) {
+  proved require @is_valid(), @level_of(root) == root_level
+  claim @is_valid(), @keeps_nodes_of(old self), @room() == (old self).room()
+  claim every id: NodeId { @holds(id) == (old self).holds(id) + Int(id == root) }
+
+  @references[root] += 1
+}
+
+pub inline fn Pool.holds_on(self, root: NodeId) -> Int {
+  claim if @level_of(root) == root_level { result == @holds(root) }
+
+  @references[root]
+}
 
 pub inline fn Pool.release(edit self, root: NodeId) {
+  proved require @is_valid(), @holds(root) > 0
+  claim @is_valid(), @keeps_nodes_of(old self), @room() == (old self).room()
+  claim every id: NodeId { @holds(id) == (old self).holds(id) - Int(id == root) }
+
   @references[root] -= 1
-  @suspect(root / 64)
+  suspect(edit @suspects, root / 64)
 }
 
-inline fn Pool.suspect(edit self, group: Group) { @suspects[group / 64] |= u64(1) << (group % 64) }
-
-// Frees every node that no held root reaches. Any other id that the caller has is then invalid.
-pub simd fn Pool.sweep(edit self) {
-  @free[@ready_group] |= @ready
-  @free_count += @ready.count_ones()
-  (@ready, @ready_group) = (0, 0)
-
-  var count = 0
-  for i in 0..@suspects.size {
-    each_bit(replace(edit @suspects[i], 0), bit => {
-      group: Group = 64 * i + bit
-      unreferenced = masks.bitmask_x64(k => @references[64 * group + k] == 0)
-      each_bit(unreferenced & ~@free[group], k => {
-        @waiting[count] = u16(64 * group + k)
-        count += 1
-      })
-
-      if count >= batch_size { @free_waiting(replace(edit count, 0)) }
-    })
-  }
-
-  @free_waiting(count)
-  @find_groups_with_room()
+inline fn suspect(edit suspects: GroupSet, group: Group) {
+  suspects[group / 64] |= u64(1) << (group % 64)
 }
 
-simd fn Pool.find_groups_with_room(edit self) {
-  for i in 0..@groups_with_room.size {
-    @groups_with_room[i] = masks.bitmask_x64(k => @free[64 * i + k] != 0)
-  }
-}
+// Returns the groups that have any of these slots.
+simd fn groups_in(slots: SlotSet) -> GroupSet {
+  claim summarizes(result, slots)
 
-// Frees the first nodes in `waiting`, and any of their descendants that nothing else refers to.
-// Which nodes are branches and which children die can't be predicted, so each is written to a list
-// regardless, and the list only grows if it belongs there.
-simd fn Pool.free_waiting(edit self, first_count: Size) {
-  var count = first_count, branches = [no_node; batch_size], children = [no_node; 4 * batch_size]
-  while count > 0 {
-    size = min(count, batch_size)
-    count -= size
-    @free_count += size
-
-    batch = @waiting[count..count + size]
-    for id in batch {
-      @table.prefetch(@words[id])
-      @free[id / 64] |= u64(1) << (id % 64)
+  var groups: GroupSet = [0; group_count / 64]
+  for i in 0..groups.size {
+    invariant every group: Group {
+      group / 64 >= i or has_group(groups, group) == (slots[group] != 0)
     }
 
-    var branch_count = 0
-    for id in batch {
-      branches[branch_count] = id
-      branch_count += Int(@table.remove(@words[id], id))
-    }
-
-    for i in 0..branch_count by 4 {
-      var words = [u64(0); 4], ids = [no_node; 16]
-      for k in 0..4 { words[k] = @words[branches[i + k]] }
-      for k in 0..16 { ids[k] = u16.wrap(words[k / 4] >> (16 * (k % 4))) }
-      distinct = without_repeats(ids)
-      for k in 0..16 { children[4 * i + k] = distinct[k] }
-    }
-
-    // The repeats count down from here, and never reach 0.
-    @references[no_node] = 4 * batch_size
-    edit dead = @waiting[count..count + 4 * branch_count]
-    var dead_count = 0
-    for child in children[..4 * branch_count] {
-      remaining = Int(@references[child]) - 1
-      @references[child] = u16(remaining)
-      dead[dead_count] = child
-      dead_count += Int(remaining == 0)
-    }
-
-    count += dead_count
-  }
-}
-
-// Takes four branches' children, and replaces each that's like an earlier sibling with `no_node`.
-inline fn without_repeats(ids: [NodeId; 16]) -> [NodeId; 16] {
-  var distinct = copy ids
-  for back in 1..4 {
-    var earlier = [no_node; 16]
-    for k in 0..16 {
-      earlier[k] = if k % 4 >= back { ids[k - back] } else { no_node }
-    }
-
-    for k in 0..16 {
-      distinct[k] = if ids[k] == earlier[k] { no_node } else { distinct[k] }
-    }
+    groups[i] = masks.bitmask_x64(k => slots[64 * i + k] != 0)
   }
 
-  distinct
-}
-
-inline fn each_bit(mask: u64, visit: fn(Int)) {
-  var rest = mask
-  while rest != 0 {
-    visit(rest.trailing_zeros())
-    rest = masks.clear_first_set_bit(rest)
-  }
+  groups
 }

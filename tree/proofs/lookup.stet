@@ -135,3 +135,17 @@ spec fn Lookup.id_at(self, place: Int) -> u16 {
     0
   }
 }
+
+pub spec fn Lookup.is_zeroed(self) -> Bool {
+  (every bucket: Bucket { @lines[bucket] == [0; 64] }) and (every id: u16 { not @has_id(id) })
+}
+
+pub proof fn starts_valid(table: Lookup) {
+  require table.is_zeroed()
+  claim table.is_valid()
+
+  prove every bucket: Bucket { pass_count(table.entries, bucket) == 0 } by {
+    unfold pass_count(table.entries, bucket)
+    count_range(table.entries, entry => passes(entry, bucket))
+  }
+}
