@@ -182,6 +182,7 @@ pub inline fn Lookup.remove(edit self, word: u64, id: u16) -> Bool {
   proved require @is_valid(), @has_id(id), @entries[id].key.home == home_of(word)
   claim @is_valid(), not @has_id(id), result == ((old @entries)[id].key.tag & 1 == 1)
   claim every other: u16 { other == id or @entries[other] == (old @entries)[other] }
+  claim never panics
 
   spec entry = @entries[id]
   var bucket = home_of(word)
@@ -196,6 +197,7 @@ pub inline fn Lookup.remove(edit self, word: u64, id: u16) -> Bool {
       return write_slot(edit @lines[bucket], found.trailing_zeros(), vacant, 0) & 1 == 1
     }
 
+    proof none_passes(@entries, bucket)
     write_passed(edit @lines[bucket], read_passed(@lines[bucket]) - 1)
     bucket = next_after(bucket)
   }

@@ -12,7 +12,7 @@ import masks
 import ./leaf { Leaf }
 import ./lookup { Lookup }
 
-part proofs/pool, sweeping
+part sweeping, proofs/pool, proofs/sweeping
 
 pub type NodeId = u16
 
@@ -74,7 +74,7 @@ pub type Pool {
   suspects: GroupSet = [0; group_count / 64],
 
   // A sweep's stack of nodes to free.
-  waiting: [NodeId; max_waiting] = [no_node; max_waiting],
+  waiting: Stack = [no_node; max_waiting],
   capacity: Capacity = max_capacity,
   levels: ProofOnly<Levels> = proof_only([unused; slot_count]),
 }
