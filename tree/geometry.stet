@@ -2,6 +2,8 @@
 import ./leaf
 import ./pool { Level, Quadrant, root_level }
 
+part proofs/geometry
+
 pub const side = 1 << root_level
 
 // A column or a row of the canvas.
@@ -9,6 +11,8 @@ pub type Coordinate = Int where 0 <= it < side
 
 // Returns which child of a square at this level holds the cell.
 pub inline fn quadrant_of(level: Level, x: Coordinate, y: Coordinate) -> Quadrant {
+  claim result == quadrant_at(level, x, y)
+
   ((x >> (level - 1)) & 1) + 2 * ((y >> (level - 1)) & 1)
 }
 
@@ -19,6 +23,8 @@ pub inline fn common_level(
   other_x: Coordinate,
   other_y: Coordinate,
 ) -> Level {
+  claim result == meeting_level(x, y, other_x, other_y)
+
   max(((x ^ other_x) | (y ^ other_y)).bit_width(), leaf.level)
 }
 

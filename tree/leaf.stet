@@ -66,3 +66,14 @@ pub inline fn unpack<n>(leaves: [Leaf; n], edit out: [Color], start: Size, strid
     }
   }
 }
+
+// A cell that has a different color in each of two leaves.
+pub spec fn difference(a: Leaf, b: Leaf) -> (Offset, Offset) {
+  opaque
+
+  require a != b
+  claim color_at(a, result.0, result.1) != color_at(b, result.0, result.1) by bits
+
+  cell = (a ^ b).trailing_zeros() / 4
+  (cell % side, cell / side)
+}

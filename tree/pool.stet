@@ -9,10 +9,11 @@
 // So its work depends on how much it frees. Marking all the live nodes instead would cost as much
 // to free twenty nodes as to free them all, and a nearly full pool is swept on nearly every edit.
 import masks
-import ./leaf { Leaf }
+import ./geometry { Coordinate, quadrant_at }
+import ./leaf { Color, Leaf }
 import ./lookup { Lookup }
 
-part sweeping, proofs/pool, proofs/sweeping
+part sweeping, proofs/colors, proofs/pool, proofs/sweeping
 
 pub type NodeId = u16
 
@@ -80,7 +81,8 @@ pub type Pool {
 }
 
 pub fn Pool.new(capacity: Capacity) -> Box<Pool> {
-  claim result.is_valid()
+  claim result.is_valid(), result.has_blank_root()
+  claim every id: NodeId { result.holds(id) == Int(id == blank(root_level)) }
 
   var pool = Box.of(Pool {})
   pool.free_slots(capacity)
@@ -125,16 +127,19 @@ inline fn bits_up_to(last: Size) -> u64 {
 }
 
 fn Pool.add_blanks(edit self) {
-  proved require @is_valid()
-  claim @is_valid()
+  proved require @is_valid(), every id: NodeId { @holds(id) == 0 }
+  claim @is_valid(), @has_blank_root()
+  claim every id: NodeId { @holds(id) == Int(id == blank(root_level)) }
 
   // The slots are handed out in order, which gives the ids that `blank` expects.
   for level in leaf.level..root_level + 1 {
-    invariant @is_valid()
+    invariant @is_valid(), every id: NodeId { @holds(id) == 0 }
+    invariant level == leaf.level or @is_solid(blank(level - 1), 0)
     invariant level == leaf.level or @level_of(blank(level - 1)) == level - 1
 
     node = if level == leaf.level { @leaf(0) } else { @branch(pack([blank(level - 1); 4])) }
     if node != blank(level) { panic("a new pool hands out its slots in order") }
+    proof colors_of(self, @word(blank(level)), level)
   }
 
   @hold(blank(root_level))
@@ -187,7 +192,8 @@ pub inline fn Pool.prefetch(self, word: u64) { @table.prefetch(word) }
 // Returns the node with these cells, or none if it's new and there's no room for it.
 pub inline fn Pool.leaf(edit self, cells: Leaf) -> NodeId? {
   proved require @is_valid()
-  claim @is_valid(), @extends(old self), @room() >= (old self).room() - 1
+  claim @is_valid(), @room() >= (old self).room() - 1
+  claim @extends(old self) by { same_words_same_colors(self, old self) }
   claim if result is some(id) {
     @level_of(id) == leaf.level and @word(id) == cells
   } else {
@@ -203,7 +209,8 @@ pub inline fn Pool.branch(edit self, word: u64) -> NodeId? {
   spec level = (old self).level_of(child_in(word, 0)) + 1
 
   proved require @is_valid(), leaf.level < level <= root_level, @has_parts(word, level)
-  claim @is_valid(), @extends(old self), @room() >= (old self).room() - 1
+  claim @is_valid(), @room() >= (old self).room() - 1
+  claim @extends(old self) by { same_words_same_colors(self, old self) }
   claim if result is some(id) {
     @level_of(id) == level and @word(id) == word
   } else {
@@ -250,7 +257,7 @@ inline fn Pool.add(edit self, key: lookup.Key, word: u64, level: ProofOnly<Level
     @has_parts(word, level),
     @lacks(word, level)
   claim @has_sound_nodes(), @knows_free_slots(), @room() >= (old self).room() - 1
-  claim @references == old @references, @capacity == old @capacity, @keeps_nodes_of(old self)
+  claim @references == old @references, @capacity == old @capacity, @has_words_of(old self)
   claim if result is some(id) {
     (old @levels)[id] == unused
       and @references[id] == 0
@@ -348,7 +355,8 @@ inline fn take_first_bit(edit mask: u64) -> Int {
 // Keeps a root, and all that it reaches, from being swept until it has been released.
 pub inline fn Pool.hold(edit self, root: NodeId) {
   proved require @is_valid(), @level_of(root) == root_level
-  claim @is_valid(), @keeps_nodes_of(old self), @room() == (old self).room()
+  claim @is_valid(), @room() == (old self).room()
+  claim @keeps_nodes_of(old self) by { same_words_same_colors(self, old self) }
   claim every id: NodeId { @holds(id) == (old self).holds(id) + Int(id == root) }
 
   @references[root] += 1
@@ -362,7 +370,8 @@ pub inline fn Pool.holds_on(self, root: NodeId) -> Int {
 
 pub inline fn Pool.release(edit self, root: NodeId) {
   proved require @is_valid(), @holds(root) > 0
-  claim @is_valid(), @keeps_nodes_of(old self), @room() == (old self).room()
+  claim @is_valid(), @room() == (old self).room()
+  claim @keeps_nodes_of(old self) by { same_words_same_colors(self, old self) }
   claim every id: NodeId { @holds(id) == (old self).holds(id) - Int(id == root) }
 
   @references[root] -= 1

@@ -11,7 +11,11 @@ import ./subtree
 const max_width_for_panes = 128
 
 pub fn color_at(nodes: Pool, root: NodeId, x: Coordinate, y: Coordinate) -> Color {
+  proved require nodes.has_root(root)
+  claim result == nodes.color(root, x, y)
+
   node = subtree.at(nodes, root, x, y, leaf.level).node
+  proof pool.colors_of(nodes, nodes.word(node), leaf.level)
   leaf.color_at(nodes.word(node), x % leaf.side, y % leaf.side)
 }
 

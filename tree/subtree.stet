@@ -6,12 +6,25 @@ pub data Subtree { node: NodeId, level: Level }
 
 // Returns the square of one level that has a cell.
 pub inline fn at(nodes: Pool, root: NodeId, x: Coordinate, y: Coordinate, level: Level) -> Subtree {
+  proved require nodes.has_root(root)
+  claim result.level == level, nodes.level_of(result.node) == level
+  claim nodes.is_part_of(nodes.word(result.node), level, root, x, y)
+
   var node = root
-  for above in reverse level + 1..=root_level { node = nodes.child(node, quadrant_of(above, x, y)) }
+  for above in reverse level + 1..root_level + 1 {
+    invariant nodes.level_of(node) == above - 1,
+      nodes.is_part_of(nodes.word(node), above - 1, root, x, y)
+
+    proof pool.step_down(nodes, node, root, x, y)
+    node = nodes.child(node, quadrant_of(above, x, y))
+  }
+
   Subtree { node, level }
 }
 
 // Returns the smallest square, from one level up, that has all of an area.
 pub inline fn around(nodes: Pool, root: NodeId, area: Area, min_level: Level) -> Subtree {
+  proved require nodes.has_root(root)
+
   at(nodes, root, area.left, area.top, max(area.enclosing_level(), min_level))
 }

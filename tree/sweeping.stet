@@ -17,7 +17,7 @@ pub simd fn Pool.sweep(edit self) {
   proved require @is_valid()
 
   // Each root keeps its holds, and each node that's left is as it was and still has its children.
-  claim @is_valid(), (old self).extends(self)
+  claim @is_valid(), (old self).extends(self) by { same_words_same_colors(old self, self) }
 
   // Above all, the stack never overflows.
   claim never panics
@@ -25,13 +25,13 @@ pub simd fn Pool.sweep(edit self) {
   @put_back_ready()
   var count: Size = 0
   for i in 0..@suspects.size {
-    invariant @is_sweeping(count), (old self).extends(self)
+    invariant @is_sweeping(count), (old self).includes(self)
     invariant count < batch_size, are_below(@waiting, count, 64 * 64 * i)
 
     var groups = replace(edit @suspects[i], 0)
     spec var next = 0
     while groups != 0 {
-      invariant @is_sweeping(count), (old self).extends(self), starts_from(groups, next)
+      invariant @is_sweeping(count), (old self).includes(self), starts_from(groups, next)
       invariant count < batch_size, are_below(@waiting, count, 64 * (64 * i + next))
 
       bit = take_first_bit(edit groups)
@@ -47,7 +47,7 @@ pub simd fn Pool.sweep(edit self) {
 
 inline fn Pool.put_back_ready(edit self) {
   proved require @is_valid()
-  claim @is_sweeping(0), (old self).extends(self)
+  claim @is_sweeping(0), (old self).includes(self)
   claim never panics
 
   prove @free[@ready_group] | @ready == if @ready == 0 { @free[@ready_group] } else { @ready }
@@ -62,7 +62,7 @@ inline fn Pool.find_garbage(edit self, group: Group, first_count: Size) -> Size 
   proved require @is_sweeping(first_count),
     first_count < batch_size,
     are_below(@waiting, first_count, 64 * group)
-  claim @is_sweeping(result), (old self).extends(self)
+  claim @is_sweeping(result), (old self).includes(self)
   claim result < 2 * batch_size, are_below(@waiting, result, 64 * (group + 1))
   claim never panics
 
@@ -99,12 +99,12 @@ inline fn unreferenced_in(references: Counts, group: Group, free: u64) -> u64 {
 // Frees the first nodes in `waiting`, and any of their descendants that nothing else refers to.
 simd fn Pool.free_waiting(edit self, first_count: Size) {
   proved require @is_sweeping(first_count), first_count <= 2 * batch_size
-  claim @is_sweeping(0), (old self).extends(self)
+  claim @is_sweeping(0), (old self).includes(self)
   claim never panics
 
   var count = first_count, branches = [no_node; batch_size], children = [no_node; 4 * batch_size]
   while count > 0 {
-    invariant @is_sweeping(count), (old self).extends(self), are_shallow(@waiting, count, @levels)
+    invariant @is_sweeping(count), (old self).includes(self), are_shallow(@waiting, count, @levels)
 
     count = @free_batch(count, edit branches, edit children)
   }
@@ -120,7 +120,7 @@ inline fn Pool.free_batch(
   edit children: Offspring,
 ) -> Size {
   proved require count > 0, @is_sweeping(count), are_shallow(@waiting, count, @levels)
-  claim @is_sweeping(result), (old self).extends(self), are_shallow(@waiting, result, @levels)
+  claim @is_sweeping(result), (old self).includes(self), are_shallow(@waiting, result, @levels)
   claim never panics
 
   start = count - min(count, batch_size)

@@ -15,7 +15,7 @@ pub spec fn Pool.holds(self, id: NodeId) -> Int {
 // A node of this level could have this word: it's a leaf, or its children are in the pool.
 pub spec fn Pool.has_parts(self, word: u64, level: Int) -> Bool { has_parts(@levels, word, level) }
 
-pub spec fn Pool.keeps_nodes_of(self, other: Pool) -> Bool {
+spec fn Pool.has_words_of(self, other: Pool) -> Bool {
   every id: NodeId {
     if other.level_of(id) != unused {
       @level_of(id) == other.level_of(id) and @word(id) == other.word(id)
@@ -24,8 +24,8 @@ pub spec fn Pool.keeps_nodes_of(self, other: Pool) -> Bool {
 }
 
 // This pool has all of the other's nodes, and the same holds.
-pub spec fn Pool.extends(self, other: Pool) -> Bool {
-  @keeps_nodes_of(other) and (every id: NodeId { @holds(id) == other.holds(id) })
+spec fn Pool.includes(self, other: Pool) -> Bool {
+  @has_words_of(other) and (every id: NodeId { @holds(id) == other.holds(id) })
 }
 
 pub spec fn Pool.is_valid(self) -> Bool {
