@@ -193,6 +193,37 @@ pub proof fn step_down(nodes: Pool, id: NodeId, root: NodeId, x: Coordinate, y: 
   geometry.meet_by_quadrant(level, x, y)
 }
 
+// Replacing the child that has (x, y) changes only that child's cells.
+pub proof fn graft(
+  nodes: Pool,
+  word: u64,
+  level: Level,
+  child: NodeId,
+  x: Coordinate,
+  y: Coordinate,
+) {
+  spec grafted = with_child(word, quadrant_at(level, x, y), child)
+
+  require level > leaf.level, nodes.has_parts(word, level), nodes.level_of(child) == level - 1
+
+  claim nodes.has_parts(grafted, level)
+  claim every column: Coordinate {
+    every row: Coordinate {
+      geometry.meeting_level(x, y, column, row) > level
+        or nodes.color_in(grafted, level, column, row)
+          == if geometry.meeting_level(x, y, column, row) < level {
+            nodes.color(child, column, row)
+          } else {
+            nodes.color_in(word, level, column, row)
+          }
+    }
+  }
+
+  colors_of(nodes, word, level)
+  colors_of(nodes, grafted, level)
+  geometry.meet_by_quadrant(level, x, y)
+}
+
 proof fn same_words_same_colors(nodes: Pool, other: Pool) {
   require other.is_valid(), nodes.has_words_of(other)
   claim nodes.keeps_nodes_of(other)
