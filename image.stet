@@ -81,14 +81,31 @@ pub inline fn Image.row(self, y: Int) -> [Color] {
   @cells[y * @width..(y + 1) * @width]
 }
 
+// A cell's color, for claims. Outside the image it means nothing.
+pub spec fn Image.cell(self, x: Int, y: Int) -> Color { cell_in(@cells, @width, x, y) }
+
+// The same, for any cells whose rows start `stride` apart.
+pub spec fn cell_in(cells: [Color], stride: Int, x: Int, y: Int) -> Color {
+  opaque
+  cells.get(y * stride + x) else 0
+}
+
 pub inline fn Image.color_at(self, x: Int, y: Int) -> Color {
   require 0 <= x < @width, 0 <= y < @height
+  claim result == @cell(x, y)
 
   @cells[y * @width + x]
 }
 
 pub inline fn Image.paint(edit self, x: Int, y: Int, color: Color) {
   require 0 <= x < @width, 0 <= y < @height
+  claim @width == old @width, @height == old @height
+  claim every row in 0..@height {
+    every column in 0..@width {
+      @cell(column, row)
+        == if column == x and row == y { color } else { (old self).cell(column, row) }
+    }
+  }
 
   @cells[y * @width + x] = color
 }

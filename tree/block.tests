@@ -1,7 +1,5 @@
 import random
 
-fn color_in(rows: Block, x: Int, y: Int) -> Color { u8((rows[y] >> (4 * x)) & 0xf) }
-
 type Length = Int where 1 <= it <= 20
 
 test "a block has an image's cells, wherever it overlaps it" (

@@ -61,6 +61,8 @@ pub fn Area.of(region: Region) -> Area? {
 pub inline fn Area.width(self) -> Int { @right - @left }
 pub inline fn Area.height(self) -> Int { @bottom - @top }
 
+pub spec fn Area.has(self, x: Int, y: Int) -> Bool { @left <= x < @right and @top <= y < @bottom }
+
 // Returns the level of the smallest square that has all of an area, which mustn't be empty.
 pub inline fn Area.enclosing_level(self) -> Level {
   common_level(@left, @top, @right - 1, @bottom - 1)

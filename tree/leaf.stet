@@ -13,7 +13,13 @@ pub type Leaf = u64
 // A column or a row within a leaf.
 pub type Offset = Int where 0 <= it < side
 
-pub inline fn solid(color: Color) -> Leaf { u64(color) * 0x1111_1111_1111_1111 }
+pub inline fn solid(color: Color) -> Leaf {
+  claim every x in 0..4 {
+    every y in 0..4 { color_at(result, x, y) == color }
+  } by bits
+
+  u64(color) * 0x1111_1111_1111_1111
+}
 
 pub inline fn color_at(cells: Leaf, x: Offset, y: Offset) -> Color {
   u8((cells >> shift_of(x, y)) & 0xf)
@@ -30,6 +36,18 @@ pub inline fn with_color(cells: Leaf, x: Offset, y: Offset, color: Color) -> Lea
 
   shift = shift_of(x, y)
   (cells & ~(u64(0xf) << shift)) | (u64(color) << shift)
+}
+
+// Takes a cell from `over` where the mask has 15, and from `under` where it has 0.
+pub inline fn blend(under: Leaf, over: Leaf, mask: Leaf) -> Leaf {
+  claim every x in 0..4 {
+    every y in 0..4 {
+      (color_at(mask, x, y) != 15 or color_at(result, x, y) == color_at(over, x, y))
+        and (color_at(mask, x, y) != 0 or color_at(result, x, y) == color_at(under, x, y))
+    }
+  } by bits
+
+  under ^ ((under ^ over) & mask)
 }
 
 inline fn shift_of(x: Offset, y: Offset) -> Int { 4 * (side * y + x) }

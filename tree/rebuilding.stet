@@ -5,6 +5,7 @@
 // No step makes a node that the finished tree won't have, or an edit that fits could be refused.
 import ./block { Block }
 import ./geometry { Area, Coordinate, Square, quadrant_of }
+import ./leaf
 import ./pool { NodeId, Pool, Quadrant, root_level }
 
 // Calls `draw` on the smallest square that has all of an area, and returns the new root.
@@ -62,7 +63,7 @@ pub inline fn paint_block(edit nodes: Pool, before: NodeId, cells: Block, mask: 
   var old_leaves = [u64(0); 4], leaves = [u64(0); 4], changed: u32 = 0
   for q in 0..4 { old_leaves[q] = nodes.word(pool.child_in(old_word, q)) }
   for q in 0..4 {
-    leaves[q] = old_leaves[q] ^ ((old_leaves[q] ^ new_leaves[q]) & masks[q])
+    leaves[q] = leaf.blend(old_leaves[q], new_leaves[q], masks[q])
   }
 
   for q in 0..4 {
