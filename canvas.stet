@@ -12,7 +12,7 @@ import ./tree/leaf
 import ./tree/pool { NodeId, Pool }
 import ./tree/reading
 import ./tree/snapshots { Snapshots }
-import ./tree/stamping { Stamp }
+import ./tree/stamping
 import ./tree/stroke { Dot, Stroke }
 import ./tree/tiling
 
@@ -96,8 +96,7 @@ pub fn Canvas.stamp(edit self, x: Int, y: Int, pattern: Image, transparent: Colo
   claim if fails { @has_roots_of(old self) }
 
   area = area_of(Region { x, y, width: pattern.width, height: pattern.height })
-  stamp = Stamp { image: pattern, area, transparent }
-  @apply((edit nodes, root) => stamp.draw(edit nodes, root))
+  @apply((edit nodes, root) => stamping.stamp(edit nodes, root, area, pattern, transparent))
 }
 
 // Covers a region with copies of a pattern, starting at the region's top left cell. The copies at

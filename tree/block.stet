@@ -235,3 +235,11 @@ pub inline fn leaves_of(rows: Block) -> [Leaf; 4] {
   for q in 0..4 { leaves[q] = ordered.load_le64(8 * q) }
   leaves
 }
+
+pub proof fn offsets_in(square: Square) {
+  require square.is_aligned(), square.level == level
+  claim square.x % side == 0, square.y % side == 0
+
+  unfold geometry.start_of(square.x, level)
+  unfold geometry.start_of(square.y, level)
+}

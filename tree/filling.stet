@@ -2,16 +2,15 @@
 import ./block
 import ./borders { Borders }
 import ./geometry { Area, Square }
+import ./layer { Layer }
 import ./leaf { Color }
 import ./pool { Level, NodeId, Pool, no_node, root_level }
-import ./rebuilding
+import ./rebuilding { Painter }
 
 // Returns the new root, or none if the pool runs out.
 pub simd fn fill(edit nodes: Pool, root: NodeId, area: Area, color: Color) -> NodeId? {
   var filling = Filling { area, color, borders: Borders.new(area, 1, 1) }
-  rebuilding.around(edit nodes, root, area, (edit into, before, square) => {
-    filling.draw(edit into, before, square)
-  })
+  rebuilding.around(edit filling, edit nodes, root, area)
 }
 
 type Filling {
@@ -23,35 +22,36 @@ type Filling {
   borders: Borders,
 }
 
-simd fn Filling.draw(edit self, edit nodes: Pool, before: NodeId, square: Square) -> NodeId? {
-  key = @borders.key_of(@area, before, square)
-  if @borders.recall(key) is some(known) { return known }
+Filling is Painter {
+  spec fn layer(self) -> Layer { Layer { area: @area, ink: :solid(@color) } }
 
-  touched = @area.quadrants_in(square)
-  node = try rebuilding.children(edit nodes, before, square, touched, (edit into, id, child) => {
-    @draw_child(edit into, id, child)
-  })
+  spec fn is_sound(self, _nodes: Pool) -> Bool { true }
 
-  @borders.remember(key, node)
-  node
+  inline fn draw(edit self, edit nodes: Pool, before: NodeId, square: Square) -> NodeId? {
+    if @area.covers(square) {
+      known = @solids[square.level]
+      if known != no_node { known } else { @build_solid(edit nodes, square.level) }
+    } else if square.level > block.level {
+      @draw_children(edit nodes, before, square)
+    } else {
+      mask = block.covered_by(@area, square)
+      rebuilding.paint_block(edit nodes, before, block.solid(@color), mask)
+    }
+  }
 }
 
-inline fn Filling.draw_child(
+simd fn Filling.draw_children(
   edit self,
   edit nodes: Pool,
   before: NodeId,
   square: Square,
 ) -> NodeId? {
-  if @area.covers(square) {
-    known = @solids[square.level]
-    if known != no_node { known } else { @build_solid(edit nodes, square.level) }
-  } else if square.level > block.level {
-    // allow(may-not-terminate): each call is for a square one level down.
-    @draw(edit nodes, before, square)
-  } else {
-    mask = block.covered_by(@area, square)
-    rebuilding.paint_block(edit nodes, before, block.solid(@color), mask)
-  }
+  key = @borders.key_of(@area, before, square)
+  if @borders.recall(key) is some(known) { return known }
+
+  node = try rebuilding.children(edit self, edit nodes, before, square, @area.quadrants_in(square))
+  @borders.remember(key, node)
+  node
 }
 
 // Solid squares are only built as they're needed, since the finished tree may have none.

@@ -63,13 +63,41 @@ pub inline fn Area.height(self) -> Int { @bottom - @top }
 
 pub spec fn Area.has(self, x: Int, y: Int) -> Bool { @left <= x < @right and @top <= y < @bottom }
 
-// Returns the level of the smallest square that has all of an area, which mustn't be empty.
-pub inline fn Area.enclosing_level(self) -> Level {
-  common_level(@left, @top, @right - 1, @bottom - 1)
+// Returns the smallest square, from one level up, that has all of an area, which mustn't be empty.
+pub inline fn Area.enclosing_square(self, min_level: Level) -> Square {
+  claim result.is_aligned(), result.level >= min_level
+  claim result.has(@left, @top), result.has(@right - 1, @bottom - 1)
+
+  level = max(common_level(@left, @top, @right - 1, @bottom - 1), min_level)
+  square = Square { level, x: round_down(@left, level), y: round_down(@top, level) }
+  proof {
+    meet_by_shift(level, @left, @top, @right - 1, @bottom - 1)
+    same_start(level, square.x, @right - 1)
+    same_start(level, square.y, @bottom - 1)
+  }
+
+  square
+}
+
+inline fn round_down(n: Coordinate, level: Level) -> Coordinate {
+  claim result == start_of(n, level),
+    result == start_of(result, level),
+    result >> level == n >> level
+
+  prove n >> level << level >> level == n >> level by bits
+  n >> level << level
 }
 
 // Returns a bit for each quadrant that an area touches, of a square that it touches.
 pub inline fn Area.quadrants_in(self, square: Square) -> u32 {
+  claim result < 16
+  claim every q: Quadrant {
+    (x, y) = (square.x + side_at(square.level) / 2, square.y + side_at(square.level) / 2)
+    has_bit32(result, q)
+      == ((if q % 2 == 0 { @left < x } else { @right > x })
+        and (if q < 2 { @top < y } else { @bottom > y }))
+  }
+
   half = square.side() / 2
   columns = u32(@left < square.x + half) * 0b0101 + u32(@right > square.x + half) * 0b1010
   rows = u32(@top < square.y + half) * 0b0011 + u32(@bottom > square.y + half) * 0b1100
@@ -86,9 +114,17 @@ pub inline fn Area.covers(self, square: Square) -> Bool {
 // The place on the canvas that a node stands for. (x, y) is its top left cell.
 pub data Square { level: Level, x: Coordinate, y: Coordinate }
 
-pub inline fn Square.side(self) -> Int { 1 << @level }
+pub inline fn Square.side(self) -> Int {
+  claim result == side_at(@level)
+
+  1 << @level
+}
 
 pub inline fn Square.child(self, quadrant: Quadrant) -> Square {
+  proved require @level > leaf.level
+  claim @has_child(quadrant, result)
+
+  proof starts_by_bit(@level, @x)
   half = @side() / 2
   Square { level: @level - 1, x: @x + half * (quadrant & 1), y: @y + half * (quadrant >> 1) }
 }

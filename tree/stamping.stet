@@ -2,32 +2,62 @@
 import ../image { Image }
 import ./block
 import ./geometry { Area, Square }
+import ./layer { Layer }
 import ./leaf { Color }
 import ./pool { NodeId, Pool }
-import ./rebuilding
-
-// An image and the area that it's to cover, which is the same size.
-pub data Stamp { image: read Image, area: Area, transparent: Color? }
+import ./rebuilding { Painter }
 
 // Returns the new root, or none if the pool runs out.
-pub simd fn Stamp.draw(self, edit nodes: Pool, root: NodeId) -> NodeId? {
-  rebuilding.around(
-    edit nodes,
-    root,
-    @area,
-    (edit into, node, square) => @draw_square(edit into, node, square),
-  )
+pub simd fn stamp(
+  edit nodes: Pool,
+  root: NodeId,
+  area: Area,
+  image: Image,
+  transparent: Color?,
+) -> NodeId? {
+  proved require nodes.has_root(root), image.width == area.width(), image.height == area.height()
+  claim nodes.is_valid(), nodes.extends(old nodes)
+  claim if result is some(after) {
+    Layer { area, ink: :stamp(image, transparent) }.is_on(nodes, root, after)
+  }
+
+  var stamping = Stamping { image, area, transparent }
+  rebuilding.around(edit stamping, edit nodes, root, area)
 }
 
-simd fn Stamp.draw_square(self, edit nodes: Pool, before: NodeId, square: Square) -> NodeId? {
-  touched = @area.quadrants_in(square)
-  rebuilding.children(edit nodes, before, square, touched, (edit into, node, child) => {
-    // allow(may-not-terminate): each call is for a square one level down.
-    if child.level > block.level { return @draw_square(edit into, node, child) }
+type Stamping { image: read Image, area: Area, transparent: Color? }
 
-    cells = block.read_overhanging(@image, child.x - @area.left, child.y - @area.top)
-    var mask = block.covered_by(@area, child)
+Stamping is Painter {
+  spec fn layer(self) -> Layer { Layer { area: @area, ink: :stamp(@image, @transparent) } }
+
+  spec fn is_sound(self, _nodes: Pool) -> Bool {
+    @image.width == @area.width() and @image.height == @area.height()
+  }
+
+  inline fn draw(edit self, edit nodes: Pool, before: NodeId, square: Square) -> NodeId? {
+    if square.level > block.level { return @draw_children(edit nodes, before, square) }
+
+    cells = block.read_overhanging(@image, square.x - @area.left, square.y - @area.top)
+    var mask = block.covered_by(@area, square)
     if @transparent is some(color) { mask = block.without_color(mask, cells, color) }
-    rebuilding.paint_block(edit into, node, cells, mask)
-  })
+    proof block.offsets_in(square)
+    rebuilding.paint_block(edit nodes, before, cells, mask)
+  }
+}
+
+simd fn Stamping.draw_children(
+  edit self,
+  edit nodes: Pool,
+  before: NodeId,
+  square: Square,
+) -> NodeId? {
+  proved require @is_sound(nodes),
+    @layer().can_go_on(nodes, before, square),
+    square.level > block.level
+  claim nodes.is_valid(), nodes.extends(old nodes), identical(@layer(), (old self).layer())
+  claim if result is some(after) {
+    @is_sound(nodes) and @layer().is_on_square(nodes, before, after, square)
+  }
+
+  rebuilding.children(edit self, edit nodes, before, square, @area.quadrants_in(square))
 }

@@ -26,5 +26,6 @@ pub inline fn at(nodes: Pool, root: NodeId, x: Coordinate, y: Coordinate, level:
 pub inline fn around(nodes: Pool, root: NodeId, area: Area, min_level: Level) -> Subtree {
   proved require nodes.has_root(root)
 
-  at(nodes, root, area.left, area.top, max(area.enclosing_level(), min_level))
+  square = area.enclosing_square(min_level)
+  at(nodes, root, square.x, square.y, square.level)
 }

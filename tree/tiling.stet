@@ -7,22 +7,24 @@ import ../image { Image }
 import ./block
 import ./borders { Borders, Period }
 import ./geometry { Area, Square }
+import ./layer { Layer }
 import ./leaf { Color }
 import ./pool { Level, NodeId, Pool, no_node, root_level }
-import ./rebuilding
+import ./rebuilding { Painter }
 
 // Returns the new root, or none if the pool runs out. The pattern starts at the area's top left.
 pub simd fn tile(edit nodes: Pool, root: NodeId, area: Area, pattern: Image) -> NodeId? {
   require not pattern.cells.is_empty()
 
-  rebuilding.around(edit nodes, root, area, (edit into, before, square) => {
-    var tiling = Tiling.new(area, pattern)
-    tiling.draw(edit into, before, square)
-  })
+  if area.width() == 0 or area.height() == 0 { return root }
+
+  var tiling = Tiling.new(area, pattern)
+  rebuilding.around(edit tiling, edit nodes, root, area)
 }
 
 type Tiling {
   area: Area,
+  pattern: ProofOnly<Image>,
   width: Period,
   height: Period,
 
@@ -52,6 +54,7 @@ fn Tiling.new(area: Area, pattern: Image) -> Tiling {
 
   Tiling {
     area,
+    pattern: proof_only(pattern),
     width: u32(width),
     height: u32(height),
     extended: extend(pattern, width, height),
@@ -82,39 +85,44 @@ fn extend(pattern: Image, width: Size, height: Size) -> Image {
   image.of_cells(stride, height + margin, cells)
 }
 
-simd fn Tiling.draw(edit self, edit nodes: Pool, before: NodeId, square: Square) -> NodeId? {
-  key = @borders.key_of(@area, before, square)
-  if @borders.recall(key) is some(known) { return known }
+Tiling is Painter {
+  spec fn layer(self) -> Layer { Layer { area: @area, ink: :tiles(@pattern) } }
 
-  touched = @area.quadrants_in(square)
-  node = try rebuilding.children(edit nodes, before, square, touched, (edit into, id, child) => {
-    @draw_child(edit into, id, child)
-  })
+  spec fn is_sound(self, _nodes: Pool) -> Bool { true }
 
-  @borders.remember(key, node)
-  node
+  inline fn draw(edit self, edit nodes: Pool, before: NodeId, square: Square) -> NodeId? {
+    place = @place_of(square)
+    if place is some(at) and @inside[at] != no_node { return @inside[at] }
+
+    node = try if square.level > block.level {
+      @draw_children(edit nodes, before, square)
+    } else {
+      @draw_block(edit nodes, before, square)
+    }
+
+    if place is some(at) { @inside[at] = node }
+    node
+  }
 }
 
-inline fn Tiling.draw_child(
+simd fn Tiling.draw_children(
   edit self,
   edit nodes: Pool,
   before: NodeId,
   square: Square,
 ) -> NodeId? {
-  place = @place_of(square)
-  if place is some(at) and @inside[at] != no_node { return @inside[at] }
+  key = @borders.key_of(@area, before, square)
+  if @borders.recall(key) is some(known) { return known }
 
-  node = try if square.level > block.level {
-    // allow(may-not-terminate): each call is for a square one level down.
-    @draw(edit nodes, before, square)
-  } else {
-    (x, y) = (phase(square.x - @area.left, @width), phase(square.y - @area.top, @height))
-    mask = block.covered_by(@area, square)
-    rebuilding.paint_block(edit nodes, before, block.read(@extended, x, y), mask)
-  }
-
-  if place is some(at) { @inside[at] = node }
+  node = try rebuilding.children(edit self, edit nodes, before, square, @area.quadrants_in(square))
+  @borders.remember(key, node)
   node
+}
+
+inline fn Tiling.draw_block(self, edit nodes: Pool, before: NodeId, square: Square) -> NodeId? {
+  (x, y) = (phase(square.x - @area.left, @width), phase(square.y - @area.top, @height))
+  mask = block.covered_by(@area, square)
+  rebuilding.paint_block(edit nodes, before, block.read(@extended, x, y), mask)
 }
 
 // Returns a square's place in `inside`, or none if it isn't wholly inside the area.

@@ -124,3 +124,125 @@ spec fn in_half(level: Level, n: Coordinate, half: Int) -> Coordinate {
 
   (n >> level << level) | (half << (level - 1))
 }
+
+pub spec fn side_at(level: Level) -> Int {
+  opaque
+
+  claim 4 <= result <= side, level != 3 or result == 8
+
+  1 << level
+}
+
+// Where the square of this level that has a column or a row starts.
+pub spec fn start_of(n: Coordinate, level: Level) -> Coordinate {
+  opaque
+
+  claim result <= n < result + side_at(level) <= side
+
+  prove (n >> level << level) <= n < (n >> level << level) + (1 << level) <= side by bits
+
+  n >> level << level
+}
+
+// The square is one of the tree's.
+pub spec fn Square.is_aligned(self) -> Bool {
+  start_of(@x, @level) == @x and start_of(@y, @level) == @y
+}
+
+pub spec fn Square.has(self, x: Int, y: Int) -> Bool {
+  @x <= x < @x + side_at(@level) and @y <= y < @y + side_at(@level)
+}
+
+pub spec fn Area.touches(self, square: Square) -> Bool {
+  square.is_aligned()
+    and max(@left, square.x) < min(@right, square.x + side_at(square.level))
+    and max(@top, square.y) < min(@bottom, square.y + side_at(square.level))
+}
+
+pub proof fn same_start(level: Level, start: Coordinate, n: Coordinate) {
+  require start_of(start, level) == start
+  claim (start <= n < start + side_at(level)) == (start_of(n, level) == start)
+  claim (start <= n < start + side_at(level)) == (n >> level == start >> level)
+
+  unfold start_of(start, level)
+  unfold start_of(n, level)
+  unfold side_at(level)
+  prove if start >> level << level == start {
+    (start <= n < start + (1 << level)) == (n >> level << level == start)
+      and (start <= n < start + (1 << level)) == (n >> level == start >> level)
+  } by bits
+}
+
+pub proof fn cells_of(square: Square) {
+  require square.is_aligned()
+  claim every x: Coordinate {
+    every y: Coordinate {
+      square.has(x, y) == (meeting_level(square.x, square.y, x, y) <= square.level)
+    }
+  } by {
+    same_start(square.level, square.x, x)
+    same_start(square.level, square.y, y)
+    meet_by_shift(square.level, square.x, square.y, x, y)
+  }
+}
+
+// A cell's quadrant says where its square starts, within the one above.
+pub proof fn starts_by_quadrant(level: Level, x: Coordinate, y: Coordinate) {
+  require level > leaf.level
+  claim side_at(level) == 2 * side_at(level - 1)
+  claim start_of(x, level - 1) - start_of(x, level)
+    == if quadrant_at(level, x, y) % 2 == 1 { side_at(level - 1) } else { 0 }
+  claim start_of(y, level - 1) - start_of(y, level)
+    == if quadrant_at(level, x, y) >= 2 { side_at(level - 1) } else { 0 }
+
+  starts_by_bit(level, x)
+  starts_by_bit(level, y)
+  unfold quadrant_at(level, x, y)
+}
+
+proof fn starts_by_bit(level: Level, n: Coordinate) {
+  require level > leaf.level
+  claim side_at(level) == 2 * side_at(level - 1)
+  claim start_of(n, level - 1) - start_of(n, level)
+    == if (n >> (level - 1)) & 1 == 1 { side_at(level - 1) } else { 0 }
+
+  unfold start_of(n, level)
+  unfold start_of(n, level - 1)
+  unfold side_at(level)
+  unfold side_at(level - 1)
+  prove (n >> (level - 1) << (level - 1)) - (n >> level << level)
+    == (if (n >> (level - 1)) & 1 == 1 { 1 << (level - 1) } else { 0 }) by bits
+}
+
+// `child` is the part of this square whose cells are in a quadrant.
+pub spec fn Square.has_child(self, quadrant: Quadrant, child: Square) -> Bool {
+  child.level == @level - 1
+    and child.x == @x + (if quadrant % 2 == 1 { side_at(child.level) } else { 0 })
+    and child.y == @y + (if quadrant >= 2 { side_at(child.level) } else { 0 })
+}
+
+pub proof fn child_is_aligned(square: Square, quadrant: Quadrant, child: Square) {
+  require square.is_aligned(), square.has_child(quadrant, child)
+  claim child.is_aligned(), side_at(square.level) == 2 * side_at(child.level)
+
+  same_start(square.level, square.x, child.x)
+  same_start(square.level, square.y, child.y)
+  starts_by_quadrant(square.level, child.x, child.y)
+}
+
+pub proof fn quadrants_of(square: Square) {
+  require square.is_aligned(), square.level > leaf.level
+  claim every x: Coordinate {
+    every y: Coordinate {
+      if square.has(x, y) {
+        quadrant_at(square.level, x, y)
+          == Int(x >= square.x + side_at(square.level - 1))
+            + 2 * Int(y >= square.y + side_at(square.level - 1))
+      }
+    }
+  } by {
+    same_start(square.level, square.x, x)
+    same_start(square.level, square.y, y)
+    starts_by_quadrant(square.level, x, y)
+  }
+}
