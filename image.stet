@@ -90,6 +90,19 @@ pub spec fn cell_in(cells: [Color], stride: Int, x: Int, y: Int) -> Color {
   cells.get(y * stride + x) else 0
 }
 
+// Both start with the same `count` rows.
+pub spec fn has_rows_of(cells: [Color], other: [Color], stride: Int, count: Int) -> Bool {
+  every y in 0..count {
+    every x in 0..stride { cell_in(cells, stride, x, y) == cell_in(other, stride, x, y) }
+  }
+}
+
+pub proof fn same_start_same_rows(cells: [Color], other: [Color], stride: Int, count: Int) {
+  require count * stride <= min(cells.size, other.size),
+    every i in 0..count * stride { cells[i] == other[i] }
+  claim has_rows_of(cells, other, stride, count)
+}
+
 pub inline fn Image.color_at(self, x: Int, y: Int) -> Color {
   require 0 <= x < @width, 0 <= y < @height
   claim result == @cell(x, y)

@@ -1,7 +1,7 @@
 // Covers an area with one color.
 import ./block
 import ./borders { Borders }
-import ./geometry { Area, Square }
+import ./geometry { Area, Coordinate, Square }
 import ./layer { Layer }
 import ./leaf { Color }
 import ./pool { Level, NodeId, Pool, no_node, root_level }
@@ -9,34 +9,54 @@ import ./rebuilding { Painter }
 
 // Returns the new root, or none if the pool runs out.
 pub simd fn fill(edit nodes: Pool, root: NodeId, area: Area, color: Color) -> NodeId? {
+  proved require nodes.has_root(root)
+  claim nodes.is_valid(), nodes.extends(old nodes)
+  claim if result is some(after) { Layer { area, ink: :solid(color) }.is_on(nodes, root, after) }
+
   var filling = Filling { area, color, borders: Borders.new(area, 1, 1) }
+  proof borders.start_sound(filling.borders, 1, 1, nodes, filling.layer())
   rebuilding.around(edit filling, edit nodes, root, area)
 }
 
 type Filling {
   area: Area,
   color: Color,
-
-  // The square of each level that has only this color, once it has been built.
-  solids: [NodeId; root_level + 1] = [no_node; root_level + 1],
+  solids: Solids = [no_node; root_level + 1],
   borders: Borders,
 }
+
+// The square of each level that has only one color, once it has been built.
+type Solids = [NodeId; root_level + 1]
 
 Filling is Painter {
   spec fn layer(self) -> Layer { Layer { area: @area, ink: :solid(@color) } }
 
-  spec fn is_sound(self, _nodes: Pool) -> Bool { true }
+  spec fn is_sound(self, nodes: Pool) -> Bool {
+    are_solid(@solids, nodes, @color)
+      and @borders.is_sound(nodes, @layer())
+      and @borders.width == 1
+      and @borders.height == 1
+  }
 
   inline fn draw(edit self, edit nodes: Pool, before: NodeId, square: Square) -> NodeId? {
-    if @area.covers(square) {
+    node = if @area.covers(square) {
       known = @solids[square.level]
-      if known != no_node { known } else { @build_solid(edit nodes, square.level) }
-    } else if square.level > block.level {
-      @draw_children(edit nodes, before, square)
+      if known != no_node { return known }
+      build_solid(edit @solids, edit nodes, @color, square.level)
     } else {
-      mask = block.covered_by(@area, square)
-      rebuilding.paint_block(edit nodes, before, block.solid(@color), mask)
+      // allow(may-not-terminate): each call is for a square one level down.
+      if square.level > block.level { return @draw_children(edit nodes, before, square) }
+      proof block.offsets_in(square)
+      rebuilding.paint_block(
+        edit nodes,
+        before,
+        block.solid(@color),
+        block.covered_by(@area, square),
+      )
     }
+
+    proof borders.stay_sound(@borders, nodes, old nodes, @layer())
+    node
   }
 }
 
@@ -46,22 +66,85 @@ simd fn Filling.draw_children(
   before: NodeId,
   square: Square,
 ) -> NodeId? {
+  proved require @is_sound(nodes),
+    @layer().can_go_on(nodes, before, square),
+    square.level > block.level
+  claim nodes.is_valid(), nodes.extends(old nodes), identical(@layer(), (old self).layer())
+  claim if result is some(after) {
+    @is_sound(nodes) and @layer().is_on_square(nodes, before, after, square)
+  }
+
   key = @borders.key_of(@area, before, square)
+  proof borders.recall_is_right(@borders, key, nodes, @layer(), before, square)
   if @borders.recall(key) is some(known) { return known }
 
   node = try rebuilding.children(edit self, edit nodes, before, square, @area.quadrants_in(square))
+  spec earlier = @borders
   @borders.remember(key, node)
+  proof borders.remembering_is_sound(@borders, earlier, key, node, nodes, @layer(), before, square)
   node
 }
 
 // Solid squares are only built as they're needed, since the finished tree may have none.
-simd fn Filling.build_solid(edit self, edit nodes: Pool, level: Level) -> NodeId? {
-  if @solids[leaf.level] == no_node { @solids[leaf.level] = try nodes.leaf(leaf.solid(@color)) }
-  for above in leaf.level + 1..=level {
-    if @solids[above] == no_node {
-      @solids[above] = try nodes.branch(pool.pack([@solids[above - 1]; 4]))
-    }
+simd fn build_solid(edit solids: Solids, edit nodes: Pool, color: Color, level: Level) -> NodeId? {
+  proved require nodes.is_valid(), are_solid(solids, nodes, color)
+  claim nodes.is_valid(), nodes.extends(old nodes)
+  claim if result is some(id) {
+    are_solid(solids, nodes, color) and nodes.level_of(id) == level and nodes.is_solid(id, color)
   }
 
-  @solids[level]
+  if solids[leaf.level] == no_node { solids[leaf.level] = try solid_leaf(edit nodes, color) }
+  for above in leaf.level + 1..level + 1 {
+    invariant nodes.is_valid(),
+      nodes.extends(old nodes),
+      are_solid(solids, nodes, color),
+      solids[above - 1] != no_node
+
+    if solids[above] == no_node { solids[above] = try four_of(edit nodes, solids[above - 1]) }
+  }
+
+  solids[level]
+}
+
+spec fn are_solid(solids: Solids, nodes: Pool, color: Color) -> Bool {
+  every level: Level {
+    solids[level] == no_node
+      or (nodes.level_of(solids[level]) == level and nodes.is_solid(solids[level], color))
+  }
+}
+
+inline fn solid_leaf(edit nodes: Pool, color: Color) -> NodeId? {
+  proved require nodes.is_valid()
+  claim nodes.is_valid(), nodes.extends(old nodes)
+  claim if result is some(id) {
+    id != no_node and nodes.level_of(id) == leaf.level and nodes.is_solid(id, color)
+  }
+
+  id = try nodes.leaf(leaf.solid(color))
+  proof pool.parts_of(nodes, id)
+  proof pool.colors_of(nodes, leaf.solid(color), leaf.level)
+  prove every x: Coordinate {
+    every y: Coordinate { nodes.color(id, x, y) == color }
+  } by {
+    prove leaf.color_at(leaf.solid(color), x % 4, y % 4) == color
+  }
+
+  id
+}
+
+inline fn four_of(edit nodes: Pool, child: NodeId) -> NodeId? {
+  proved require nodes.is_valid(), leaf.level <= nodes.level_of(child) < root_level
+  claim nodes.is_valid(), nodes.extends(old nodes)
+  claim if result is some(id) {
+    id != no_node
+      and nodes.level_of(id) == nodes.level_of(child) + 1
+      and (every x: Coordinate {
+        every y: Coordinate { nodes.color(id, x, y) == (old nodes).color(child, x, y) }
+      })
+  }
+
+  id = try nodes.branch(pool.pack([child; 4]))
+  proof pool.parts_of(nodes, id)
+  proof pool.colors_of(nodes, nodes.word(id), nodes.level_of(id))
+  id
 }

@@ -68,3 +68,90 @@ pub spec fn Layer.is_on_square(
 pub spec fn Layer.can_go_on(self, nodes: Pool, before: NodeId, square: Square) -> Bool {
   nodes.is_valid() and nodes.level_of(before) == square.level and @area.touches(square)
 }
+
+// Within its area, the layer is opaque and repeats every so many columns and rows.
+pub spec fn Layer.repeats(self, width: Int, height: Int) -> Bool {
+  match @ink {
+    :solid(_) => true
+    :stamp(_, _) => false
+    :tiles(pattern) =>
+      width == min(pattern.width, @area.width()) and height == min(pattern.height, @area.height())
+  }
+}
+
+// Two squares lie alike along one axis of an area: they start together, or they're both inside it
+// and start equally far into the pattern.
+pub spec fn lie_alike(a: Int, b: Int, side: Int, length: Int, period: Int) -> Bool {
+  a == b
+    or (min(a, b) >= 0 and max(a, b) + side <= length and wrapped(a, period) == wrapped(b, period))
+}
+
+// What was drawn for one square is right for another that lies alike, if it had the same node
+// before, or if the layer hides all that it had.
+pub proof fn draws_alike(
+  layer: Layer,
+  width: Int,
+  height: Int,
+  nodes: Pool,
+  after: NodeId,
+  before: NodeId,
+  square: Square,
+  other_before: NodeId,
+  other: Square,
+) {
+  spec area = layer.area
+  spec side = geometry.side_at(square.level)
+
+  require layer.repeats(width, height),
+    width > 0,
+    height > 0,
+    layer.is_on_square(nodes, before, after, square)
+  require square.is_aligned(),
+    other.is_aligned(),
+    other.level == square.level,
+    nodes.level_of(other_before) == other.level
+  require other_before == before or area.covers(square)
+  require lie_alike(square.x - area.left, other.x - area.left, side, area.width(), width)
+  require lie_alike(square.y - area.top, other.y - area.top, side, area.height(), height)
+
+  claim layer.is_on_square(nodes, other_before, after, other)
+
+  prove every x: Coordinate {
+    every y: Coordinate {
+      if other.has(x, y) {
+        nodes.color(after, x, y) == (layer.color(x, y) else nodes.color(other_before, x, y))
+      }
+    }
+  } by {
+    (column, row) = (x - other.x + square.x, y - other.y + square.y)
+    geometry.same_start(square.level, square.x, column)
+    geometry.same_start(square.level, square.y, row)
+    geometry.same_start(square.level, other.x, x)
+    geometry.same_start(square.level, other.y, y)
+    pool.same_anywhere(nodes, nodes.word(after), square.level, x, y, column, row)
+    pool.same_anywhere(nodes, nodes.word(before), square.level, x, y, column, row)
+    wraps_on(square.x - area.left, x - other.x, width)
+    wraps_on(other.x - area.left, x - other.x, width)
+    wraps_on(square.y - area.top, y - other.y, height)
+    wraps_on(other.y - area.top, y - other.y, height)
+    prove layer.color(x, y) == layer.color(column, row)
+    prove nodes.color(after, column, row)
+      == (layer.color(column, row) else nodes.color(before, column, row))
+  }
+}
+
+pub proof fn wraps_on(offset: Int, step: Int, period: Int) {
+  require period > 0
+  claim wrapped(offset + step, period) == wrapped(wrapped(offset, period) + step, period)
+
+  unfold wrapped(offset, period)
+  wraps_whole_turns(wrapped(offset, period) + step, offset.floor_div(period), period)
+}
+
+pub proof fn wraps_whole_turns(offset: Int, turns: Int, period: Int) {
+  require period > 0
+  claim wrapped(offset + turns * period, period) == wrapped(offset, period)
+
+  unfold wrapped(offset, period)
+  unfold wrapped(offset + turns * period, period)
+}

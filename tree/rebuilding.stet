@@ -52,6 +52,10 @@ pub inline fn around<P: Painter>(
   node = try painter.draw(edit nodes, before, square)
   if node == before { return root }
 
+  prove leads_to(path, nodes, root, square.level, square.x, square.y) by {
+    pool.words_keep_colors(nodes, old nodes)
+  }
+
   go_up(edit nodes, proof_only(root), square, path, node)
 }
 
@@ -96,12 +100,51 @@ inline fn go_up(
     invariant nodes.is_valid(), nodes.extends(old nodes)
     invariant is_patched(nodes, node, above - 1, root, square, new)
 
-    prove nodes.has_parts(path[above], above), nodes.is_part_of(path[above], above, root, x, y)
-    proof pool.graft(nodes, path[above], above, node, x, y)
-    node = try nodes.branch(pool.with_child(path[above], quadrant_of(above, x, y), node))
+    prove nodes.has_parts(path[above], above), nodes.is_part_of(path[above], above, root, x, y) by {
+      pool.words_keep_colors(nodes, old nodes)
+    }
+
+    node = try replace_child(edit nodes, path[above], above, node, x, y)
   }
 
   node
+}
+
+// Returns the node of a word, once the child that has (x, y) has been replaced.
+inline fn replace_child(
+  edit nodes: Pool,
+  word: u64,
+  level: pool.Level,
+  child: NodeId,
+  x: Coordinate,
+  y: Coordinate,
+) -> NodeId? {
+  proved require nodes.is_valid(),
+    level > leaf.level,
+    nodes.has_parts(word, level),
+    nodes.level_of(child) == level - 1
+  claim nodes.is_valid(), nodes.extends(old nodes)
+  claim if result is some(parent) {
+    nodes.level_of(parent) == level
+      and (every column: Coordinate {
+        every row: Coordinate {
+          meeting = meeting_level(x, y, column, row)
+          if meeting <= level {
+            nodes.color(parent, column, row)
+              == if meeting < level {
+                (old nodes).color(child, column, row)
+              } else {
+                (old nodes).color_in(word, level, column, row)
+              }
+          }
+        }
+      })
+  } by {
+    pool.words_keep_colors(nodes, old nodes)
+  }
+
+  proof pool.graft(nodes, word, level, child, x, y)
+  nodes.branch(pool.with_child(word, quadrant_of(level, x, y), child))
 }
 
 spec fn leads_to(
@@ -192,11 +235,23 @@ pub inline fn children<P: Painter>(
 
     // allow(may-not-terminate): each call is for a square one level down.
     drawn = try painter.draw(edit nodes, child, part)
+    prove every x: Coordinate {
+      every y: Coordinate {
+        if square.has(x, y) and quadrant_at(square.level, x, y) == quadrant {
+          part.has(x, y) and nodes.color(child, x, y) == (old nodes).color(before, x, y)
+        }
+      }
+    }
+
     word = swap_child(word, quadrant, child, drawn)
   }
 
   proof pool.colors_of(nodes, word, square.level)
-  if word == old_word { before } else { nodes.branch(word) }
+  if word == old_word { return before }
+
+  node = try nodes.branch(word)
+  proof pool.colors_of(nodes, word, square.level)
+  node
 }
 
 // Removes the first quadrant from a set that has a bit for each.

@@ -35,6 +35,7 @@ Stamping is Painter {
   }
 
   inline fn draw(edit self, edit nodes: Pool, before: NodeId, square: Square) -> NodeId? {
+    // allow(may-not-terminate): each call is for a square one level down.
     if square.level > block.level { return @draw_children(edit nodes, before, square) }
 
     cells = block.read_overhanging(@image, square.x - @area.left, square.y - @area.top)

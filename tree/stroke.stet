@@ -215,6 +215,7 @@ inline fn Brush.leave_square(
   if word == nodes.word(@before[level]) { return true }
 
   node = (if level == leaf.level { nodes.leaf(word) } else { nodes.branch(word) }) else return false
+  proof pool.words_keep_colors(nodes, old nodes)
   proof pool.graft(nodes, @words[level + 1], level + 1, node, x, y)
   @words[level + 1] = pool.with_child(@words[level + 1], quadrant_of(level + 1, x, y), node)
   true

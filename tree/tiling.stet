@@ -6,19 +6,27 @@
 import ../image { Image }
 import ./block
 import ./borders { Borders, Period }
-import ./geometry { Area, Square }
-import ./layer { Layer }
+import ./geometry { Area, Coordinate, Square, side_at }
+import ./layer { Layer, wrapped }
 import ./leaf { Color }
 import ./pool { Level, NodeId, Pool, no_node, root_level }
 import ./rebuilding { Painter }
 
+part proofs/tiling
+
 // Returns the new root, or none if the pool runs out. The pattern starts at the area's top left.
 pub simd fn tile(edit nodes: Pool, root: NodeId, area: Area, pattern: Image) -> NodeId? {
   require not pattern.cells.is_empty()
+  proved require nodes.has_root(root)
+  claim nodes.is_valid(), nodes.extends(old nodes)
+  claim if result is some(after) {
+    Layer { area, ink: :tiles(pattern) }.is_on(nodes, root, after)
+  }
 
   if area.width() == 0 or area.height() == 0 { return root }
 
   var tiling = Tiling.new(area, pattern)
+  proof borders.start_sound(tiling.borders, tiling.width, tiling.height, nodes, tiling.layer())
   rebuilding.around(edit tiling, edit nodes, root, area)
 }
 
@@ -34,24 +42,45 @@ type Tiling {
   // The squares that are wholly inside the area. Each level's grid has a run of places here, which
   // hold `no_node` until their squares are built.
   inside: List<NodeId>,
-  grids: [Grid; root_level + 1],
+  grids: Grids,
   borders: Borders,
 }
 
 // At any one level, the squares inside the area repeat every so many columns and rows.
 data Grid { start: Int = 0, columns: Period = 1, rows: Period = 1 }
 
-fn Tiling.new(area: Area, pattern: Image) -> Tiling {
-  (width, height) = (min(pattern.width, area.width()), min(pattern.height, area.height()))
+type Grids = [Grid; root_level + 1]
+
+// Returns each level's grid, and how many places they have in all.
+fn lay_out(area: Area, width: Period, height: Period) -> (Grids, Size) {
+  claim are_laid_out(result.0, area, width, height)
+
   var grids = [Grid {}; root_level + 1], size = 0
-  for level in block.level..=root_level {
-    columns = min(repeat_length(width, level), area.width() >> level)
-    rows = min(repeat_length(height, level), area.height() >> level)
-    if columns == 0 or rows == 0 { break }
+  for level in block.level..root_level + 1 {
+    invariant are_laid_out_below(level, grids, area, width, height)
+    invariant every lower in block.level..level { grids[lower].end() <= size }
+
+    if min(area.width(), area.height()) >> level == 0 {
+      proof none_fit_above(min(area.width(), area.height()), level)
+      break
+    }
+
+    columns = grid_length(area.width(), width, level)
+    rows = grid_length(area.height(), height, level)
     grids[level] = Grid { start: size, columns: u32(columns), rows: u32(rows) }
     size += columns * rows
   }
 
+  (grids, size)
+}
+
+fn Tiling.new(area: Area, pattern: Image) -> Tiling {
+  claim result.area == area, identical(result.pattern, pattern), result.is_set_up()
+  claim result.borders.is_new(result.width, result.height),
+    every node in result.inside { node == no_node }
+
+  (width, height) = (min(pattern.width, area.width()), min(pattern.height, area.height()))
+  (grids, size) = lay_out(area, u32(width), u32(height))
   Tiling {
     area,
     pattern: proof_only(pattern),
@@ -66,41 +95,110 @@ fn Tiling.new(area: Area, pattern: Image) -> Tiling {
 
 // Returns how many squares in a line it takes to get back to the same place in the pattern. That's
 // the pattern's length, divided by the largest factor that it shares with the squares' side.
-fn repeat_length(length: Size, level: Level) -> Int {
-  length >> min(length.trailing_zeros(), level)
+fn repeat_length(period: Period, level: Level) -> Int {
+  period >> min(period.trailing_zeros(), level)
+}
+
+// A grid needs no more columns or rows than its area has room for.
+fn grid_length(length: Size, period: Period, level: Level) -> Int {
+  min(repeat_length(period, level), length >> level)
 }
 
 // Repeats the top left of a pattern, as far as a block that starts in it can reach.
 fn extend(pattern: Image, width: Size, height: Size) -> Image {
-  margin = block.side - 1
+  require width > 0, height > 0
+  claim continues(result.cells, result.width, height + margin, pattern, width, height)
+
   stride = width + margin
   var cells: List<Color> = List.filled(stride * (height + margin), 0)
-  for y in 0..height {
-    edit row = cells[y * stride..][..stride]
-    row[..width].copy_from(pattern.row(y)[..width])
-    for x in 0..margin { row[width + x] = row[x] }
+  for y in 0..height + margin {
+    invariant continues(cells, stride, y, pattern, width, height)
+
+    if y < height {
+      extend_row(edit cells, pattern, width, y)
+    } else {
+      proof layer.wraps_whole_turns(y - height, 1, height)
+      copy_row(edit cells, stride, y - height, y)
+    }
   }
 
-  for y in 0..margin { cells.copy_items(y * stride, (height + y) * stride, stride) }
   image.of_cells(stride, height + margin, cells)
+}
+
+const margin = block.side - 1
+
+inline fn extend_row(edit cells: [Color], pattern: Image, width: Size, y: Size) {
+  proved require width > 0
+  claim image.has_rows_of(cells, old cells, width + margin, y)
+  claim every x in 0..width + margin {
+    image.cell_in(cells, width + margin, x, y) == pattern.cell(wrapped(x, width), y)
+  }
+
+  start = y * (width + margin)
+  cells[start..start + width].copy_from(pattern.row(y)[..width])
+  for x in width..width + margin {
+    invariant cells.size == (old cells).size,
+      start + x <= cells.size,
+      every i in 0..start { cells[i] == (old cells)[i] }
+    invariant every done in 0..x { cells[start + done] == pattern.cell(wrapped(done, width), y) }
+
+    proof layer.wraps_whole_turns(x - width, 1, width)
+    cells[start + x] = cells[start + x - width]
+  }
+
+  proof image.same_start_same_rows(cells, old cells, width + margin, y)
+}
+
+inline fn copy_row(edit cells: [Color], stride: Size, from: Size, to: Size) {
+  claim image.has_rows_of(cells, old cells, stride, to)
+  claim every x in 0..stride {
+    image.cell_in(cells, stride, x, to) == image.cell_in(old cells, stride, x, from)
+  }
+
+  cells.copy_items(from * stride, to * stride, stride)
+  proof image.same_start_same_rows(cells, old cells, stride, to)
 }
 
 Tiling is Painter {
   spec fn layer(self) -> Layer { Layer { area: @area, ink: :tiles(@pattern) } }
 
-  spec fn is_sound(self, _nodes: Pool) -> Bool { true }
+  spec fn is_sound(self, nodes: Pool) -> Bool {
+    @is_set_up()
+      and @borders.is_sound(nodes, @layer())
+      and are_drawn(@inside, @grids, nodes, @layer())
+  }
 
   inline fn draw(edit self, edit nodes: Pool, before: NodeId, square: Square) -> NodeId? {
     place = @place_of(square)
-    if place is some(at) and @inside[at] != no_node { return @inside[at] }
+    if place is some(at) and @inside[at] != no_node {
+      proof place_is_right(@inside, @grids, nodes, @layer(), square)
+      return @inside[at]
+    }
 
     node = try if square.level > block.level {
+      // allow(may-not-terminate): each call is for a square one level down.
       @draw_children(edit nodes, before, square)
     } else {
       @draw_block(edit nodes, before, square)
     }
 
-    if place is some(at) { @inside[at] = node }
+    if place is some(at) {
+      spec earlier = @inside
+      @inside[at] = node
+      proof filling_a_place(
+        @inside,
+        earlier,
+        @grids,
+        @width,
+        @height,
+        nodes,
+        @layer(),
+        before,
+        node,
+        square,
+      )
+    }
+
     node
   }
 }
@@ -111,22 +209,62 @@ simd fn Tiling.draw_children(
   before: NodeId,
   square: Square,
 ) -> NodeId? {
+  proved require @is_sound(nodes),
+    @layer().can_go_on(nodes, before, square),
+    square.level > block.level
+  claim nodes.is_valid(), nodes.extends(old nodes), identical(@layer(), (old self).layer())
+  claim if result is some(after) {
+    @is_sound(nodes) and @layer().is_on_square(nodes, before, after, square)
+  }
+
   key = @borders.key_of(@area, before, square)
+  proof borders.recall_is_right(@borders, key, nodes, @layer(), before, square)
   if @borders.recall(key) is some(known) { return known }
 
   node = try rebuilding.children(edit self, edit nodes, before, square, @area.quadrants_in(square))
+  spec earlier = @borders
   @borders.remember(key, node)
+  proof borders.remembering_is_sound(@borders, earlier, key, node, nodes, @layer(), before, square)
   node
 }
 
 inline fn Tiling.draw_block(self, edit nodes: Pool, before: NodeId, square: Square) -> NodeId? {
-  (x, y) = (phase(square.x - @area.left, @width), phase(square.y - @area.top, @height))
-  mask = block.covered_by(@area, square)
-  rebuilding.paint_block(edit nodes, before, block.read(@extended, x, y), mask)
+  proved require @is_sound(nodes),
+    @layer().can_go_on(nodes, before, square),
+    square.level == block.level
+  claim nodes.is_valid(), nodes.extends(old nodes)
+  claim if result is some(after) { @layer().is_on_square(nodes, before, after, square) }
+  claim @is_sound(nodes) by {
+    borders.stay_sound(@borders, nodes, old nodes, @layer())
+    stay_drawn(@inside, @grids, nodes, old nodes, @layer())
+  }
+
+  proof block.offsets_in(square)
+  rebuilding.paint_block(edit nodes, before, @cells_at(square), block.covered_by(@area, square))
+}
+
+inline fn Tiling.cells_at(self, square: Square) -> block.Block {
+  proved require @is_set_up()
+  claim every row: block.Offset {
+    every column: block.Offset {
+      if @layer().color(square.x + column, square.y + row) is some(color) {
+        block.color_in(result, column, row) == color
+      }
+    }
+  } by {
+    layer.wraps_on(square.x - @area.left, column, @width)
+    layer.wraps_on(square.y - @area.top, row, @height)
+  }
+
+  block.read(@extended, phase(square.x - @area.left, @width), phase(square.y - @area.top, @height))
 }
 
 // Returns a square's place in `inside`, or none if it isn't wholly inside the area.
 inline fn Tiling.place_of(self, square: Square) -> Int? {
+  claim if result is some(at) {
+    @area.covers(square) and at == place_in(@grids, @area, square)
+  }
+
   if not @area.covers(square) { return none }
 
   grid = @grids[square.level]
@@ -137,5 +275,8 @@ inline fn Tiling.place_of(self, square: Square) -> Int? {
 
 // Returns how far into a pattern a block starts. It may start up to 7 cells before the area does.
 inline fn phase(offset: Int, period: Period) -> Int {
+  claim result == wrapped(offset, period)
+
+  proof layer.wraps_whole_turns(offset, block.side, period)
   u32(offset + block.side * Int(period)) % period
 }

@@ -27,17 +27,6 @@ pub spec fn Pool.has_root(self, id: NodeId) -> Bool { @is_valid() and @level_of(
 // Each of the other pool's nodes is in this one, and stands for the same square.
 pub spec fn Pool.keeps_nodes_of(self, other: Pool) -> Bool {
   @has_words_of(other)
-    and (every word: u64 {
-      every level: Level {
-        every x: Coordinate {
-          every y: Coordinate {
-            if other.has_parts(word, level) {
-              @color_in(word, level, x, y) == other.color_in(word, level, x, y)
-            }
-          }
-        }
-      }
-    })
     and (every id: NodeId {
       every x: Coordinate {
         every y: Coordinate {
@@ -224,12 +213,56 @@ pub proof fn graft(
   geometry.meet_by_quadrant(level, x, y)
 }
 
+// A word has the same colors in every square of its level.
+pub proof fn same_anywhere(
+  nodes: Pool,
+  word: u64,
+  level: Level,
+  x: Coordinate,
+  y: Coordinate,
+  column: Coordinate,
+  row: Coordinate,
+) {
+  require x - geometry.start_of(x, level) == column - geometry.start_of(column, level)
+  require y - geometry.start_of(y, level) == row - geometry.start_of(row, level)
+  decreases level
+  claim nodes.color_in(word, level, x, y) == nodes.color_in(word, level, column, row)
+
+  unfold color_in(nodes.words, word, level, x, y)
+  unfold color_in(nodes.words, word, level, column, row)
+  if level == leaf.level {
+    prove every n: Coordinate { n - geometry.start_of(n, leaf.level) == n % 4 } by {
+      unfold geometry.start_of(n, leaf.level)
+    }
+  } else {
+    geometry.starts_by_quadrant(level, x, y)
+    geometry.starts_by_quadrant(level, column, row)
+    prove quadrant_at(level, x, y) == quadrant_at(level, column, row)
+    same_anywhere(
+      nodes,
+      nodes.word(child_in(word, quadrant_at(level, x, y))),
+      level - 1,
+      x,
+      y,
+      column,
+      row,
+    )
+  }
+}
+
 proof fn same_words_same_colors(nodes: Pool, other: Pool) {
   require other.is_valid(), nodes.has_words_of(other)
   claim nodes.keeps_nodes_of(other)
 
   prove is_closed(other.words, other.levels) by { unfold other.is_valid() }
-  prove every word: u64 {
+
+  words_keep_colors(nodes, other)
+}
+
+// A word that has no node keeps its colors too, as long as its children stay.
+pub proof fn words_keep_colors(nodes: Pool, other: Pool) {
+  require other.is_valid(), nodes.has_words_of(other)
+  claim every word: u64 {
     every level: Level {
       every x: Coordinate {
         every y: Coordinate {
