@@ -6,15 +6,16 @@
 pub module
 
 import ./image
-import ./tree/filling
-import ./tree/geometry { Area, Coordinate }
+import ./tree/filling { Fill }
+import ./tree/geometry { Area }
+import ./tree/layer { Edit }
 import ./tree/leaf
 import ./tree/pool { NodeId, Pool }
 import ./tree/reading
 import ./tree/snapshots { Snapshots }
-import ./tree/stamping
+import ./tree/stamping { Stamp }
 import ./tree/stroke { Dot, Stroke }
-import ./tree/tiling
+import ./tree/tiling { Tile }
 
 // The canvas's width and height. Cell (0, 0) is at the top left.
 pub const side = geometry.side
@@ -27,6 +28,9 @@ pub type Capacity = pool.Capacity
 
 // A number from 0 to 15. A new canvas has color 0 throughout.
 pub type Color = leaf.Color
+
+// A column or a row of the canvas.
+pub type Coordinate = geometry.Coordinate
 
 pub type Region = geometry.Region
 pub type Image = image.Image
@@ -54,18 +58,85 @@ const blank_root = pool.blank(pool.root_level)
 // The picture is the tree at `root`, with the cells in `pending` on top. The pool always has room
 // for those, and they're moved into the tree before anything else makes a node.
 pub type Canvas { nodes: Box<Pool>, root: NodeId, pending: Stroke, snapshots: Snapshots }
+  claim @nodes.has_root(@root), @nodes.has_blank_root()
+  // The picture, the snapshots and the blank canvas are held, and nothing else is.
+  claim every id: NodeId {
+    @nodes.holds(id) == @snapshots.holds(id) + Int(id == @root) + Int(id == blank_root)
+  }
+  claim @pending.is_empty() or @nodes.room() >= stroke.nodes_per_dot * @pending.dots().size
+  // A call that fails changes no cell of the picture or of any snapshot.
+  claim every pub method {
+    if fails { @has_picture_of(old self) and @has_snapshots_of(old self) }
+  }
+  // No edit or sweep changes a snapshot.
+  claim every method except [snapshot, release] { @has_snapshots_of(old self) }
+
+// The color that a cell has, which is what `color_at` and `view` are proved to read.
+pub spec fn Canvas.cell(self, x: Coordinate, y: Coordinate) -> Color {
+  stroke.last_color(@pending.dots(), x, y) else @nodes.color(@root, x, y)
+}
+
+// The same for a snapshot, or none if the canvas has no such snapshot.
+pub spec fn Canvas.saved_cell(self, snapshot: Snapshot, x: Coordinate, y: Coordinate) -> Color? {
+  @nodes.color(try @snapshots.root_of(snapshot), x, y)
+}
+
+pub spec fn Canvas.has(self, snapshot: Snapshot) -> Bool {
+  @snapshots.root_of(snapshot) is not none
+}
+
+pub spec fn Canvas.has_picture_of(self, earlier: Canvas) -> Bool {
+  every x: Coordinate {
+    every y: Coordinate { @cell(x, y) == earlier.cell(x, y) }
+  }
+}
+
+pub spec fn Canvas.has_snapshots_of(self, earlier: Canvas) -> Bool {
+  identical(@snapshots, earlier.snapshots)
+    and (every snapshot: Snapshot { @agrees_on(snapshot, earlier) })
+}
+
+pub spec fn Canvas.agrees_on(self, snapshot: Snapshot, earlier: Canvas) -> Bool {
+  every x: Coordinate {
+    every y: Coordinate {
+      @saved_cell(snapshot, x, y) == earlier.saved_cell(snapshot, x, y)
+    }
+  }
+}
+
+pub spec fn is_in(region: Region, x: Int, y: Int) -> Bool {
+  0 <= x - region.x < region.width and 0 <= y - region.y < region.height
+}
+
+pub spec fn is_on_canvas(region: Region) -> Bool {
+  0 <= region.x <= region.x + region.width <= side
+    and 0 <= region.y <= region.y + region.height <= side
+}
+
+// No two of a canvas's nodes describe the same square.
+pub proof fn stores_each_square_once(art: Canvas, a: NodeId, b: NodeId) {
+  claim if art.nodes.level_of(a) != pool.unused and art.nodes.look_alike(a, b) { a == b }
+
+  pool.stores_each_square_once(art.nodes.value, a, b)
+}
 
 pub fn Canvas.new() -> Canvas { Canvas.with_capacity(capacity) }
 
 // Makes a canvas whose pool fills sooner, for testing how a program copes with that. It takes the
 // same memory. A blank canvas needs 19 nodes.
 pub fn Canvas.with_capacity(node_count: Capacity) -> Canvas {
+  claim every x: Coordinate {
+    every y: Coordinate { result.cell(x, y) == 0 }
+  }
+
   var nodes = Pool.new(node_count)
   nodes.hold(blank_root)
   Canvas { nodes, root: blank_root, pending: Stroke.new(), snapshots: Snapshots.new() }
 }
 
 pub fn Canvas.color_at(self, x: Int, y: Int) -> Color fails CanvasError {
+  claim if is_in(everywhere, x, y) { succeeds and result == @cell(x, y) } else { fails :off_canvas }
+
   (column, row) = (coordinate(x), coordinate(y))
   @pending.color_at(column, row) else reading.color_at(@nodes.value, @root, column, row)
 }
@@ -81,54 +152,118 @@ pub fn Canvas.view(self, region: Region) -> Image fails CanvasError {
 
 pub fn Canvas.paint(edit self, x: Int, y: Int, color: Color) fails CanvasError {
   claim never allocates
-  claim if fails { @has_roots_of(old self) }
+  claim if is_in(everywhere, x, y) { succeeds or fails :pool_full } else { fails :off_canvas }
+  claim if succeeds {
+    every column: Coordinate {
+      every row: Coordinate {
+        @cell(column, row)
+          == if column == x and row == y { color } else { (old self).cell(column, row) }
+      }
+    }
+  }
 
   dot = Dot { x: coordinate(x), y: coordinate(y), color }
   if @pending.add(dot, @nodes.room()) { return }
-  @apply((edit nodes, root) => stroke.paint(edit nodes, root, [dot]))
+  @apply(dot)
 }
 
 // Draws a pattern once, with its top left cell at (x, y). Where the pattern has the `transparent`
 // color, the canvas keeps what it had.
 pub fn Canvas.stamp(edit self, x: Int, y: Int, pattern: Image, transparent: Color? = none)
     fails CanvasError {
+  spec region = Region { x, y, width: pattern.width, height: pattern.height }
+
   claim never allocates
-  claim if fails { @has_roots_of(old self) }
+  claim if is_on_canvas(region) { succeeds or fails :pool_full } else { fails :off_canvas }
+  claim if succeeds {
+    every column: Coordinate {
+      every row: Coordinate {
+        color = pattern.cell(column - x, row - y)
+        is_drawn = is_in(region, column, row) and color != transparent
+        @cell(column, row) == if is_drawn { color } else { (old self).cell(column, row) }
+      }
+    }
+  }
 
   area = area_of(Region { x, y, width: pattern.width, height: pattern.height })
-  @apply((edit nodes, root) => stamping.stamp(edit nodes, root, area, pattern, transparent))
+  @apply(Stamp { image: pattern, area, transparent })
 }
 
 // Covers a region with copies of a pattern, starting at the region's top left cell. The copies at
 // the right and the bottom are cut to fit. A pattern whose sides are powers of two repeats in step
 // with the tree, and so takes the fewest nodes for its size.
 pub fn Canvas.tile(edit self, region: Region, pattern: Image) fails CanvasError {
-  claim if fails { @has_roots_of(old self) }
+  claim if not is_on_canvas(region) {
+    fails :off_canvas
+  } else if pattern.cells.is_empty() {
+    fails :empty_pattern
+  } else {
+    succeeds or fails :pool_full
+  }
+
+  claim if succeeds {
+    every x: Coordinate {
+      every y: Coordinate {
+        @cell(x, y)
+          == if is_in(region, x, y) {
+            pattern.cell((x - region.x) % pattern.width, (y - region.y) % pattern.height)
+          } else {
+            (old self).cell(x, y)
+          }
+      }
+    }
+  }
 
   area = area_of(region)
   if pattern.cells.is_empty() { fail :empty_pattern }
-  @apply((edit nodes, root) => tiling.tile(edit nodes, root, area, pattern))
+  @apply(Tile { area, pattern })
 }
 
 pub fn Canvas.fill(edit self, region: Region, color: Color) fails CanvasError {
-  claim if fails { @has_roots_of(old self) }
+  claim if is_on_canvas(region) { succeeds or fails :pool_full } else { fails :off_canvas }
+  claim if succeeds {
+    every x: Coordinate {
+      every y: Coordinate {
+        @cell(x, y) == if is_in(region, x, y) { color } else { (old self).cell(x, y) }
+      }
+    }
+  }
 
-  area = area_of(region)
-  @apply((edit nodes, root) => filling.fill(edit nodes, root, area, color))
+  @apply(Fill { area: area_of(region), color })
 }
 
 // Sets every cell to color 0. This needs no new nodes, so it works even when the pool is full.
-pub fn Canvas.clear(edit self) { @set_root(blank_root) }
+pub fn Canvas.clear(edit self) {
+  claim every x: Coordinate {
+    every y: Coordinate { @cell(x, y) == 0 }
+  }
+
+  @set_root(blank_root)
+}
 
 // Keeps the picture as it is now, without copying it. Its nodes stay in the pool until the snapshot
 // is released.
 pub fn Canvas.snapshot(edit self) -> Snapshot {
+  claim @has_picture_of(old self), not (old self).has(result)
+  claim every x: Coordinate {
+    every y: Coordinate { @saved_cell(result, x, y) == @cell(x, y) }
+  }
+
+  claim every other: Snapshot { other == result or @agrees_on(other, old self) }
+
   @settle()
   @snapshots.add(edit @nodes.value, @root)
 }
 
 // Puts a snapshot's picture back, and keeps the snapshot. This works even when the pool is full.
 pub fn Canvas.restore(edit self, snapshot: Snapshot) fails CanvasError {
+  claim if @has(snapshot) { succeeds } else { fails :unknown_snapshot }
+  claim if succeeds {
+    every x: Coordinate {
+      every y: Coordinate { @saved_cell(snapshot, x, y) == @cell(x, y) }
+    }
+  }
+
   @set_root(@root_of(snapshot))
 }
 
@@ -138,55 +273,96 @@ pub fn Canvas.view_snapshot(self, snapshot: Snapshot, region: Region) -> Image f
 
 // Gives up a snapshot, so that the nodes that only it needs can be swept up.
 pub fn Canvas.release(edit self, snapshot: Snapshot) fails CanvasError {
+  claim if (old self).has(snapshot) { succeeds } else { fails :unknown_snapshot }
+  claim @has_picture_of(old self), not @has(snapshot)
+  claim every other: Snapshot { other == snapshot or @agrees_on(other, old self) }
+
   if not @snapshots.remove(edit @nodes.value, snapshot) { fail :unknown_snapshot }
 }
 
 // Returns how many nodes the picture and the snapshots need, out of `capacity`. It sweeps the pool
 // to find out.
 pub fn Canvas.count_live_nodes(edit self) -> Int {
+  claim @has_picture_of(old self)
+
   @settle()
-  @nodes.sweep()
+  @sweep()
   @nodes.used()
 }
 
-// Makes an edit. `draw` builds the new tree beside the old one, and the root is switched last.
-inline fn Canvas.apply(edit self, draw: fn(edit Pool, NodeId) -> NodeId?) {
+// Makes an edit. Its tree is built beside the old one, and the root is switched last.
+inline fn Canvas.apply(edit self, change: any Edit) {
+  claim if fails { fails :pool_full and @has_picture_of(old self) }
+  claim if succeeds {
+    every x: Coordinate {
+      every y: Coordinate {
+        @cell(x, y) == (change.intent().color(x, y) else (old self).cell(x, y))
+      }
+    }
+  }
+
   @settle()
 
   // With less room than a single cell can take, an attempt would nearly always be wasted.
-  if @nodes.room() >= stroke.nodes_per_dot and draw(edit @nodes.value, @root) is some(root) {
+  if @nodes.room() >= stroke.nodes_per_dot
+      and change.build(edit @nodes.value, @root) is some(root) {
     return @set_root(root)
   }
 
-  // An edit only sweeps here, outside any attempt, so no node can be taken from under `draw`. The
+  // An edit only sweeps here, outside any attempt, so no node can be taken from under `build`. The
   // sweep frees what a first attempt made, and this one starts again from the old root.
-  @nodes.sweep()
-  @set_root(draw(edit @nodes.value, @root) else fail CanvasError.pool_full)
+  @sweep()
+  @set_root(change.build(edit @nodes.value, @root) else fail CanvasError.pool_full)
 }
 
 // Moves the pending cells into the tree.
 inline fn Canvas.settle(edit self) {
+  claim @is_settled(old self)
+
+  // There's always room for them.
+  claim no_room_for_pending never called
+
   if @pending.is_empty() { return }
 
-  root = stroke.paint(edit @nodes.value, @root, @pending.dots())
-  @set_root(root else panic("a cell is only left pending if there's room for it"))
+  root = stroke.paint(edit @nodes.value, @root, @pending.dots()) else no_room_for_pending()
+  @pending.clear()
+  @set_root(root)
+}
+
+fn no_room_for_pending() -> never { panic("a cell is only left pending if there's room for it") }
+
+// The picture is as it was, and all of it is in the tree.
+spec fn Canvas.is_settled(self, earlier: Canvas) -> Bool {
+  @pending.is_empty()
+    and @has_picture_of(earlier)
+    and (every x: Coordinate {
+      every y: Coordinate { @nodes.color(@root, x, y) == earlier.cell(x, y) }
+    })
+}
+
+inline fn Canvas.sweep(edit self) {
+  proved require @pending.is_empty()
+  claim @is_settled(old self)
+
+  @nodes.sweep()
 }
 
 // Replaces the whole picture.
 fn Canvas.set_root(edit self, root: NodeId) {
+  proved require @nodes.has_root(root)
+  claim @pending.is_empty()
+  claim every x: Coordinate {
+    every y: Coordinate { @cell(x, y) == (old @nodes).color(root, x, y) }
+  }
+
   @pending.clear()
   @nodes.hold(root)
   @nodes.release(replace(edit @root, root))
 }
 
-// Whether each snapshot has the same root in both, and the picture does too unless it had cells
-// pending. That the nodes below a held root never change is tested, and isn't proved.
-spec fn Canvas.has_roots_of(self, earlier: Canvas) -> Bool {
-  identical(@snapshots, earlier.snapshots)
-    and (not earlier.pending.is_empty() or (@pending.is_empty() and @root == earlier.root))
-}
-
 fn Canvas.root_of(self, snapshot: Snapshot) -> NodeId {
+  claim if succeeds { @nodes.has_root(result) }
+
   @snapshots.root_of(snapshot) else fail CanvasError.unknown_snapshot
 }
 

@@ -2,20 +2,21 @@
 import ./block
 import ./borders { Borders }
 import ./geometry { Area, Coordinate, Square }
-import ./layer { Layer }
+import ./layer { Edit, Layer }
 import ./leaf { Color }
 import ./pool { Level, NodeId, Pool, no_node, root_level }
 import ./rebuilding { Painter }
 
-// Returns the new root, or none if the pool runs out.
-pub simd fn fill(edit nodes: Pool, root: NodeId, area: Area, color: Color) -> NodeId? {
-  proved require nodes.has_root(root)
-  claim nodes.is_valid(), nodes.extends(old nodes)
-  claim if result is some(after) { Layer { area, ink: :solid(color) }.is_on(nodes, root, after) }
+pub data Fill { area: Area, color: Color }
 
-  var filling = Filling { area, color, borders: Borders.new(area, 1, 1) }
-  proof borders.start_sound(filling.borders, 1, 1, nodes, filling.layer())
-  rebuilding.around(edit filling, edit nodes, root, area)
+pub Fill is Edit {
+  spec fn intent(self) -> Layer { Layer { area: @area, ink: :solid(@color) } }
+
+  simd fn build(self, edit nodes: Pool, root: NodeId) -> NodeId? {
+    var filling = Filling { area: @area, color: @color, borders: Borders.new(@area, 1, 1) }
+    proof borders.start_sound(filling.borders, 1, 1, nodes, filling.layer())
+    rebuilding.around(edit filling, edit nodes, root, @area)
+  }
 }
 
 type Filling {

@@ -1,8 +1,18 @@
-// What an edit of an area is meant to do, in the words that claims use. None of this is built.
+// What an edit is meant to do, in the words that claims use.
 import ../image { Image }
 import ./geometry { Area, Coordinate, Square }
 import ./leaf { Color }
 import ./pool { NodeId, Pool }
+
+pub trait Edit {
+  spec intent(self) -> Layer
+
+  // Builds the new tree beside the old one, and returns its root, or none if the pool runs out.
+  build(self, edit nodes: Pool, root: NodeId) -> NodeId?
+    proved require nodes.has_root(root)
+    claim nodes.is_valid(), nodes.extends(old nodes)
+    claim if result is some(after) { @intent().is_on(nodes, root, after) }
+}
 
 // The optional color is the transparent one.
 pub spec type Ink = solid(Color) | stamp(Image, Color?) | tiles(Image)

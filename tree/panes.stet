@@ -19,6 +19,7 @@ type Leaves = [[Leaf; 18]; 18]
 // The last pane in each direction is moved back to end at the area's edge, so none has to be cut.
 pub simd fn read(nodes: Pool, root: NodeId, area: Area) -> List<Color> {
   require area.width() >= side, area.height() >= side
+  proved require nodes.has_root(root)
 
   tree = subtree.around(nodes, root, area, level)
   (width, height) = (area.width(), area.height())

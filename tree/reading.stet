@@ -20,6 +20,8 @@ pub fn color_at(nodes: Pool, root: NodeId, x: Coordinate, y: Coordinate) -> Colo
 }
 
 pub fn view(nodes: Pool, root: NodeId, area: Area) -> Image {
+  proved require nodes.has_root(root)
+
   (width, height) = (area.width(), area.height())
   if width == 0 or height == 0 { return Image.filled(width, height, 0) }
 

@@ -21,13 +21,49 @@ pub type Snapshots {
   // beyond `max_holds` are counted here instead.
   extra_holds: Map<NodeId, Int> = Map(),
 }
+  // A root that has any snapshots has a hold in the pool.
+  claim every root: NodeId {
+    if @extra_holds.get(root) is some(extra) { 0 < extra < count_of(@slots, root) }
+  }
+  claim every slot in @slots {
+    if slot is :kept(number, _) { number < @next_number }
+  }
+
+spec fn count_of(slots: [Slot], root: NodeId) -> Int {
+  slots.count(slot => slot is :kept(_, id) and id == root)
+}
+
+// How many of the pool's holds on a root belong to the snapshots.
+pub spec fn Snapshots.holds(self, root: NodeId) -> Int {
+  opaque
+
+  claim result >= 0
+  claim every snapshot: Snapshot { @root_of(snapshot) != root or result > 0 }
+
+  count_of(@slots, root) - (@extra_holds.get(root) else 0)
+}
 
 // This leaves the canvas room for its own holds.
 const max_holds = 60_000
 
-pub fn Snapshots.new() -> Snapshots { Snapshots {} }
+pub fn Snapshots.new() -> Snapshots {
+  claim every id: NodeId { result.holds(id) == 0 }
+
+  Snapshots {}
+}
 
 pub fn Snapshots.add(edit self, edit nodes: Pool, root: NodeId) -> Snapshot {
+  proved require nodes.has_root(root), nodes.holds(root) - @holds(root) < max_holds
+  claim nodes.is_valid(), nodes.keeps_nodes_of(old nodes), nodes.room() == (old nodes).room()
+  claim every id: NodeId {
+    nodes.holds(id) - @holds(id) == (old nodes).holds(id) - (old self).holds(id)
+  }
+
+  claim @root_of(result) == root, (old self).root_of(result) is none
+  claim every other: Snapshot {
+    other == result or @root_of(other) == (old self).root_of(other)
+  }
+
   if nodes.holds_on(root) < max_holds { nodes.hold(root) } else { @extra_holds.increment(root) }
 
   number = @next_number
@@ -50,6 +86,19 @@ pub fn Snapshots.root_of(self, snapshot: Snapshot) -> NodeId? {
 
 // Returns false if there's no such snapshot.
 pub fn Snapshots.remove(edit self, edit nodes: Pool, snapshot: Snapshot) -> Bool {
+  proved require nodes.is_valid(), every id: NodeId { nodes.holds(id) >= @holds(id) }
+  claim nodes.is_valid(), nodes.keeps_nodes_of(old nodes), nodes.room() == (old nodes).room()
+  claim every id: NodeId {
+    nodes.holds(id) - @holds(id) == (old nodes).holds(id) - (old self).holds(id)
+  }
+
+  claim result == ((old self).root_of(snapshot) is not none), @root_of(snapshot) is none
+  claim every other: Snapshot {
+    other == snapshot or @root_of(other) == (old self).root_of(other)
+  }
+
+  claim result or identical(self, old self)
+
   root = @root_of(snapshot) else return false
   @slots[snapshot.slot] = :vacant(replace(edit @first_vacant, snapshot.slot))
 

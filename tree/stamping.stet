@@ -2,37 +2,29 @@
 import ../image { Image }
 import ./block
 import ./geometry { Area, Square }
-import ./layer { Layer }
+import ./layer { Edit, Layer }
 import ./leaf { Color }
 import ./pool { NodeId, Pool }
 import ./rebuilding { Painter }
 
-// Returns the new root, or none if the pool runs out.
-pub simd fn stamp(
-  edit nodes: Pool,
-  root: NodeId,
-  area: Area,
-  image: Image,
-  transparent: Color?,
-) -> NodeId? {
-  proved require nodes.has_root(root), image.width == area.width(), image.height == area.height()
-  claim nodes.is_valid(), nodes.extends(old nodes)
-  claim if result is some(after) {
-    Layer { area, ink: :stamp(image, transparent) }.is_on(nodes, root, after)
-  }
+// An image and the area that it's to cover.
+pub data Stamp { image: read Image, area: Area, transparent: Color? }
+  where image.width == area.width() and image.height == area.height()
 
-  var stamping = Stamping { image, area, transparent }
-  rebuilding.around(edit stamping, edit nodes, root, area)
+pub Stamp is Edit {
+  spec fn intent(self) -> Layer { Layer { area: @area, ink: :stamp(@image, @transparent) } }
+
+  simd fn build(self, edit nodes: Pool, root: NodeId) -> NodeId? {
+    var painter = copy self
+    rebuilding.around(edit painter, edit nodes, root, @area)
+  }
 }
 
-type Stamping { image: read Image, area: Area, transparent: Color? }
+Stamp is Painter {
+  spec fn layer(self) -> Layer { @intent() }
 
-Stamping is Painter {
-  spec fn layer(self) -> Layer { Layer { area: @area, ink: :stamp(@image, @transparent) } }
-
-  spec fn is_sound(self, _nodes: Pool) -> Bool {
-    @image.width == @area.width() and @image.height == @area.height()
-  }
+  // A stamp remembers nothing.
+  spec fn is_sound(self, _nodes: Pool) -> Bool { true }
 
   inline fn draw(edit self, edit nodes: Pool, before: NodeId, square: Square) -> NodeId? {
     // allow(may-not-terminate): each call is for a square one level down.
@@ -46,7 +38,7 @@ Stamping is Painter {
   }
 }
 
-simd fn Stamping.draw_children(
+simd fn Stamp.draw_children(
   edit self,
   edit nodes: Pool,
   before: NodeId,

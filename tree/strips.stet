@@ -20,6 +20,8 @@ type Piece = u64
 data Column { square: NodeId = pool.no_node, pieces: [Piece; 4] = [0; 4], in_buffer: Piece = 0 }
 
 pub simd fn read(nodes: Pool, root: NodeId, area: Area) -> List<Color> {
+  proved require nodes.has_root(root)
+
   tree = subtree.around(nodes, root, area, square_level)
   (width, margin) = (area.width(), area.left % square_side)
   var columns = List.filled((margin + width).ceil_div(square_side), Column {})

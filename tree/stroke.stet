@@ -4,10 +4,21 @@
 // those again. Painted together, they only rebuild each square as the stroke leaves it.
 import ../image { Image }
 import ./geometry { Area, Coordinate, meeting_level, quadrant_at, quadrant_of }
+import ./layer { Edit, Layer }
 import ./leaf { Color }
 import ./pool { Level, NodeId, Pool, root_level }
 
 pub data Dot { x: Coordinate, y: Coordinate, color: Color }
+
+pub Dot is Edit {
+  spec fn intent(self) -> Layer {
+    Layer { area: Area { left: @x, top: @y, right: @x + 1, bottom: @y + 1 }, ink: :solid(@color) }
+  }
+
+  inline fn build(self, edit nodes: Pool, root: NodeId) -> NodeId? {
+    paint(edit nodes, root, [self])
+  }
+}
 
 // A dot makes at most one node at each level.
 pub const nodes_per_dot = root_level - leaf.level + 1
@@ -105,7 +116,10 @@ pub simd fn paint(edit nodes: Pool, root: NodeId, dots: [Dot]) -> NodeId? {
   }
 
   proof brush_level(brush, nodes, root_level, at.x, at.y)
-  nodes.branch(brush.words[root_level])
+  spec earlier = nodes
+  painted = try nodes.branch(brush.words[root_level])
+  proof pool.words_keep_colors(nodes, earlier)
+  painted
 }
 
 // Goes down from a square to the leaf that has a cell.

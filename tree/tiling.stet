@@ -7,27 +7,26 @@ import ../image { Image }
 import ./block
 import ./borders { Borders, Period }
 import ./geometry { Area, Coordinate, Square, side_at }
-import ./layer { Layer, wrapped }
+import ./layer { Edit, Layer, wrapped }
 import ./leaf { Color }
 import ./pool { Level, NodeId, Pool, no_node, root_level }
 import ./rebuilding { Painter }
 
 part proofs/tiling
 
-// Returns the new root, or none if the pool runs out. The pattern starts at the area's top left.
-pub simd fn tile(edit nodes: Pool, root: NodeId, area: Area, pattern: Image) -> NodeId? {
-  require not pattern.cells.is_empty()
-  proved require nodes.has_root(root)
-  claim nodes.is_valid(), nodes.extends(old nodes)
-  claim if result is some(after) {
-    Layer { area, ink: :tiles(pattern) }.is_on(nodes, root, after)
+// The pattern starts at the area's top left.
+pub data Tile { area: Area, pattern: read Image } where not pattern.cells.is_empty()
+
+pub Tile is Edit {
+  spec fn intent(self) -> Layer { Layer { area: @area, ink: :tiles(@pattern) } }
+
+  simd fn build(self, edit nodes: Pool, root: NodeId) -> NodeId? {
+    if @area.width() == 0 or @area.height() == 0 { return root }
+
+    var tiling = Tiling.new(@area, @pattern)
+    proof borders.start_sound(tiling.borders, tiling.width, tiling.height, nodes, tiling.layer())
+    rebuilding.around(edit tiling, edit nodes, root, @area)
   }
-
-  if area.width() == 0 or area.height() == 0 { return root }
-
-  var tiling = Tiling.new(area, pattern)
-  proof borders.start_sound(tiling.borders, tiling.width, tiling.height, nodes, tiling.layer())
-  rebuilding.around(edit tiling, edit nodes, root, area)
 }
 
 type Tiling {
