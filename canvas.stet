@@ -144,6 +144,15 @@ pub fn Canvas.color_at(self, x: Int, y: Int) -> Color fails CanvasError {
 // Reads out a viewport. The image takes a byte for each cell, outside the pool, so the region has
 // to be small enough for memory. All of the canvas would take a terabyte.
 pub fn Canvas.view(self, region: Region) -> Image fails CanvasError {
+  claim if is_on_canvas(region) { succeeds } else { fails :off_canvas }
+  claim if succeeds {
+    result.width == region.width
+      and result.height == region.height
+      and (every y in 0..region.height {
+        every x in 0..region.width { result.cell(x, y) == @cell(region.x + x, region.y + y) }
+      })
+  }
+
   area = area_of(region)
   var viewport = reading.view(@nodes.value, @root, area)
   @pending.show_on(edit viewport, area)
@@ -268,6 +277,17 @@ pub fn Canvas.restore(edit self, snapshot: Snapshot) fails CanvasError {
 }
 
 pub fn Canvas.view_snapshot(self, snapshot: Snapshot, region: Region) -> Image fails CanvasError {
+  claim succeeds == (@has(snapshot) and is_on_canvas(region))
+  claim if succeeds {
+    result.width == region.width
+      and result.height == region.height
+      and (every y in 0..region.height {
+        every x in 0..region.width {
+          @saved_cell(snapshot, region.x + x, region.y + y) == result.cell(x, y)
+        }
+      })
+  }
+
   reading.view(@nodes.value, @root_of(snapshot), area_of(region))
 }
 

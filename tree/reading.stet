@@ -21,6 +21,8 @@ pub fn color_at(nodes: Pool, root: NodeId, x: Coordinate, y: Coordinate) -> Colo
 
 pub fn view(nodes: Pool, root: NodeId, area: Area) -> Image {
   proved require nodes.has_root(root)
+  claim result.width == area.width(), result.height == area.height()
+  claim subtree.are_read(result.cells, nodes, root, area, area.height())
 
   (width, height) = (area.width(), area.height())
   if width == 0 or height == 0 { return Image.filled(width, height, 0) }

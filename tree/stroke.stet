@@ -59,11 +59,27 @@ pub fn Stroke.color_at(self, x: Coordinate, y: Coordinate) -> Color? {
 
 // Paints the stroke on an image of an area.
 pub inline fn Stroke.show_on(self, edit viewport: Image, area: Area) {
-  for Dot { x, y, color } in @dots() {
+  proved require viewport.width == area.width(), viewport.height == area.height()
+  claim has_dots(viewport, old viewport, area, @dots())
+
+  for i, Dot { x, y, color } in @dots() {
+    invariant has_dots(viewport, old viewport, area, @dots()[..i])
+
     if area.left <= x < area.right and area.top <= y < area.bottom {
       viewport.paint(x - area.left, y - area.top, color)
     }
   }
+}
+
+spec fn has_dots(viewport: Image, earlier: Image, area: Area, dots: [Dot]) -> Bool {
+  viewport.width == earlier.width
+    and viewport.height == earlier.height
+    and (every y in 0..viewport.height {
+      every x in 0..viewport.width {
+        viewport.cell(x, y)
+          == (last_color(dots, area.left + x, area.top + y) else earlier.cell(x, y))
+      }
+    })
 }
 
 // The squares that the brush is in, by level: each one's old node, and its word so far.

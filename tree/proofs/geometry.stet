@@ -246,3 +246,12 @@ pub proof fn quadrants_of(square: Square) {
     starts_by_quadrant(square.level, x, y)
   }
 }
+
+pub proof fn quadrant_by_halves(level: Level, x: Coordinate, y: Coordinate) {
+  claim x >> level == (x >> (level - 1)) / 2, y >> level == (y >> (level - 1)) / 2
+  claim quadrant_at(level, x, y) == (x >> (level - 1)) % 2 + 2 * ((y >> (level - 1)) % 2)
+
+  one_more_bit(level, x)
+  one_more_bit(level, y)
+  unfold quadrant_at(level, x, y)
+}
