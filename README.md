@@ -71,14 +71,23 @@ Cells that are painted near each other, with no snapshot or other edit between t
 To time the session, run `stet build test/editor_session.stet -o tmp/session && tmp/session 5`. Time only what `stet build` or a release makes. `stet run` and `--dev` use no vectors, and take up to 20 times as long as this.
 
 ## What's proved, and what's tested
-Proved:
-- Setting a cell in a 4 by 4 leaf, as `paint` does, gives it that color and leaves the leaf's other cells alone. The other edits set 8 by 8 cells at once, which is only tested.
-- A region passes the range check exactly when it lies on the canvas.
-- An edit that fails leaves every snapshot with the root node that it had. It leaves the picture's root too, if no painted cells were waiting to go into the tree. That the picture stays the same when some were, and that the nodes under those roots do, is only tested.
+Proved, for every call that returns or fails. The claims are in canvas.stet, and the lemmas are in tree/proofs/.
+- **Every cell reads back as last painted.** A new or cleared canvas has color 0. `paint`, `stamp`, `tile` and `fill` give each cell of their area its color, and leave every other cell alone. `color_at` and `view` return those colors, including cells that are still waiting beside the tree.
+- **A call that fails changes no cell** of the picture or of any snapshot, whether or not cells are waiting. That's claimed of every public method that edits a canvas, so it covers `restore`, `release` and any that's added later.
+- **A call fails with `:off_canvas`, `:empty_pattern` or `:unknown_snapshot` only for that reason,** and always fails if it has such a reason. The only other failure is an edit's `:pool_full`.
+- **A snapshot keeps the picture that it was taken of** until it's released. `restore` and `view_snapshot` give that picture back.
+- **No two nodes in the pool describe the same square.** The lookup table finds every node, however its buckets overflow.
+- **A sweep takes nothing that the picture or a snapshot needs,** and never runs while an edit is building its tree. It can't panic, so its stack never overflows.
+- **The pool always has room for the waiting cells.**
 - `paint` and `stamp` never allocate memory, even when they sweep.
 
 Only tested:
-- Every cell reads back as last painted, no square is stored twice, a sweep takes nothing that's needed, a failed edit changes no cell, and an edit fails only if it can't fit. tests/small_pool.tests compares a pool that keeps filling up with plain grids, whose distinct squares it counts. tests/vast_regions.tests compares samples of huge tilings and fills with a plain list of layers, and tests/viewports.tests compares viewports of all shapes with a plain picture. test/editor_session.stet checks that a whole session gives the answers that it did before the package was tuned.
+- That `:pool_full` comes only when an edit can't fit, that a sweep frees all that it could, and the number that `count_live_nodes` returns. tests/small_pool.tests and tests/scattered.tests compare these with plain models that count their distinct squares. The second has full sets of waiting cells far apart, and a full-size pool whose buckets overflow.
+- That every call ends, and that none panics outside a sweep. Indexes and counts that aren't proved to be in range are checked at run time.
+- That a released snapshot is still refused once others have been taken.
+- Making an `Image`, printing it and reading its rows. The proofs start and end at an image's `cells`.
 - The pool's size, and the speed.
 
-An `Image`'s own coordinates are checked at run time, and one that's out of range panics.
+tests/vast_regions.tests and tests/viewports.tests compare the cells with plain models too, which share nothing with the claims. test/editor_session.stet checks that a whole session gives the answers that it did before the package was tuned.
+
+Checked at run time, with a panic: that an `Image`'s own coordinates are in range, and that a new pool gives its 19 blank squares the ids that the code expects.

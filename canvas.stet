@@ -277,7 +277,14 @@ pub fn Canvas.restore(edit self, snapshot: Snapshot) fails CanvasError {
 }
 
 pub fn Canvas.view_snapshot(self, snapshot: Snapshot, region: Region) -> Image fails CanvasError {
-  claim succeeds == (@has(snapshot) and is_on_canvas(region))
+  claim if not @has(snapshot) {
+    fails :unknown_snapshot
+  } else if is_on_canvas(region) {
+    succeeds
+  } else {
+    fails :off_canvas
+  }
+
   claim if succeeds {
     result.width == region.width
       and result.height == region.height
