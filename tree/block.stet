@@ -24,7 +24,6 @@ pub inline fn solid(color: Color) -> Block {
     every x in 0..8 { color_in(result, x, y) == color }
   }
 
-  prove every x in 0..8 { color_in_row(u32(color) * each_cell, x) == color } by bits
   [u32(color) * each_cell; side]
 }
 
@@ -42,12 +41,7 @@ pub inline fn read(image: Image, x: Int, y: Int) -> Block {
   for row in 0..side {
     invariant every k in 0..side * row { cells[k] == image.cell(x + k % 8, y + k / 8) }
 
-    for column in 0..side {
-      invariant every k in 0..side * row + column { cells[k] == image.cell(x + k % 8, y + k / 8) }
-
-      cells[side * row + column] = source[row * stride + column]
-      prove cells[side * row + column] == image.cell(x + column, y + row)
-    }
+    for column in 0..side { cells[side * row + column] = source[row * stride + column] }
   }
 
   pack(cells)
@@ -66,8 +60,6 @@ inline fn pack(cells: [u8; 64]) -> Block {
   for row in 0..side { rows[row] = packed.load_le32(4 * row) }
   prove every y in 0..8 {
     every x in 0..8 { color_in_row(packed.load_le32(4 * y), x) == cells[8 * y + x] }
-  } by {
-    cases x
   }
 
   rows
@@ -122,17 +114,7 @@ fn read_cell_by_cell(image: Image, x: Int, y: Int) -> Block {
   claim overlaps(result, image, x, y)
 
   var rows: Block = [0; side]
-  for row in max(-y, 0)..min(image.height - y, side) {
-    invariant every done in 0..8 {
-      every column in 0..8 {
-        if -y <= done < row and 0 <= x + column < image.width {
-          color_in(rows, column, done) == image.cell(x + column, y + done)
-        }
-      }
-    }
-
-    rows[row] = read_row(image, x, y + row)
-  }
+  for row in max(-y, 0)..min(image.height - y, side) { rows[row] = read_row(image, x, y + row) }
 
   rows
 }
@@ -239,7 +221,4 @@ pub inline fn leaves_of(rows: Block) -> [Leaf; 4] {
 pub proof fn offsets_in(square: Square) {
   require square.is_aligned(), square.level == level
   claim square.x % side == 0, square.y % side == 0
-
-  unfold geometry.start_of(square.x, level)
-  unfold geometry.start_of(square.y, level)
 }

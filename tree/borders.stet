@@ -49,7 +49,6 @@ pub inline fn Borders.key_of(self, area: Area, before: NodeId, square: Square) -
     (u32(y) % @height, x < 0)
   }
 
-  prove along == if has_all_columns { wrapped(x, @width) } else { wrapped(y, @height) }
   pack(along, has_all_columns, is_first, before)
 }
 

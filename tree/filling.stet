@@ -14,7 +14,6 @@ pub Fill is Edit {
 
   simd fn build(self, edit nodes: Pool, root: NodeId) -> NodeId? {
     var filling = Filling { area: @area, color: @color, borders: Borders.new(@area, 1, 1) }
-    proof borders.start_sound(filling.borders, 1, 1, nodes, filling.layer())
     rebuilding.around(edit filling, edit nodes, root, @area)
   }
 }
@@ -56,7 +55,6 @@ Filling is Painter {
       )
     }
 
-    proof borders.stay_sound(@borders, nodes, old nodes, @layer())
     node
   }
 }
@@ -76,7 +74,6 @@ simd fn Filling.draw_children(
   }
 
   key = @borders.key_of(@area, before, square)
-  proof borders.recall_is_right(@borders, key, nodes, @layer(), before, square)
   if @borders.recall(key) is some(known) { return known }
 
   node = try rebuilding.children(edit self, edit nodes, before, square, @area.quadrants_in(square))
@@ -122,8 +119,6 @@ inline fn solid_leaf(edit nodes: Pool, color: Color) -> NodeId? {
   }
 
   id = try nodes.leaf(leaf.solid(color))
-  proof pool.parts_of(nodes, id)
-  proof pool.colors_of(nodes, leaf.solid(color), leaf.level)
   prove every x: Coordinate {
     every y: Coordinate { nodes.color(id, x, y) == color }
   } by {

@@ -70,11 +70,7 @@ pub inline fn Area.enclosing_square(self, min_level: Level) -> Square {
 
   level = max(common_level(@left, @top, @right - 1, @bottom - 1), min_level)
   square = Square { level, x: round_down(@left, level), y: round_down(@top, level) }
-  proof {
-    meet_by_shift(level, @left, @top, @right - 1, @bottom - 1)
-    same_start(level, square.x, @right - 1)
-    same_start(level, square.y, @bottom - 1)
-  }
+  proof { meet_by_shift(level, @left, @top, @right - 1, @bottom - 1) }
 
   square
 }
@@ -84,7 +80,6 @@ inline fn round_down(n: Coordinate, level: Level) -> Coordinate {
     result == start_of(result, level),
     result >> level == n >> level
 
-  prove n >> level << level >> level == n >> level by bits
   n >> level << level
 }
 
@@ -124,7 +119,6 @@ pub inline fn Square.child(self, quadrant: Quadrant) -> Square {
   proved require @level > leaf.level
   claim @has_child(quadrant, result)
 
-  proof starts_by_bit(@level, @x)
   half = @side() / 2
   Square { level: @level - 1, x: @x + half * (quadrant & 1), y: @y + half * (quadrant >> 1) }
 }

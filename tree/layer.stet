@@ -144,7 +144,6 @@ pub proof fn draws_alike(
     wraps_on(other.x - area.left, x - other.x, width)
     wraps_on(square.y - area.top, y - other.y, height)
     wraps_on(other.y - area.top, y - other.y, height)
-    prove layer.color(x, y) == layer.color(column, row)
     prove nodes.color(after, column, row)
       == (layer.color(column, row) else nodes.color(before, column, row))
   }
@@ -154,14 +153,10 @@ pub proof fn wraps_on(offset: Int, step: Int, period: Int) {
   require period > 0
   claim wrapped(offset + step, period) == wrapped(wrapped(offset, period) + step, period)
 
-  unfold wrapped(offset, period)
   wraps_whole_turns(wrapped(offset, period) + step, offset.floor_div(period), period)
 }
 
 pub proof fn wraps_whole_turns(offset: Int, turns: Int, period: Int) {
   require period > 0
   claim wrapped(offset + turns * period, period) == wrapped(offset, period)
-
-  unfold wrapped(offset, period)
-  unfold wrapped(offset + turns * period, period)
 }

@@ -92,8 +92,6 @@ pub inline fn unpack<n>(
 
   bytes = bytes_of(leaves)
   for row in 0..side {
-    invariant has_unpacked(out, old out, stride, leaves, corner, row)
-
     spec earlier = out
     pairs = spread_row(bytes, row, proof_only(leaves))
     for k in 0..side * n {
@@ -152,11 +150,7 @@ inline fn bytes_of<n>(leaves: [Leaf; n]) -> [u8; 8 * n] {
 
   var bytes = [u8(0); 8 * n]
   for part in 0..n / 8 {
-    invariant are_bytes_of(bytes, leaves, 64 * part)
-
     for k in 0..64 {
-      invariant are_bytes_of(bytes, leaves, 64 * part + k)
-
       bytes[64 * part + k] = byte_of(leaves[8 * part + k / 8], k % 8)
     }
   }
@@ -193,7 +187,6 @@ inline fn spread_row<n>(
   var pairs = [u16(0); 2 * n]
   for k in 0..2 * n { pairs[k] = bytes[k / 2 * 8 + 2 * row + k % 2] }
   for k in 0..2 * n { pairs[k] = spread(pairs[k]) }
-  prove every k in 0..2 * n { pairs[k] == spread(bytes[k / 2 * 8 + 2 * row + k % 2]) }
   pairs
 }
 

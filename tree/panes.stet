@@ -32,8 +32,6 @@ pub simd fn read(nodes: Pool, root: NodeId, area: Area) -> List<Color> {
   (width, height) = (area.width(), area.height())
   var cells: List<Color> = List.filled(width * height, 0), leaves: Leaves = [[0; 18]; 18]
   for row in 0..height.ceil_div(side) {
-    invariant are_read(cells, nodes, root, area, side * row)
-
     for column in 0..width.ceil_div(side) {
       invariant every y in 0..height {
         every x in 0..width {
@@ -153,20 +151,9 @@ inline fn corners(
   claim has_squares(result, nodes, root, level, (x / 64, y / 64), ((x + 63) / 64, (y + 63) / 64))
 
   (right, bottom): (Coordinate, Coordinate) = (x + side - 1, y + side - 1)
-  proof {
-    subtree.has_cell(tree, nodes, root, area, x, y)
-    subtree.has_cell(tree, nodes, root, area, right, y)
-    subtree.has_cell(tree, nodes, root, area, x, bottom)
-    subtree.has_cell(tree, nodes, root, area, right, bottom)
-  }
 
   var a = tree.node, b = tree.node, c = tree.node, d = tree.node
   for below in reverse level..tree.level {
-    invariant stands_at(nodes, root, a, below, x >> below, y >> below)
-    invariant stands_at(nodes, root, b, below, right >> below, y >> below)
-    invariant stands_at(nodes, root, c, below, x >> below, bottom >> below)
-    invariant stands_at(nodes, root, d, below, right >> below, bottom >> below)
-
     a = child_at(nodes, root, a, below, x, y)
     b = child_at(nodes, root, b, below, right, y)
     c = child_at(nodes, root, c, below, x, bottom)
@@ -231,8 +218,6 @@ inline fn split_blocks(nodes: Pool, blocks: Grid, left: Skip, top: Skip, edit le
   claim has_leaves(leaves, nodes, blocks, left, top, 9, 0)
 
   for row in 0..9 {
-    invariant has_leaves(leaves, nodes, blocks, left, top, row, 0)
-
     for column in 0..9 {
       invariant has_leaves(leaves, nodes, blocks, left, top, row, column)
 
@@ -265,7 +250,6 @@ inline fn unpack(
   var above = slide_row(leaves[first_row], first_column, x % leaf.side)
   for row in 0..16 {
     invariant is_slid(above, leaves[first_row + row], first_column, x % leaf.side)
-    invariant has_pane(out, old out, stride, corner, leaves, x, y, leaf.side * row)
 
     below = slide_row(leaves[first_row + row + 1], first_column, x % leaf.side)
     var aligned = [Leaf(0); 16]
@@ -273,7 +257,6 @@ inline fn unpack(
       aligned[k] = leaf.slide_down(above[k], below[k], y % leaf.side)
     }
 
-    prove every k in 0..16 { aligned[k] == leaf.slide_down(above[k], below[k], y % 4) }
     prove every dy in 0..4 {
       every dx in 0..side {
         leaf.color_at(aligned[dx / 4], dx % 4, dy)

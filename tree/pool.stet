@@ -94,11 +94,7 @@ fn Pool.free_slots(edit self, capacity: Capacity) {
   proved require @is_zeroed()
   claim @is_valid(), every id: NodeId { @level_of(id) == unused }
 
-  for group in 0..capacity / 64 + 1 {
-    invariant every id: NodeId { has_slot(@free, id) == (id / 64 < group and id <= capacity) }
-
-    @free[group] = bits_up_to(capacity - 64 * group)
-  }
+  for group in 0..capacity / 64 + 1 { @free[group] = bits_up_to(capacity - 64 * group) }
 
   proof lookup.starts_valid(@table)
   @free[0] &= ~1
@@ -107,13 +103,7 @@ fn Pool.free_slots(edit self, capacity: Capacity) {
 
   // Slots that aren't to be used have a reference, so that a sweep doesn't take them for garbage.
   @references[no_node] = 1
-  for id in capacity + 1..slot_count {
-    invariant every other: NodeId {
-      @references[other] == Int(other == no_node or capacity < other < id)
-    }
-
-    @references[id] = 1
-  }
+  for id in capacity + 1..slot_count { @references[id] = 1 }
 
   prove every id: NodeId { parent_count(@words, @levels, id) == 0 } by {
     has_no_parent(@words, @levels, id)
@@ -133,7 +123,6 @@ fn Pool.add_blanks(edit self) {
 
   // The slots are handed out in order, which gives the ids that `blank` expects.
   for level in leaf.level..root_level + 1 {
-    invariant @is_valid(), every id: NodeId { @holds(id) == 0 }
     invariant level == leaf.level or @is_solid(blank(level - 1), 0)
     invariant level == leaf.level or @level_of(blank(level - 1)) == level - 1
 
@@ -356,7 +345,7 @@ inline fn take_first_bit(edit mask: u64) -> Int {
 pub inline fn Pool.hold(edit self, root: NodeId) {
   proved require @is_valid(), @level_of(root) == root_level
   claim @is_valid(), @room() == (old self).room()
-  claim @keeps_nodes_of(old self) by { same_words_same_colors(self, old self) }
+  claim @keeps_nodes_of(old self)
   claim every id: NodeId { @holds(id) == (old self).holds(id) + Int(id == root) }
 
   @references[root] += 1
@@ -371,7 +360,7 @@ pub inline fn Pool.holds_on(self, root: NodeId) -> Int {
 pub inline fn Pool.release(edit self, root: NodeId) {
   proved require @is_valid(), @holds(root) > 0
   claim @is_valid(), @room() == (old self).room()
-  claim @keeps_nodes_of(old self) by { same_words_same_colors(self, old self) }
+  claim @keeps_nodes_of(old self)
   claim every id: NodeId { @holds(id) == (old self).holds(id) - Int(id == root) }
 
   @references[root] -= 1
@@ -387,13 +376,7 @@ simd fn groups_in(slots: SlotSet) -> GroupSet {
   claim summarizes(result, slots)
 
   var groups: GroupSet = [0; group_count / 64]
-  for i in 0..groups.size {
-    invariant every group: Group {
-      group / 64 >= i or has_group(groups, group) == (slots[group] != 0)
-    }
-
-    groups[i] = masks.bitmask_x64(k => slots[64 * i + k] != 0)
-  }
+  for i in 0..groups.size { groups[i] = masks.bitmask_x64(k => slots[64 * i + k] != 0) }
 
   groups
 }

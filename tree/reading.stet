@@ -15,7 +15,6 @@ pub fn color_at(nodes: Pool, root: NodeId, x: Coordinate, y: Coordinate) -> Colo
   claim result == nodes.color(root, x, y)
 
   node = subtree.at(nodes, root, x, y, leaf.level).node
-  proof pool.colors_of(nodes, nodes.word(node), leaf.level)
   leaf.color_at(nodes.word(node), x % leaf.side, y % leaf.side)
 }
 

@@ -73,7 +73,6 @@ inline fn go_down(nodes: Pool, root: NodeId, square: Square, edit path: Path) ->
   for above in reverse level + 1..root_level + 1 {
     invariant nodes.level_of(node) == above - 1,
       nodes.is_part_of(nodes.word(node), above - 1, root, x, y)
-    invariant leads_to(path, nodes, root, above - 1, x, y)
 
     proof pool.step_down(nodes, node, root, x, y)
     path[above] = nodes.word(node)
@@ -100,7 +99,6 @@ inline fn go_up(
   var node = new
   for above in level + 1..root_level + 1 {
     invariant nodes.is_valid(), nodes.extends(old nodes)
-    invariant is_patched(nodes, node, above - 1, root, square, new)
 
     prove nodes.has_parts(path[above], above), nodes.is_part_of(path[above], above, root, x, y) by {
       pool.words_keep_colors(nodes, old nodes)
@@ -269,7 +267,6 @@ pub inline fn paint_block(edit nodes: Pool, before: NodeId, cells: Block, mask: 
   } by {
     prove color_among(masks, x, y) == block.color_in(mask, x % 8, y % 8)
     prove color_among(new_leaves, x, y) == block.color_in(cells, x % 8, y % 8)
-    cases y % 8 / 4 * 2 + x % 8 / 4
   }
 
   replace_leaves(edit nodes, before, old_leaves, leaves)
@@ -302,7 +299,6 @@ inline fn replace_leaves(
 
   // The four lookups' reads of memory overlap, even if a branch between them is mispredicted.
   for q in 0..4 { nodes.prefetch(leaves[q]) }
-  proof pool.parts_of(nodes, before)
   var word = nodes.word(before)
   while changed != 0 {
     invariant nodes.is_valid(),

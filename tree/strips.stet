@@ -39,9 +39,6 @@ pub simd fn read(nodes: Pool, root: NodeId, area: Area) -> List<Color> {
   for strip in area.top / block.side..area.bottom.ceil_div(block.side) {
     spec done = min(max(block.side * strip - area.top, 0), area.height())
 
-    invariant spans(columns, area),
-      stride == columns.size * square_side,
-      is_buffered(buffer, stride, columns, nodes)
     invariant cells.size == done * width, are_read(cells, nodes, root, area, done)
     invariant done == 0 or have_pieces(columns, nodes, root, area, (strip - 1) / 4, columns.size)
 
@@ -50,9 +47,7 @@ pub simd fn read(nodes: Pool, root: NodeId, area: Area) -> List<Color> {
       find_pieces(nodes, proof_only(root), tree, area, max(y, area.top), edit columns)
     }
 
-    prove have_pieces(columns, nodes, root, area, strip / 4, columns.size)
     unpack_strip(nodes, edit columns, strip % 4, edit buffer, cells)
-    prove have_pieces(columns, nodes, root, area, strip / 4, columns.size)
     prove every row in 0..block.side {
       every x in 0..width {
         cell_in(buffer, stride, margin + x, row) == nodes.color(root, area.left + x, y + row)
@@ -88,7 +83,6 @@ inline fn append_row(
   }
 
   cells.extend(buffer[row * stride + margin..][..width])
-  proof image.same_start_same_rows(cells, old cells, width, done)
 }
 
 // Moves the columns to the row of squares that has `y`.
@@ -107,21 +101,12 @@ simd fn find_pieces(
   claim have_pieces(columns, nodes, root, area, y / square_side, columns.size),
     have_same_buffer(columns, old columns)
 
-  proof subtree.has_cell(tree, nodes, root, area, area.left, y)
-  proof subtree.has_cell(tree, nodes, root, area, area.right - 1, y)
   columns[0].square = tree.node
   for level in reverse square_level..tree.level {
-    invariant have_squares(columns, nodes, root, area, y, level),
-      have_same_buffer(columns, old columns)
-
     go_down(nodes, root, area, y, level, edit columns)
   }
 
   for i in 0..columns.size {
-    invariant have_squares(columns, nodes, root, area, y, square_level),
-      have_same_buffer(columns, old columns)
-    invariant have_pieces(columns, nodes, root, area, y / square_side, i)
-
     proof cuts_pieces(nodes, root, columns[i].square, area.left / square_side + i, y / square_side)
     columns[i].pieces = pieces_of(nodes, columns[i].square)
   }
@@ -143,9 +128,7 @@ inline fn go_down(
   proof geometry.quadrant_by_halves(level + 1, area.left, y)
   proof geometry.quadrant_by_halves(level + 1, area.right - 1, y)
   (first, last, row) = (area.left >> level, (area.right - 1) >> level, y >> level)
-  prove last - first < columns.size by { cases level }
   for x in reverse first..last + 1 {
-    invariant have_same_buffer(columns, old columns)
     invariant every i in 0..x - first { columns[i].square == (old columns)[i].square }
     invariant every i in x - first..last - first + 1 {
       stands_at(nodes, root, columns[i].square, level, first + i, row)
@@ -194,12 +177,6 @@ simd fn unpack_strip(
 
   stride = square_side * columns.size
   for i in 0..columns.size {
-    invariant is_buffered(buffer, stride, columns, nodes)
-    invariant every k, column in columns {
-      column.pieces == (old columns)[k].pieces
-        and (k >= i or column.in_buffer == column.pieces[strip])
-    }
-
     // The memory that this strip will be appended to is fetched while there's other work to do.
     for line in 0..4 { cells.prefetch(cells.size + 256 * i + 64 * line) }
 
@@ -233,9 +210,6 @@ inline fn unpack_piece(nodes: Pool, piece: Piece, edit buffer: [Color], left: Si
       every x in 0..square_side {
         leaf.color_at(leaves[x / 4], x % 4, y) == color_in(nodes, piece, x, 4 * half + y)
       }
-    } by {
-      unfold color_in(nodes, piece, x, 4 * half + y)
-      cases x / 4
     }
 
     leaf.unpack(

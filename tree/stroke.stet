@@ -64,9 +64,7 @@ pub inline fn Stroke.show_on(self, edit viewport: Image, area: Area) {
   proved require viewport.width == area.width(), viewport.height == area.height()
   claim has_dots(viewport, old viewport, area, @dots())
 
-  for i, Dot { x, y, color } in @dots() {
-    invariant has_dots(viewport, old viewport, area, @dots()[..i])
-
+  for Dot { x, y, color } in @dots() {
     if area.left <= x < area.right and area.top <= y < area.bottom {
       viewport.paint(x - area.left, y - area.top, color)
     }
@@ -91,15 +89,12 @@ pub simd fn paint(edit nodes: Pool, root: NodeId, dots: [Dot]) -> NodeId? {
       })
   }
 
-  proof pool.parts_of(nodes, root)
   var brush = Brush { before: [root; root_level + 1], words: [nodes.word(root); root_level + 1] }
   var top: Level = root_level
   spec var at = dots.first() else Dot { x: 0, y: 0, color: 0 }
   for i, Dot { x, y, color } in dots {
-    invariant nodes.is_valid(), nodes.extends(old nodes)
     invariant nodes.room() >= (old nodes).room() - (nodes_per_dot - 1) * i
     invariant i == dots.size or at == dots[i], i < dots.size or top == root_level
-    invariant brush.is_at(nodes, top, at.x, at.y)
     invariant every column: Coordinate {
       every row: Coordinate {
         brush.color(nodes, top, at.x, at.y, column, row)
@@ -137,11 +132,9 @@ inline fn Brush.enter(edit self, nodes: Pool, top: Level, x: Coordinate, y: Coor
   for level in reverse leaf.level..top {
     invariant @is_at(nodes, level, x, y), @matches(nodes, level, old self, nodes, top, x, y)
 
-    proof brush_level(self, nodes, level + 1, x, y)
     @before[level] = pool.child_in(@words[level + 1], quadrant_of(level + 1, x, y))
     @words[level] = nodes.word(@before[level])
     proof {
-      pool.parts_of(nodes, @before[level])
       pool.colors_of(nodes, @words[level + 1], level + 1)
       geometry.meet_by_quadrant(level + 1, x, y)
     }
@@ -164,9 +157,6 @@ inline fn Brush.dab(edit self, nodes: Pool, x: Coordinate, y: Coordinate, color:
     geometry.meet_by_shift(leaf.level, x, y, column, row)
     pool.colors_of(nodes, (old @words)[leaf.level], leaf.level)
     pool.colors_of(nodes, @words[leaf.level], leaf.level)
-    prove if meeting_level(x, y, column, row) == leaf.level {
-      (column == x and row == y) == (column % 4 == x % 4 and row % 4 == y % 4)
-    }
 
     prove leaf.color_at(@words[leaf.level], column % 4, row % 4)
       == if column % 4 == x % 4 and row % 4 == y % 4 {
@@ -228,7 +218,6 @@ inline fn Brush.leave_square(
   proof {
     brush_level(self, nodes, level, x, y)
     brush_level(self, nodes, level + 1, x, y)
-    pool.colors_of(nodes, @words[level + 1], level + 1)
     geometry.meet_by_quadrant(level + 1, x, y)
   }
 

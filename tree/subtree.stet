@@ -47,6 +47,5 @@ pub inline fn around(nodes: Pool, root: NodeId, area: Area, min_level: Level) ->
     geometry.meet_by_shift(level, square.x, square.y, x, y)
   }
 
-  proof unfold stands_at(nodes, root, tree.node, level, square.x >> level, square.y >> level)
   tree
 }

@@ -103,11 +103,7 @@ simd fn Pool.free_waiting(edit self, first_count: Size) {
   claim never panics
 
   var count = first_count, branches = [no_node; batch_size], children = [no_node; 4 * batch_size]
-  while count > 0 {
-    invariant @is_sweeping(count), (old self).includes(self), are_shallow(@waiting, count, @levels)
-
-    count = @free_batch(count, edit branches, edit children)
-  }
+  while count > 0 { count = @free_batch(count, edit branches, edit children) }
 }
 
 // Replaces the last batch of waiting nodes with the children that die, and returns the new count.
@@ -136,8 +132,6 @@ inline fn Pool.free_batch(
     if @levels[id] == root_level { has_no_parent(@words, @levels, id) }
   }
 
-  prove are_distinct(batch, batch.size)
-  prove every i in 0..start { not batch.has(@waiting[i]) }
   @free_count += batch.size
   mark_free(edit @free, @table, @words, batch)
   branch_count = remove_nodes(edit @table, edit @levels, @words, batch, edit branches)
@@ -146,13 +140,10 @@ inline fn Pool.free_batch(
     @levels[id] == (old @levels)[id] or (@levels[id] == unused and @references[id] == 0)
   }
 
-  prove are_garbage(@waiting, start, @references, @levels), are_shallow(@waiting, start, @levels)
-
   list_children(@words, branches, branch_count, edit children)
   prove every k in 0..4 * branch_count {
     children[k] == no_node or is_in_reach(@levels[children[k]], start)
   } by {
-    prove batch.has(branches[k / 4])
     has_a_parent(@words, old @levels, branches[k / 4], k % 4)
   }
 
@@ -185,7 +176,6 @@ inline fn mark_free(edit free: SlotSet, table: Lookup, words: Words, batch: [Nod
     }
 
     table.prefetch(words[id])
-    prove not has_slot(free, id)
     add_slot(edit free, id)
   }
 }
@@ -197,7 +187,6 @@ inline fn add_slot(edit slots: SlotSet, id: NodeId) {
     has_slot(slots, other) == (other == id or has_slot(old slots, other))
   }
 
-  proof setting_a_bit(slots[id / 64], id % 64)
   slots[id / 64] |= u64(1) << (id % 64)
 }
 
@@ -231,13 +220,8 @@ inline fn remove_nodes(
 
   var count: Size = 0
   for i, id in batch {
-    invariant are_sound(table, words, levels), count <= i
     invariant every other: NodeId {
       levels[other] == if batch[..i].has(other) { unused } else { (old levels)[other] }
-    }
-
-    invariant every k in 0..count {
-      batch.has(branches[k]) and (old levels)[branches[k]] > leaf.level
     }
 
     invariant are_lost_parents(words, old levels, levels, branches, count)
@@ -246,8 +230,6 @@ inline fn remove_nodes(
     branches[count] = id
     prove every child: NodeId {
       parents_among(words, branches, count, child) == parents_among(words, earlier, count, child)
-    } by {
-      same_parents(words, earlier, branches, count, child)
     }
 
     prove levels[id] == (old levels)[id]
@@ -288,24 +270,16 @@ inline fn list_children(words: Words, branches: Batch, count: Size, edit childre
   claim never panics
 
   for four in 0..(count + 3) / 4 {
-    invariant are_children(words, branches, 4 * four, children)
-
     var parents = [u64(0); 4]
     for k in 0..4 { parents[k] = words[branches[4 * four + k]] }
     distinct = distinct_children(parents)
-    for k in 0..16 {
-      invariant every at in 0..16 * four + k {
-        children[at] == distinct_child(words[branches[at / 4]], at % 4)
-      }
-
-      children[16 * four + k] = distinct[k]
-    }
+    for k in 0..16 { children[16 * four + k] = distinct[k] }
   }
 }
 
 // Returns four branches' children, with `no_node` for each that's like an earlier sibling.
 inline fn distinct_children(words: [u64; 4]) -> [NodeId; 16] {
-  claim every k in 0..16 { result[k] == distinct_child(words[k / 4], k % 4) } by { cases k }
+  claim every k in 0..16 { result[k] == distinct_child(words[k / 4], k % 4) }
 
   var ids = [no_node; 16]
   for k in 0..16 { ids[k] = child_in(words[k / 4], k % 4) }
@@ -369,10 +343,8 @@ inline fn drop_references(
   var end = start
   for i, child in children[..count] {
     invariant start <= end <= start + i, references[no_node] > 4 * batch_size - i
-    invariant are_garbage(waiting, end, references, levels), are_shallow(waiting, end, levels)
     invariant has_dropped(references, old references, children, i, levels)
 
-    proof occurs_later(children, i, count)
     remaining = Int(references[child]) - 1
     references[child] = u16(remaining)
     waiting[end] = child

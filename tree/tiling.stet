@@ -24,7 +24,6 @@ pub Tile is Edit {
     if @area.width() == 0 or @area.height() == 0 { return root }
 
     var tiling = Tiling.new(@area, @pattern)
-    proof borders.start_sound(tiling.borders, tiling.width, tiling.height, nodes, tiling.layer())
     rebuilding.around(edit tiling, edit nodes, root, @area)
   }
 }
@@ -111,8 +110,6 @@ fn extend(pattern: Image, width: Size, height: Size) -> Image {
   stride = width + margin
   var cells: List<Color> = List.filled(stride * (height + margin), 0)
   for y in 0..height + margin {
-    invariant continues(cells, stride, y, pattern, width, height)
-
     if y < height {
       extend_row(edit cells, pattern, width, y)
     } else {
@@ -141,11 +138,8 @@ inline fn extend_row(edit cells: [Color], pattern: Image, width: Size, y: Size) 
       every i in 0..start { cells[i] == (old cells)[i] }
     invariant every done in 0..x { cells[start + done] == pattern.cell(wrapped(done, width), y) }
 
-    proof layer.wraps_whole_turns(x - width, 1, width)
     cells[start + x] = cells[start + x - width]
   }
-
-  proof image.same_start_same_rows(cells, old cells, width + margin, y)
 }
 
 inline fn copy_row(edit cells: [Color], stride: Size, from: Size, to: Size) {
@@ -155,7 +149,6 @@ inline fn copy_row(edit cells: [Color], stride: Size, from: Size, to: Size) {
   }
 
   cells.copy_items(from * stride, to * stride, stride)
-  proof image.same_start_same_rows(cells, old cells, stride, to)
 }
 
 Tiling is Painter {
@@ -169,10 +162,7 @@ Tiling is Painter {
 
   inline fn draw(edit self, edit nodes: Pool, before: NodeId, square: Square) -> NodeId? {
     place = @place_of(square)
-    if place is some(at) and @inside[at] != no_node {
-      proof place_is_right(@inside, @grids, nodes, @layer(), square)
-      return @inside[at]
-    }
+    if place is some(at) and @inside[at] != no_node { return @inside[at] }
 
     node = try if square.level > block.level {
       // allow(may-not-terminate): each call is for a square one level down.
@@ -217,7 +207,6 @@ simd fn Tiling.draw_children(
   }
 
   key = @borders.key_of(@area, before, square)
-  proof borders.recall_is_right(@borders, key, nodes, @layer(), before, square)
   if @borders.recall(key) is some(known) { return known }
 
   node = try rebuilding.children(edit self, edit nodes, before, square, @area.quadrants_in(square))
@@ -233,10 +222,7 @@ inline fn Tiling.draw_block(self, edit nodes: Pool, before: NodeId, square: Squa
     square.level == block.level
   claim nodes.is_valid(), nodes.extends(old nodes)
   claim if result is some(after) { @layer().is_on_square(nodes, before, after, square) }
-  claim @is_sound(nodes) by {
-    borders.stay_sound(@borders, nodes, old nodes, @layer())
-    stay_drawn(@inside, @grids, nodes, old nodes, @layer())
-  }
+  claim @is_sound(nodes)
 
   proof block.offsets_in(square)
   rebuilding.paint_block(edit nodes, before, @cells_at(square), block.covered_by(@area, square))
@@ -276,6 +262,5 @@ inline fn Tiling.place_of(self, square: Square) -> Int? {
 inline fn phase(offset: Int, period: Period) -> Int {
   claim result == wrapped(offset, period)
 
-  proof layer.wraps_whole_turns(offset, block.side, period)
   u32(offset + block.side * Int(period)) % period
 }

@@ -75,19 +75,6 @@ pub proof fn stay_sound(borders: Borders, nodes: Pool, earlier: Pool, drawn: Lay
 
   about borders.is_sound(earlier, drawn), borders.is_sound(nodes, drawn)
   claim borders.is_sound(nodes, drawn)
-
-  unfold borders.is_sound(earlier, drawn)
-  unfold borders.is_sound(nodes, drawn)
-  prove every key: u64 {
-    every node: NodeId {
-      if suits(node, key, borders.width, borders.height, earlier, drawn) {
-        suits(node, key, borders.width, borders.height, nodes, drawn)
-      }
-    }
-  } by {
-    unfold suits(node, key, borders.width, borders.height, earlier, drawn)
-    unfold suits(node, key, borders.width, borders.height, nodes, drawn)
-  }
 }
 
 pub proof fn recall_is_right(
@@ -104,11 +91,6 @@ pub proof fn recall_is_right(
   }
 
   claim if borders.recall(key) is some(node) { drawn.is_on_square(nodes, before, node, square) }
-
-  unfold borders.is_sound(nodes, drawn)
-  if key is some(known) and borders.nodes.get(known) is some(node) {
-    unfold suits(node, known, borders.width, borders.height, nodes, drawn)
-  }
 }
 
 pub proof fn remembering_is_sound(
@@ -130,13 +112,7 @@ pub proof fn remembering_is_sound(
   claim borders.is_sound(nodes, drawn)
 
   (width, height) = (borders.width, borders.height)
-  unfold earlier.is_sound(nodes, drawn)
-  unfold borders.is_sound(nodes, drawn)
   if key is some(known) {
-    prove u16.wrap(known) == before by {
-      unfold is_key(known, width, height, drawn.area, before, square)
-    }
-
     prove every other: Square {
       if drawn.area.touches(other)
           and other.level == square.level
@@ -147,8 +123,6 @@ pub proof fn remembering_is_sound(
       same_key_lies_alike(known, width, height, drawn.area, before, square, other)
       layer.draws_alike(drawn, width, height, nodes, node, before, square, before, other)
     }
-
-    unfold suits(node, known, width, height, nodes, drawn)
   }
 }
 
@@ -165,9 +139,6 @@ proof fn same_key_lies_alike(
   require is_key(key, width, height, area, before, a), is_key(key, width, height, area, before, b)
   claim layer.lie_alike(a.x - area.left, b.x - area.left, side_at(a.level), area.width(), width)
   claim layer.lie_alike(a.y - area.top, b.y - area.top, side_at(a.level), area.height(), height)
-
-  unfold is_key(key, width, height, area, before, a)
-  unfold is_key(key, width, height, area, before, b)
 
   // Squares of one level don't overlap, so only one row or column of them lies across each side.
   geometry.same_start(a.level, min(a.x, b.x), max(a.x, b.x))

@@ -140,8 +140,6 @@ spec fn differing_child(a: u64, b: u64) -> Quadrant {
 pub proof fn parts_of(nodes: Pool, id: NodeId) {
   require nodes.is_valid(), nodes.level_of(id) != unused
   claim nodes.has_parts(nodes.word(id), nodes.level_of(id)), id != no_node
-
-  unfold nodes.is_valid()
 }
 
 pub proof fn colors_of(nodes: Pool, word: u64, level: Level) {
@@ -155,8 +153,6 @@ pub proof fn colors_of(nodes: Pool, word: u64, level: Level) {
           nodes.color(child_in(word, quadrant_at(level, x, y)), x, y)
         }
     }
-  } by {
-    unfold color_in(nodes.words, word, level, x, y)
   }
 }
 
@@ -177,8 +173,6 @@ pub proof fn step_down(nodes: Pool, id: NodeId, root: NodeId, x: Coordinate, y: 
     y,
   )
 
-  parts_of(nodes, id)
-  colors_of(nodes, nodes.word(id), level)
   geometry.meet_by_quadrant(level, x, y)
 }
 
@@ -228,16 +222,9 @@ pub proof fn same_anywhere(
   decreases level
   claim nodes.color_in(word, level, x, y) == nodes.color_in(word, level, column, row)
 
-  unfold color_in(nodes.words, word, level, x, y)
-  unfold color_in(nodes.words, word, level, column, row)
-  if level == leaf.level {
-    prove every n: Coordinate { n - geometry.start_of(n, leaf.level) == n % 4 } by {
-      unfold geometry.start_of(n, leaf.level)
-    }
-  } else {
+  if level == leaf.level {} else {
     geometry.starts_by_quadrant(level, x, y)
     geometry.starts_by_quadrant(level, column, row)
-    prove quadrant_at(level, x, y) == quadrant_at(level, column, row)
     same_anywhere(
       nodes,
       nodes.word(child_in(word, quadrant_at(level, x, y))),
@@ -253,8 +240,6 @@ pub proof fn same_anywhere(
 proof fn same_words_same_colors(nodes: Pool, other: Pool) {
   require other.is_valid(), nodes.has_words_of(other)
   claim nodes.keeps_nodes_of(other)
-
-  prove is_closed(other.words, other.levels) by { unfold other.is_valid() }
 
   words_keep_colors(nodes, other)
 }
@@ -289,11 +274,8 @@ proof fn same_color(
   decreases level
   claim nodes.color_in(word, level, x, y) == other.color_in(word, level, x, y)
 
-  unfold color_in(nodes.words, word, level, x, y)
-  unfold color_in(other.words, word, level, x, y)
   if level > leaf.level {
     child = child_in(word, quadrant_at(level, x, y))
-    parts_of(other, child)
     same_color(nodes, other, other.word(child), level - 1, x, y)
   }
 }

@@ -30,36 +30,7 @@ pub proof fn meet_by_quadrant(level: Level, x: Coordinate, y: Coordinate) {
           == (quadrant_at(level, column, row) == quadrant_at(level, x, y))
       }
     }
-  } by {
-    meet_by_quadrant_at(level, x, y, column, row)
   }
-}
-
-proof fn meet_by_quadrant_at(
-  level: Level,
-  x: Coordinate,
-  y: Coordinate,
-  column: Coordinate,
-  row: Coordinate,
-) {
-  require level > leaf.level
-  claim if meeting_level(x, y, column, row) <= level {
-    (meeting_level(x, y, column, row) < level)
-      == (quadrant_at(level, column, row) == quadrant_at(level, x, y))
-  }
-
-  meet_by_shift(level, x, y, column, row)
-  meet_by_shift(level - 1, x, y, column, row)
-  one_more_bit(level, x)
-  one_more_bit(level, y)
-  one_more_bit(level, column)
-  one_more_bit(level, row)
-  unfold quadrant_at(level, x, y)
-  unfold quadrant_at(level, column, row)
-}
-
-proof fn one_more_bit(level: Level, n: Coordinate) {
-  claim n >> (level - 1) == 2 * (n >> level) + ((n >> (level - 1)) & 1) by bits
 }
 
 pub proof fn meet_by_shift(
@@ -72,7 +43,6 @@ pub proof fn meet_by_shift(
   claim (meeting_level(x, y, column, row) <= level)
     == (x >> level == column >> level and y >> level == row >> level)
 
-  unfold meeting_level(x, y, column, row)
   prove (((x ^ column) | (y ^ row)).bit_width() <= level)
     == (x >> level == column >> level and y >> level == row >> level) by bits
 }
@@ -163,14 +133,6 @@ pub proof fn same_start(level: Level, start: Coordinate, n: Coordinate) {
   require start_of(start, level) == start
   claim (start <= n < start + side_at(level)) == (start_of(n, level) == start)
   claim (start <= n < start + side_at(level)) == (n >> level == start >> level)
-
-  unfold start_of(start, level)
-  unfold start_of(n, level)
-  unfold side_at(level)
-  prove if start >> level << level == start {
-    (start <= n < start + (1 << level)) == (n >> level << level == start)
-      and (start <= n < start + (1 << level)) == (n >> level == start >> level)
-  } by bits
 }
 
 pub proof fn cells_of(square: Square) {
@@ -180,8 +142,6 @@ pub proof fn cells_of(square: Square) {
       square.has(x, y) == (meeting_level(square.x, square.y, x, y) <= square.level)
     }
   } by {
-    same_start(square.level, square.x, x)
-    same_start(square.level, square.y, y)
     meet_by_shift(square.level, square.x, square.y, x, y)
   }
 }
@@ -195,9 +155,7 @@ pub proof fn starts_by_quadrant(level: Level, x: Coordinate, y: Coordinate) {
   claim start_of(y, level - 1) - start_of(y, level)
     == if quadrant_at(level, x, y) >= 2 { side_at(level - 1) } else { 0 }
 
-  starts_by_bit(level, x)
   starts_by_bit(level, y)
-  unfold quadrant_at(level, x, y)
 }
 
 proof fn starts_by_bit(level: Level, n: Coordinate) {
@@ -205,13 +163,6 @@ proof fn starts_by_bit(level: Level, n: Coordinate) {
   claim side_at(level) == 2 * side_at(level - 1)
   claim start_of(n, level - 1) - start_of(n, level)
     == if (n >> (level - 1)) & 1 == 1 { side_at(level - 1) } else { 0 }
-
-  unfold start_of(n, level)
-  unfold start_of(n, level - 1)
-  unfold side_at(level)
-  unfold side_at(level - 1)
-  prove (n >> (level - 1) << (level - 1)) - (n >> level << level)
-    == (if (n >> (level - 1)) & 1 == 1 { 1 << (level - 1) } else { 0 }) by bits
 }
 
 // `child` is the part of this square whose cells are in a quadrant.
@@ -227,7 +178,6 @@ pub proof fn child_is_aligned(square: Square, quadrant: Quadrant, child: Square)
 
   same_start(square.level, square.x, child.x)
   same_start(square.level, square.y, child.y)
-  starts_by_quadrant(square.level, child.x, child.y)
 }
 
 pub proof fn quadrants_of(square: Square) {
@@ -242,7 +192,6 @@ pub proof fn quadrants_of(square: Square) {
     }
   } by {
     same_start(square.level, square.x, x)
-    same_start(square.level, square.y, y)
     starts_by_quadrant(square.level, x, y)
   }
 }
@@ -250,8 +199,4 @@ pub proof fn quadrants_of(square: Square) {
 pub proof fn quadrant_by_halves(level: Level, x: Coordinate, y: Coordinate) {
   claim x >> level == (x >> (level - 1)) / 2, y >> level == (y >> (level - 1)) / 2
   claim quadrant_at(level, x, y) == (x >> (level - 1)) % 2 + 2 * ((y >> (level - 1)) % 2)
-
-  one_more_bit(level, x)
-  one_more_bit(level, y)
-  unfold quadrant_at(level, x, y)
 }

@@ -143,9 +143,4 @@ pub spec fn Lookup.is_zeroed(self) -> Bool {
 pub proof fn starts_valid(table: Lookup) {
   require table.is_zeroed()
   claim table.is_valid()
-
-  prove every bucket: Bucket { pass_count(table.entries, bucket) == 0 } by {
-    unfold pass_count(table.entries, bucket)
-    count_range(table.entries, entry => passes(entry, bucket))
-  }
 }

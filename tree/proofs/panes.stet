@@ -148,17 +148,11 @@ proof fn slides_a_cell(
     == color_under(leaves, x, y, x + dx, y + dy)
 
   (right, down) = (Int(dx % 4 + x % 4 >= 4), Int(dy % 4 + y % 4 >= 4))
-  prove (x + dx) / 4 - x / 8 * 2 == column + right, (y + dy) / 4 - y / 8 * 2 == row + down
-  prove (x + dx) % 4 == (dx % 4 + x % 4) % 4, (y + dy) % 4 == (dy % 4 + y % 4) % 4
   (left_leaf, right_leaf) = (leaves[row + down][column], leaves[row + down][column + 1])
   slid = if down == 0 { above } else { below }
-  prove slid == leaf.slide_right(left_leaf, right_leaf, x % 4)
   slides_right(left_leaf, right_leaf, x % 4, dx % 4, (y + dy) % 4)
   prove leaf.color_at(leaf.slide_down(above, below, y % 4), dx % 4, dy % 4)
     == leaf.color_at(slid, dx % 4, (y + dy) % 4)
-  prove leaf.color_at(slid, dx % 4, (y + dy) % 4)
-    == leaf.color_at(leaves[row + down][column + right], (x + dx) % 4, (y + dy) % 4)
-  unfold color_under(leaves, x, y, x + dx, y + dy)
 }
 
 // Splitting the parents from `first` on gives the squares one level down, up to `last`.
@@ -223,13 +217,4 @@ proof fn finds_a_cell(
   node = nodes.child(block, column / 4 % 2 + 2 * (row / 4 % 2))
   subtree.child_stands(nodes, root, block, leaf.level, column / 4, row / 4)
   subtree.leaf_stands(nodes, root, node, column, row)
-  prove node == child_in_grid(
-    nodes,
-    blocks,
-    x / 8 % 2,
-    y / 8 % 2,
-    column / 4 - x / 8 * 2,
-    row / 4 - y / 8 * 2,
-  )
-  unfold color_under(leaves, x, y, column, row)
 }

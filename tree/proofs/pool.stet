@@ -196,9 +196,6 @@ spec fn with_level(levels: Levels, id: NodeId, level: Int) -> Levels {
 proof fn has_no_parent(words: Words, levels: Levels, id: NodeId) {
   require is_closed(words, levels), levels[id] == unused or levels[id] == root_level
   claim parent_count(words, levels, id) == 0
-
-  unfold parent_count(words, levels, id)
-  count_range(range_list(1, slot_count), parent => is_parent(words, levels, parent, id))
 }
 
 proof fn one_parent_differs(
@@ -218,8 +215,6 @@ proof fn one_parent_differs(
       - Int(is_parent(new_words, new_levels, id, child))
     == parent_count(words, levels, child) - Int(is_parent(words, levels, id, child))
 
-  unfold parent_count(words, levels, child)
-  unfold parent_count(new_words, new_levels, child)
   count_differs_at(
     range_list(1, slot_count),
     id - 1,

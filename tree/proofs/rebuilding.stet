@@ -66,13 +66,6 @@ proof fn colors_of_block(nodes: Pool, id: NodeId, leaves: [Leaf; 4]) {
   claim every x: Coordinate {
     every y: Coordinate { nodes.color(id, x, y) == color_among(leaves, x, y) }
   } by {
-    prove quadrant_at(block.level, x, y) == y % 8 / 4 * 2 + x % 8 / 4 by {
-      unfold quadrant_at(block.level, x, y)
-    }
-
-    pool.colors_of(nodes, leaves[quadrant_at(block.level, x, y)], leaf.level)
+    prove quadrant_at(block.level, x, y) == y % 8 / 4 * 2 + x % 8 / 4
   }
-
-  pool.parts_of(nodes, id)
-  pool.colors_of(nodes, nodes.word(id), block.level)
 }

@@ -120,8 +120,6 @@ proof fn cuts_pieces(nodes: Pool, root: NodeId, square: NodeId, column: Size, ro
     quarter = nodes.child(square, k / 2 + strip / 2 * 2)
     subtree.child_stands(nodes, root, quarter, block.level, 4 * column + k, 4 * row + strip)
   }
-
-  unfold are_pieces(pieces, nodes, root, column, row)
 }
 
 proof fn buffers_a_cell(
@@ -146,18 +144,10 @@ proof fn buffers_a_cell(
 
   Column { pieces, in_buffer, .. } = columns[at / square_side]
   node = pool.child_in(in_buffer, x / 8 % 4)
-  prove are_pieces(pieces, nodes, root, x / square_side, y / square_side)
-  prove stands_at(nodes, root, node, block.level, x / 8, y / 8) by {
-    unfold are_pieces(pieces, nodes, root, x / square_side, y / square_side)
-  }
 
-  prove in_buffer != 0 by {
-    unfold stands_at(nodes, root, node, block.level, x / 8, y / 8)
-    pool.parts_of(nodes, node)
-  }
+  prove in_buffer != 0
 
   subtree.child_stands(nodes, root, node, leaf.level, x / 4, y / 4)
   subtree.leaf_stands(nodes, root, nodes.child(node, x / 4 % 2 + 2 * (y / 4 % 2)), x, y)
   prove cell_in(buffer, stride, at, y % 8) == color_in(nodes, in_buffer, x % square_side, y % 8)
-  unfold color_in(nodes, in_buffer, x % square_side, y % 8)
 }

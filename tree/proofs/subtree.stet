@@ -24,8 +24,6 @@ pub proof fn has_cell(
   require tree.has(nodes, root, area), area.has(x, y)
   claim x >> tree.level == area.left >> tree.level
   claim stands_at(nodes, root, tree.node, tree.level, x >> tree.level, y >> tree.level)
-
-  unfold tree.has(nodes, root, area)
 }
 
 // A node is the picture's square in this column and row of the squares of its level.
@@ -66,7 +64,6 @@ pub proof fn child_stands(
   child = nodes.child(parent, column % 2 + 2 * (row % 2))
   unfold stands_at(nodes, root, parent, level + 1, column / 2, row / 2)
   pool.parts_of(nodes, parent)
-  pool.colors_of(nodes, nodes.word(parent), level + 1)
   prove every x: Coordinate {
     every y: Coordinate {
       if x >> level == column and y >> level == row {
@@ -76,15 +73,12 @@ pub proof fn child_stands(
   } by {
     geometry.quadrant_by_halves(level + 1, x, y)
   }
-
-  unfold stands_at(nodes, root, child, level, column, row)
 }
 
 pub proof fn leaf_stands(nodes: Pool, root: NodeId, node: NodeId, x: Coordinate, y: Coordinate) {
   require stands_at(nodes, root, node, leaf.level, x / 4, y / 4)
   claim leaf.color_at(nodes.word(node), x % 4, y % 4) == nodes.color(root, x, y)
 
-  unfold stands_at(nodes, root, node, leaf.level, x / 4, y / 4)
   pool.colors_of(nodes, nodes.word(node), leaf.level)
 }
 

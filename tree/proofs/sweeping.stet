@@ -110,14 +110,6 @@ spec fn has_dropped(
   }
 }
 
-proof fn setting_a_bit(mask: u64, bit: Int) {
-  require 0 <= bit < 64, not has_bit(mask, bit)
-  claim (mask | (u64(1) << bit)).count_ones() == mask.count_ones() + 1
-  claim every k in 0..64 {
-    has_bit(mask | (u64(1) << bit), k) == (k == bit or has_bit(mask, k))
-  }
-}
-
 proof fn is_nobodys_child(words: Words, levels: Levels, id: NodeId) {
   require parent_count(words, levels, id) == 0
   claim every parent: NodeId {
@@ -125,9 +117,6 @@ proof fn is_nobodys_child(words: Words, levels: Levels, id: NodeId) {
   } by {
     if parent != no_node { prove range_list(1, slot_count)[parent - 1] == parent }
   }
-
-  unfold parent_count(words, levels, id)
-  count_range(range_list(1, slot_count), other => is_parent(words, levels, other, id))
 }
 
 proof fn has_a_parent(words: Words, levels: Levels, parent: NodeId, quadrant: Quadrant) {
@@ -137,15 +126,8 @@ proof fn has_a_parent(words: Words, levels: Levels, parent: NodeId, quadrant: Qu
     levels[parent] <= root_level
 
   child = child_in(words[parent], quadrant)
-  prove has_child(words[parent], child) by { cases quadrant }
+  prove has_child(words[parent], child)
   if parent_count(words, levels, child) == 0 { is_nobodys_child(words, levels, child) }
-}
-
-proof fn same_parents(words: Words, a: Batch, b: Batch, count: Int, child: NodeId) {
-  require 0 <= count <= batch_size, every k in 0..count { a[k] == b[k] }
-  claim parents_among(words, a, count, child) == parents_among(words, b, count, child)
-
-  if count > 0 { same_parents(words, a, b, count - 1, child) }
 }
 
 proof fn lists_each_child_once(
@@ -161,18 +143,5 @@ proof fn lists_each_child_once(
 
   if count > 0 {
     lists_each_child_once(words, branches, count - 1, children, id)
-    word = words[branches[count - 1]]
-    prove children[4 * count - 4] == distinct_child(word, 0),
-      children[4 * count - 3] == distinct_child(word, 1)
-    prove children[4 * count - 2] == distinct_child(word, 2),
-      children[4 * count - 1] == distinct_child(word, 3)
-    unfold occurrences(children, 4 * count, id) 4
   }
-}
-
-proof fn occurs_later(children: Offspring, at: Int, count: Int) {
-  require 0 <= at < count <= 4 * batch_size
-  claim occurrences(children, at, children[at]) < occurrences(children, count, children[at])
-
-  if at < count - 1 { occurs_later(children, at, count - 1) }
 }

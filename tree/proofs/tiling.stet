@@ -88,17 +88,7 @@ spec fn is_inside(square: Square, area: Area) -> Bool {
 
 proof fn none_fit_above(length: Size, level: Level) {
   require length >> level == 0
-  claim every above: Level { above < level or side_at(above) > length } by { unfold side_at(above) }
-}
-
-proof fn place_is_right(inside: [NodeId], grids: Grids, nodes: Pool, drawn: Layer, square: Square) {
-  spec node = inside.get(place_in(grids, drawn.area, square)) else no_node
-
-  require are_drawn(inside, grids, nodes, drawn), is_inside(square, drawn.area), node != no_node
-
-  claim shows(nodes, node, drawn, square)
-
-  unfold are_drawn(inside, grids, nodes, drawn)
+  claim every above: Level { above < level or side_at(above) > length }
 }
 
 proof fn stay_drawn(inside: [NodeId], grids: Grids, nodes: Pool, earlier: Pool, drawn: Layer) {
@@ -106,9 +96,6 @@ proof fn stay_drawn(inside: [NodeId], grids: Grids, nodes: Pool, earlier: Pool, 
 
   about are_drawn(inside, grids, earlier, drawn), are_drawn(inside, grids, nodes, drawn)
   claim are_drawn(inside, grids, nodes, drawn)
-
-  unfold are_drawn(inside, grids, earlier, drawn)
-  unfold are_drawn(inside, grids, nodes, drawn)
 }
 
 proof fn filling_a_place(
@@ -141,9 +128,6 @@ proof fn filling_a_place(
     same_place_lies_alike(grids, drawn.area, width, height, square, other)
     layer.draws_alike(drawn, width, height, nodes, node, before, square, before, other)
   }
-
-  unfold are_drawn(earlier, grids, nodes, drawn)
-  unfold are_drawn(inside, grids, nodes, drawn)
 }
 
 proof fn same_place_lies_alike(
@@ -161,9 +145,7 @@ proof fn same_place_lies_alike(
   claim layer.lie_alike(a.y - area.top, b.y - area.top, side_at(a.level), area.height(), height)
 
   prove has_grid(a.level, grids, area, width, height)
-      and has_grid(b.level, grids, area, width, height) by {
-    unfold are_laid_out(grids, area, width, height)
-  }
+    and has_grid(b.level, grids, area, width, height)
 
   place_is_in_grid(grids, area, a)
   place_is_in_grid(grids, area, b)
@@ -181,8 +163,6 @@ proof fn place_is_in_grid(grids: Grids, area: Area, square: Square) {
     == wrapped((square.x - area.left) >> square.level, grid.columns)
   claim (place - grid.start) / grid.columns
     == wrapped((square.y - area.top) >> square.level, grid.rows)
-
-  unfold place_in(grids, area, square)
 }
 
 // Two squares in the same column or row of a grid are a whole number of patterns apart.
@@ -203,12 +183,7 @@ proof fn same_line_lies_alike(
   claim layer.lie_alike(a - start, b - start, side_at(level), length, period)
 
   (i, j) = ((a - start) >> level, (b - start) >> level)
-  prove a - b == (i - j) * side_at(level) and 0 <= min(i, j) and max(i, j) < length >> level by {
-    unfold side_at(level)
-    unfold geometry.start_of(a, level)
-    unfold geometry.start_of(b, level)
-    cases level
-  }
+  prove a - b == (i - j) * side_at(level) and 0 <= min(i, j) and max(i, j) < length >> level
 
   if count != length >> level {
     patterns = patterns_in_repeat(period, level)
