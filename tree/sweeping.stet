@@ -103,7 +103,12 @@ simd fn Pool.free_waiting(edit self, first_count: Size) {
   claim never panics
 
   var count = first_count, branches = [no_node; batch_size], children = [no_node; 4 * batch_size]
-  while count > 0 { count = @free_batch(count, edit branches, edit children) }
+  while count > 0 {
+    // A node's level limits how far up the stack it can be, which is what bounds the stack.
+    invariant @is_sweeping(count), (old self).includes(self), are_shallow(@waiting, count, @levels)
+
+    count = @free_batch(count, edit branches, edit children)
+  }
 }
 
 // Replaces the last batch of waiting nodes with the children that die, and returns the new count.
