@@ -120,7 +120,13 @@ pub proof fn stores_each_square_once(art: Canvas, a: NodeId, b: NodeId) {
   pool.stores_each_square_once(art.nodes.value, a, b)
 }
 
-pub fn Canvas.new() -> Canvas { Canvas.with_capacity(capacity) }
+pub fn Canvas.new() -> Canvas {
+  claim every x: Coordinate {
+    every y: Coordinate { result.cell(x, y) == 0 }
+  }
+
+  Canvas.with_capacity(capacity)
+}
 
 // Makes a canvas whose pool fills sooner, for testing how a program copes with that. It takes the
 // same memory. A blank canvas needs 19 nodes.
