@@ -75,7 +75,7 @@ Proved, for every call that returns or fails. The claims are in canvas.stet, and
 - **Every cell reads back as last painted.** A new or cleared canvas has color 0. `paint`, `stamp`, `tile` and `fill` give each cell of their area its color, and leave every other cell alone. `color_at` and `view` return those colors, including cells that are still waiting beside the tree.
 - **A call that fails changes no cell** of the picture or of any snapshot, whether or not cells are waiting. That's claimed of every public method that edits a canvas, so it covers `restore`, `release` and any that's added later.
 - **A call fails with `:off_canvas`, `:empty_pattern` or `:unknown_snapshot` only for that reason,** and always fails if it has such a reason. The only other failure is an edit's `:pool_full`.
-- **A snapshot keeps the picture that it was taken of** until it's released. `restore` and `view_snapshot` give that picture back.
+- **A snapshot keeps the picture that it was taken of** until it's released. `restore` and `view_snapshot` give that picture back. Once it's released it's refused for good, however many others are taken.
 - **No two nodes in the pool describe the same square.** The lookup table finds every node, however its buckets overflow.
 - **A sweep takes nothing that the picture or a snapshot needs,** and never runs while an edit is building its tree. It can't panic, so its stack never overflows.
 - **The pool always has room for the waiting cells.**
@@ -84,7 +84,6 @@ Proved, for every call that returns or fails. The claims are in canvas.stet, and
 Only tested:
 - That `:pool_full` comes only when an edit can't fit, that a sweep frees all that it could, and the number that `count_live_nodes` returns. tests/small_pool.tests and tests/scattered.tests compare these with plain models that count their distinct squares. The second has full sets of waiting cells far apart, and a full-size pool whose buckets overflow.
 - That every call ends, and that none panics outside a sweep. Indexes and counts that aren't proved to be in range are checked at run time.
-- That a released snapshot is still refused once others have been taken.
 - Making an `Image`, printing it and reading its rows. The proofs start and end at an image's `cells`.
 - The pool's size, and the speed.
 

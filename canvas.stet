@@ -70,6 +70,8 @@ pub type Canvas { nodes: Box<Pool>, root: NodeId, pending: Stroke, snapshots: Sn
   }
   // No edit or sweep changes a snapshot.
   claim every method except [snapshot, release] { @has_snapshots_of(old self) }
+  // A snapshot that has been released is refused from then on.
+  claim every pub method { @has_releases_of(old self) }
 
 // The color that a cell has, which is what `color_at` and `view` are proved to read.
 pub spec fn Canvas.cell(self, x: Coordinate, y: Coordinate) -> Color {
@@ -83,6 +85,19 @@ pub spec fn Canvas.saved_cell(self, snapshot: Snapshot, x: Coordinate, y: Coordi
 
 pub spec fn Canvas.has(self, snapshot: Snapshot) -> Bool {
   @snapshots.root_of(snapshot) is not none
+}
+
+pub spec fn Canvas.has_released(self, snapshot: Snapshot) -> Bool {
+  claim if result { not @has(snapshot) }
+
+  @snapshots.is_released(snapshot)
+}
+
+// No snapshot that was released has come back.
+pub spec fn Canvas.has_releases_of(self, earlier: Canvas) -> Bool {
+  every snapshot: Snapshot {
+    if earlier.has_released(snapshot) { @has_released(snapshot) }
+  }
 }
 
 pub spec fn Canvas.has_picture_of(self, earlier: Canvas) -> Bool {
@@ -307,7 +322,7 @@ pub fn Canvas.view_snapshot(self, snapshot: Snapshot, region: Region) -> Image f
 // Gives up a snapshot, so that the nodes that only it needs can be swept up.
 pub fn Canvas.release(edit self, snapshot: Snapshot) fails CanvasError {
   claim if (old self).has(snapshot) { succeeds } else { fails :unknown_snapshot }
-  claim @has_picture_of(old self), not @has(snapshot)
+  claim @has_picture_of(old self), not @has(snapshot), fails or @has_released(snapshot)
   claim every other: Snapshot { other == snapshot or @agrees_on(other, old self) }
 
   if not @snapshots.remove(edit @nodes.value, snapshot) { fail :unknown_snapshot }

@@ -43,6 +43,11 @@ pub spec fn Snapshots.holds(self, root: NodeId) -> Int {
   count_of(@slots, root) - (@extra_holds.get(root) else 0)
 }
 
+// The snapshot's number has been given out, and nothing is kept under it.
+pub spec fn Snapshots.is_released(self, snapshot: Snapshot) -> Bool {
+  snapshot.number < @next_number and @root_of(snapshot) is none
+}
+
 // This leaves the canvas room for its own holds.
 const max_holds = 60_000
 
@@ -62,6 +67,10 @@ pub fn Snapshots.add(edit self, edit nodes: Pool, root: NodeId) -> Snapshot {
   claim @root_of(result) == root, (old self).root_of(result) is none
   claim every other: Snapshot {
     other == result or @root_of(other) == (old self).root_of(other)
+  }
+
+  claim every other: Snapshot {
+    if (old self).is_released(other) { @is_released(other) }
   }
 
   if nodes.holds_on(root) < max_holds { nodes.hold(root) } else { @extra_holds.increment(root) }
@@ -97,7 +106,10 @@ pub fn Snapshots.remove(edit self, edit nodes: Pool, snapshot: Snapshot) -> Bool
     other == snapshot or @root_of(other) == (old self).root_of(other)
   }
 
-  claim result or identical(self, old self)
+  claim if result { @is_released(snapshot) } else { identical(self, old self) }
+  claim every other: Snapshot {
+    if (old self).is_released(other) { @is_released(other) }
+  }
 
   root = @root_of(snapshot) else return false
   @slots[snapshot.slot] = :vacant(replace(edit @first_vacant, snapshot.slot))
