@@ -82,7 +82,7 @@ Proved, for every call that returns or fails. The claims are in canvas.stet, and
 - `paint` and `stamp` never allocate memory, even when they sweep.
 
 Only tested:
-- That `:pool_full` comes only when an edit can't fit, that a sweep frees all that it could, and the number that `count_live_nodes` returns. tests/small_pool.tests and tests/scattered.tests compare these with plain models that count their distinct squares. The second has full sets of waiting cells far apart, and a full-size pool whose buckets overflow.
+- That `:pool_full` comes only when an edit can't fit, that a sweep frees all that it could, and the number that `count_live_nodes` returns. tests/small_pool.tests and tests/scattered.tests compare these with plain models that count their distinct squares. The second has full sets of waiting cells far apart, and a full-size pool whose buckets overflow. tests/vast_regions.tests tries vast fills and tilings in a pool that's just large enough, and in one that's a node short.
 - That every call ends, and that none panics outside a sweep. Indexes and counts that aren't proved to be in range are checked at run time.
 - Making an `Image`, printing it and reading its rows. The proofs start and end at an image's `cells`.
 - The pool's size, and the speed.

@@ -66,3 +66,38 @@ test "so do vast fills among them" (seed: u32) {
   set_time_limit(120s)
   compare_with_layers(seed, fill_chance: 0.6)
 }
+
+// Paints a 1 by 1 pattern with `fill`, which has its own path.
+fn cover(edit art: Canvas, layer: Layer) {
+  Layer { region, pattern } = layer
+  if pattern.cells is [color] { art.fill(region, color) } else { art.tile(region, pattern) }
+}
+
+fn random_layer(edit rng: Rng) -> Layer {
+  ((x, width), (y, height)) = (random_span(edit rng), random_span(edit rng))
+  size = if rng.chance(0.5) { 1 } else { 5 }
+  pattern = Image.filled_by(rng.between(1, size), rng.between(1, size), (_, _) => u8(rng.below(16)))
+  Layer { region: Region { x, y, width, height }, pattern }
+}
+
+test "a vast edit needs room for the old picture and the new one, and no more" (seed: u32) {
+  set_time_limit(120s)
+  var rng = random.new(seed), roomy = Canvas.new()
+  (under, over) = (random_layer(edit rng), random_layer(edit rng))
+  cover(edit roomy, under)
+  before = roomy.count_live_nodes()
+  _ = roomy.snapshot()
+  cover(edit roomy, over)
+  needed = roomy.count_live_nodes()
+
+  var exact = Canvas.with_capacity(needed)
+  cover(edit exact, under)
+  cover(edit exact, over)
+
+  if needed > before {
+    var short = Canvas.with_capacity(needed - 1)
+    cover(edit short, under)
+    expect cover(edit short, over) fails :pool_full
+    expect short.count_live_nodes() == before
+  }
+}
