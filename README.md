@@ -31,8 +31,8 @@ demo/main.stet is a longer example. Build and run it with `stet build demo/main.
 | `stamp(x, y, pattern, transparent = none)` | Draws an image once, leaving out one color if you name it |
 | `tile(region, pattern)`, `fill(region, color)` | Covers a region of any size, starting from its top left cell |
 | `clear()` | Sets every cell to color 0 |
-| `view(region)` | Reads a viewport into an `Image`, at a byte for each cell, so keep it to a size that fits in memory |
-| `snapshot()` | Keeps the picture as it is, without copying it. Use the result only with this canvas |
+| `view(region)` | Reads a viewport into an `Image`, at a byte for each cell, so keep it to a size that fits in memory. One that doesn't, such as `everywhere`, stops the program |
+| `snapshot()` | Keeps the picture as it is, without copying it. Use the result only with this canvas: another may take it for one of its own, and restore or release the wrong picture |
 | `restore(s)`, `view_snapshot(s, region)`, `release(s)` | Goes back to a snapshot, reads it, or gives it up |
 | `count_live_nodes()` | Says how much of the pool's `capacity` is needed |
 
@@ -66,6 +66,11 @@ These were measured on one core of a Xeon server with AVX-512. The first comes f
 | A 1001 by 1001 pattern tiled over the whole canvas | 0.7 s |
 | A 1920 by 1080 viewport | 0.2 ms |
 
+Some loads take much longer:
+- A fill or a tiling takes time for each different square along its sides. 300,000 overlapping ones of any size, all over the canvas, take 12 s as fills and 35 s with a 3 by 5 pattern.
+- A tiling also takes time for each way that its pattern meets the tree, which is most when the pattern's sides are odd. Over the whole canvas, a random 67 by 67 pattern takes 3 ms, and a nearly blank 4001 by 4001 one can take 13 s to be refused.
+- The hash has no secret, so an image can be crafted to make edits 100 to 200 times slower for as long as it's in the pool.
+
 Cells that are painted near each other, with no snapshot or other edit between them, are several times quicker than scattered ones. Up to 64 wait beside the tree, while the pool is sure to have room for them, and go in together. Every read includes them.
 
 To time the session, run `stet build test/editor_session.stet -o tmp/session && tmp/session 5`. Time only what `stet build` or a release makes. `stet run` and `--dev` use no vectors, and take up to 20 times as long as this.
@@ -74,7 +79,7 @@ To time the session, run `stet build test/editor_session.stet -o tmp/session && 
 Proved, for every call that returns or fails. The claims are in canvas.stet, and the lemmas are in tree/proofs/.
 - **Every cell reads back as last painted.** A new or cleared canvas has color 0. `paint`, `stamp`, `tile` and `fill` give each cell of their area its color, and leave every other cell alone. `color_at` and `view` return those colors, including cells that are still waiting beside the tree.
 - **A call that fails changes no cell** of the picture or of any snapshot, whether or not cells are waiting. That's claimed of every public method that edits a canvas, so it covers `restore`, `release` and any that's added later.
-- **A call fails with `:off_canvas`, `:empty_pattern` or `:unknown_snapshot` only for that reason,** and always fails if it has such a reason. The only other failure is an edit's `:pool_full`.
+- **A call fails with `:off_canvas`, `:empty_pattern` or `:unknown_snapshot` only for that reason,** and always fails if it has such a reason. The only other failure is an edit's `:pool_full`, which the claims allow at any time. Nothing checks that a snapshot came from this canvas.
 - **A snapshot keeps the picture that it was taken of** until it's released. `restore` and `view_snapshot` give that picture back. Once it's released it's refused for good, however many others are taken.
 - **No two nodes in the pool describe the same square.** The lookup table finds every node, however its buckets overflow.
 - **A sweep takes nothing that the picture or a snapshot needs,** and never runs while an edit is building its tree. It can't panic, so its stack never overflows.
@@ -89,4 +94,4 @@ Only tested:
 
 tests/vast_regions.tests and tests/viewports.tests compare the cells with plain models too, which share nothing with the claims. test/editor_session.stet checks that a whole session gives the answers that it did before the package was tuned.
 
-Checked at run time, with a panic: that an `Image`'s own coordinates are in range, and that a new pool gives its 19 blank squares the ids that the code expects.
+Checked at run time, with a panic: that a color is below 16, that an `Image`'s own coordinates are in range, and that a new pool gives its 19 blank squares the ids that the code expects.
