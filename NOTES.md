@@ -1,7 +1,6 @@
 # Notes
 
 ## Open questions about the spec
-- Should a canvas refuse another canvas's snapshot? It can't tell. If two canvases have each taken one, `b.restore(from_a)` puts back b's own earlier picture, and `b.release(from_a)` gives that picture up, with no error. The same goes for snapshots taken after a canvas is copied. Refusing them needs an identity for each canvas, so callers would have to pass one in, or grant the package `Random`.
 - Will it be given images from strangers? The hash is fixed, and an 860 by 860 image can be crafted so that its squares all collide. 300,000 painted cells then take 11 s, and as many small fills over a minute, though the answers stay right. A secret seed would stop that, and it too has to come from the caller or from `Random`.
 - Should `view` refuse a region that's too large? It has no limit, so `view(everywhere)` runs out of memory and stops the program, and the picture is lost with it. The alternative is a new failure, with a limit that the caller can raise.
 - Should erasing always work in a full pool? It needs room like any other edit, so it can be refused. The alternative is to keep some nodes in reserve for it, which would leave fewer for drawing.
@@ -17,6 +16,7 @@
 5. I'm told that the pool is full only if the edit wouldn't fit even after a sweep.
 6. The pool and its lookup table fit in a megabyte, whatever I draw.
 7. A few hundred thousand edits of cells, sprites or small regions take seconds at most, even when the pool is nearly full.
+8. A snapshot only ever gives me the picture that it was taken of, and another canvas's snapshot changes nothing of mine.
 
 ## Other rules
 - A region with no cells is accepted if its corner is on the canvas or its border, and an edit of it does nothing. A negative size fails with `:off_canvas`.

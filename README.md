@@ -1,7 +1,7 @@
 # Trillion Cell Canvas
 A Stet package for pixel art on a canvas of 1,048,576 by 1,048,576 cells in 16 colors. The picture is a quadtree in a fixed pool of 65,535 nodes, where identical squares share a node. The pool and its lookup table take less than 1,000,000 bytes.
 
-Add it to your project with `stet add PATH_TO_THIS_FOLDER art/canvas`, and then:
+Add it to your project with `stet add PATH_TO_THIS_FOLDER art/canvas`, and put `may use Random` below its entry in your package.stet. Then:
 
 ```stet
 import art/canvas { Canvas, Image, Region, everywhere }
@@ -32,13 +32,15 @@ demo/main.stet is a longer example. Build and run it with `stet build demo/main.
 | `tile(region, pattern)`, `fill(region, color)` | Covers a region of any size, starting from its top left cell |
 | `clear()` | Sets every cell to color 0 |
 | `view(region)` | Reads a viewport into an `Image`, at a byte for each cell, so keep it to a size that fits in memory. One that doesn't, such as `everywhere`, stops the program |
-| `snapshot()` | Keeps the picture as it is, without copying it. Use the result only with this canvas: another may take it for one of its own, and restore or release the wrong picture |
+| `snapshot()` | Keeps the picture as it is, without copying it |
 | `restore(s)`, `view_snapshot(s, region)`, `release(s)` | Goes back to a snapshot, reads it, or gives it up |
 | `count_live_nodes()` | Says how much of the pool's `capacity` is needed |
 
 Make an `Image` with `Image.parse`, `Image.filled` or `Image.filled_by`, or take one from `view`. Read it with `color_at`, `row` or `cells`.
 
 A call fails with `:off_canvas`, `:pool_full`, `:empty_pattern` or `:unknown_snapshot`, and then changes nothing that you can see.
+
+A snapshot belongs to the canvas that took it, and any other refuses it with `:unknown_snapshot`. A copy of a canvas has the snapshots that the original had when it was copied, and each releases them separately. The refusal rests on chance: every snapshot carries a random number, so a canvas takes another's snapshot for its own about 1 time in 2^63. In a test with parameters, Stet's `Random` often repeats itself, so if yours mixes canvases, give it `with Random = FakeRandom.new()`.
 
 ## What fits
 Each different square takes a node, from the 4 by 4 leaves up to the whole canvas. Squares are aligned to their own size, so a repeat saves most when it falls on a multiple of a power of two.
@@ -79,14 +81,16 @@ To time the session, run `stet build test/editor_session.stet -o tmp/session && 
 Proved, for every call that returns or fails. The claims are in canvas.stet, and the lemmas are in tree/proofs/.
 - **Every cell reads back as last painted.** A new or cleared canvas has color 0. `paint`, `stamp`, `tile` and `fill` give each cell of their area its color, and leave every other cell alone. `color_at` and `view` return those colors, including cells that are still waiting beside the tree.
 - **A call that fails changes no cell** of the picture or of any snapshot, whether or not cells are waiting. That's claimed of every public method that edits a canvas, so it covers `restore`, `release` and any that's added later.
-- **A call fails with `:off_canvas`, `:empty_pattern` or `:unknown_snapshot` only for that reason,** and always fails if it has such a reason. The only other failure is an edit's `:pool_full`, which the claims allow at any time. Nothing checks that a snapshot came from this canvas.
+- **A call fails with `:off_canvas`, `:empty_pattern` or `:unknown_snapshot` only for that reason,** and always fails if it has such a reason. The only other failure is an edit's `:pool_full`, which the claims allow at any time.
 - **A snapshot keeps the picture that it was taken of** until it's released. `restore` and `view_snapshot` give that picture back. Once it's released it's refused for good, however many others are taken.
+- **A new canvas has no snapshots, and only `snapshot` gives it one.** Each holds a number that `Random` has just drawn from at least 2^60. That those numbers differ is left to chance, and isn't proved.
 - **No two nodes in the pool describe the same square.** The lookup table finds every node, however its buckets overflow.
 - **A sweep takes nothing that the picture or a snapshot needs,** and never runs while an edit is building its tree. It can't panic, so its stack never overflows.
 - **The pool always has room for the waiting cells.**
 - `paint` and `stamp` never allocate memory, even when they sweep.
 
 Only tested:
+- That canvases and their copies refuse each other's snapshots. tests/documents.tests compares them with a model of who owns each one.
 - That `:pool_full` comes only when an edit can't fit, that a sweep frees all that it could, and the number that `count_live_nodes` returns. tests/small_pool.tests and tests/scattered.tests compare these with plain models that count their distinct squares. The second has full sets of waiting cells far apart, and a full-size pool whose buckets overflow. tests/vast_regions.tests tries vast fills and tilings in a pool that's just large enough, and in one that's a node short.
 - That every call ends, and that none panics outside a sweep. Indexes and counts that aren't proved to be in range are checked at run time.
 - Making an `Image`, printing it and reading its rows. The proofs start and end at an image's `cells`.

@@ -140,6 +140,8 @@ pub fn Canvas.new() -> Canvas {
     every y: Coordinate { result.cell(x, y) == 0 }
   }
 
+  claim every snapshot: Snapshot { not result.has(snapshot) }
+
   Canvas.with_capacity(capacity)
 }
 
@@ -149,6 +151,8 @@ pub fn Canvas.with_capacity(node_count: Capacity) -> Canvas {
   claim every x: Coordinate {
     every y: Coordinate { result.cell(x, y) == 0 }
   }
+
+  claim every snapshot: Snapshot { not result.has(snapshot) }
 
   var nodes = Pool.new(node_count)
   nodes.hold(blank_root)
@@ -272,8 +276,9 @@ pub fn Canvas.clear(edit self) {
 }
 
 // Keeps the picture as it is now, without copying it. Its nodes stay in the pool until the snapshot
-// is released.
-pub fn Canvas.snapshot(edit self) -> Snapshot {
+// is released. Other canvases refuse it, apart from copies that are made of this one while it has
+// it.
+pub fn Canvas.snapshot(edit self) -> Snapshot uses Random.below {
   claim @has_picture_of(old self), not (old self).has(result)
   claim every x: Coordinate {
     every y: Coordinate { @saved_cell(result, x, y) == @cell(x, y) }

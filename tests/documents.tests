@@ -1,5 +1,6 @@
 // Passes snapshots between several canvases, as an editor with several documents might.
 import canvas { Canvas, Color, Region, Snapshot }
+import clock { FakeRandom }
 import random
 
 const corner = Region { x: 0, y: 0, width: 1, height: 1 }
@@ -72,6 +73,10 @@ fn Document.expect_same(edit self, taken: [Taken]) {
 
   expect @art.color_at(0, 0) == @color
 }
+
+// A test with parameters gets generated answers from `Random`, which favor a few small numbers. The
+// fake's are evenly spread, as the system's are.
+with Random = FakeRandom.new()
 
 test "each canvas has just the snapshots that it took or was copied with" (seed: u32) {
   set_time_limit(120s)

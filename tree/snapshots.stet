@@ -1,16 +1,20 @@
 // Keeps earlier versions of the picture. A version is just a root that's held in the pool.
 import ./pool { NodeId, Pool }
 
-// Names a version of a canvas's picture. Nothing ties it to one canvas, so use it only with the
-// canvas that it came from.
-pub type Snapshot { number: Int, slot: Int }
+// Names a version of a picture. It belongs to the canvas that took it, and to any copy that's made
+// while the canvas has it.
+pub type Snapshot { name: Name, slot: Int }
 
 pub Snapshot is Equal
 
-type Slot = kept(Int, NodeId) | vacant(Int?)
+// The number tells one canvas's snapshots apart for certain, and the random mark tells them from
+// other canvases'. Each snapshot draws its own mark, since a canvas's would be copied with it.
+data Name { number: Int, mark: Int }
+
+type Slot = kept(Name, NodeId) | vacant(Int?)
 
 pub type Snapshots {
-  // A slot has a snapshot's number and root, or else links to the next vacant slot.
+  // A slot has a snapshot's name and root, or else links to the next vacant slot.
   slots: List<Slot> = [],
   first_vacant: Int? = none,
 
@@ -26,7 +30,7 @@ pub type Snapshots {
     if @extra_holds.get(root) is some(extra) { 0 < extra < count_of(@slots, root) }
   }
   claim every slot in @slots {
-    if slot is :kept(number, _) { number < @next_number }
+    if slot is :kept(name, _) { name.number < @next_number }
   }
 
 spec fn count_of(slots: [Slot], root: NodeId) -> Int {
@@ -43,9 +47,9 @@ pub spec fn Snapshots.holds(self, root: NodeId) -> Int {
   count_of(@slots, root) - (@extra_holds.get(root) else 0)
 }
 
-// The snapshot's number has been given out, and nothing is kept under it.
+// The snapshot's number has been given out, and nothing is kept under its name.
 pub spec fn Snapshots.is_released(self, snapshot: Snapshot) -> Bool {
-  snapshot.number < @next_number and @root_of(snapshot) is none
+  snapshot.name.number < @next_number and @root_of(snapshot) is none
 }
 
 // This leaves the canvas room for its own holds.
@@ -53,6 +57,7 @@ const max_holds = 60_000
 
 pub fn Snapshots.new() -> Snapshots {
   claim every id: NodeId { result.holds(id) == 0 }
+  claim every snapshot: Snapshot { result.root_of(snapshot) is none }
 
   Snapshots {}
 }
@@ -73,24 +78,27 @@ pub fn Snapshots.add(edit self, edit nodes: Pool, root: NodeId) -> Snapshot {
     if (old self).is_released(other) { @is_released(other) }
   }
 
+  // No other snapshot, of any canvas, has more than 1 chance in 2^60 of being equal to this one.
+  claim any Random.below(choices) returned mark { choices >= 1 << 60 and result.name.mark == mark }
+
   if nodes.holds_on(root) < max_holds { nodes.hold(root) } else { @extra_holds.increment(root) }
 
-  number = @next_number
+  name = Name { number: @next_number, mark: Random.below(Int.max_value()) }
   @next_number += 1
   slot = @first_vacant else {
-    @slots.push(:kept(number, root))
-    return Snapshot { number, slot: @slots.size - 1 }
+    @slots.push(:kept(name, root))
+    return Snapshot { name, slot: @slots.size - 1 }
   }
 
   :vacant(next) =
-    replace(edit @slots[slot], :kept(number, root)) else panic("only vacant slots are linked")
+    replace(edit @slots[slot], :kept(name, root)) else panic("only vacant slots are linked")
   @first_vacant = next
-  Snapshot { number, slot }
+  Snapshot { name, slot }
 }
 
 pub fn Snapshots.root_of(self, snapshot: Snapshot) -> NodeId? {
-  :kept(number, root) = try @slots.get(snapshot.slot) else return none
-  if number == snapshot.number { root } else { none }
+  :kept(name, root) = try @slots.get(snapshot.slot) else return none
+  if name == snapshot.name { root } else { none }
 }
 
 // Returns false if there's no such snapshot.
