@@ -40,7 +40,7 @@ pub type Snapshot = snapshots.Snapshot
 pub const everywhere: Region = Region { x: 0, y: 0, width: side, height: side }
 
 // A call that fails leaves the picture and the snapshots as they were.
-pub type CanvasError = off_canvas | pool_full | empty_pattern | unknown_snapshot
+pub type CanvasError = off_canvas | pool_full | empty_pattern | unknown_snapshot | too_large
 
 CanvasError is Shown {
   fn text(self) -> Text {
@@ -49,6 +49,7 @@ CanvasError is Shown {
       :pool_full => "the pool has no room for the edit's new squares"
       :empty_pattern => "a pattern with no cells can't tile a region"
       :unknown_snapshot => "the canvas has no such snapshot, or it has been released"
+      :too_large => "the viewport has more cells than max_cells allows"
     }
   }
 }

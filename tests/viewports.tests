@@ -44,3 +44,20 @@ test "an empty viewport keeps its other side" {
   expect art.view(Region { x: 0, y: 5, width: side, height: 0 }) == Image.filled(side, 0, 0)
   expect art.view(Region { x: side, y: 5, width: 0, height: 70 }) == Image.filled(0, 70, 0)
 }
+
+test "a vast viewport is refused, and the picture is kept" {
+  var art = Canvas.new()
+  art.paint(5, 5, 7)
+  kept = art.snapshot()
+  expect art.view(everywhere) fails :too_large
+  expect art.view_snapshot(kept, everywhere) fails :too_large
+  expect art.color_at(5, 5) == 7
+
+  moved = Region { ..everywhere, x: 1 }
+  expect art.view(moved) fails :off_canvas
+  expect art.view_snapshot(kept, moved) fails :off_canvas
+
+  art.release(kept)
+  expect art.view_snapshot(kept, everywhere) fails :unknown_snapshot
+  expect art.view_snapshot(kept, moved) fails :unknown_snapshot
+}
