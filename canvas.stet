@@ -39,6 +39,9 @@ pub type Snapshot = snapshots.Snapshot
 
 pub const everywhere: Region = Region { x: 0, y: 0, width: side, height: side }
 
+// The most cells that a viewport may have, unless the call gives its own `max_cells`.
+pub const default_max_cells = 16_384 * 16_384
+
 // A call that fails leaves the picture and the snapshots as they were.
 pub type CanvasError = off_canvas | pool_full | empty_pattern | unknown_snapshot | too_large
 
@@ -167,10 +170,21 @@ pub fn Canvas.color_at(self, x: Int, y: Int) -> Color fails CanvasError {
   @pending.color_at(column, row) else reading.color_at(@nodes.value, @root, column, row)
 }
 
-// Reads out a viewport. The image takes a byte for each cell, outside the pool, so the region has
-// to be small enough for memory. All of the canvas would take a terabyte.
-pub fn Canvas.view(self, region: Region) -> Image fails CanvasError {
-  claim if is_on_canvas(region) { succeeds } else { fails :off_canvas }
+// Reads out a viewport. The image takes a byte for each cell, outside the pool, so a region with
+// more than `max_cells` is refused. All of the canvas would take a terabyte.
+pub fn Canvas.view(self, region: Region, max_cells: Int = default_max_cells) -> Image
+    fails CanvasError {
+  claim if not is_on_canvas(region) {
+    fails :off_canvas
+  } else if region.width * region.height > max_cells {
+    fails :too_large
+  } else {
+    succeeds
+  }
+
+  // A refusal comes before the image's memory is taken.
+  claim before reading.view(_, _, wanted) { wanted.width() * wanted.height() <= max_cells }
+
   claim if succeeds {
     result.width == region.width
       and result.height == region.height
@@ -303,14 +317,23 @@ pub fn Canvas.restore(edit self, snapshot: Snapshot) fails CanvasError {
   @set_root(@root_of(snapshot))
 }
 
-pub fn Canvas.view_snapshot(self, snapshot: Snapshot, region: Region) -> Image fails CanvasError {
+pub fn Canvas.view_snapshot(
+  self,
+  snapshot: Snapshot,
+  region: Region,
+  max_cells: Int = default_max_cells,
+) -> Image fails CanvasError {
   claim if not @has(snapshot) {
     fails :unknown_snapshot
-  } else if is_on_canvas(region) {
-    succeeds
-  } else {
+  } else if not is_on_canvas(region) {
     fails :off_canvas
+  } else if region.width * region.height > max_cells {
+    fails :too_large
+  } else {
+    succeeds
   }
+
+  claim before reading.view(_, _, wanted) { wanted.width() * wanted.height() <= max_cells }
 
   claim if succeeds {
     result.width == region.width
