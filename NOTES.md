@@ -2,7 +2,6 @@
 
 ## Open questions about the spec
 - Will it be given images from strangers? The hash is fixed, and an 860 by 860 image can be crafted so that its squares all collide. 300,000 painted cells then take 11 s, and as many small fills over a minute, though the answers stay right. A secret seed would stop that, and it too has to come from the caller or from `Random`.
-- Should `view` refuse a region that's too large? It has no limit, so `view(everywhere)` runs out of memory and stops the program, and the picture is lost with it. The alternative is a new failure, with a limit that the caller can raise.
 - Should erasing always work in a full pool? It needs room like any other edit, so it can be refused. The alternative is to keep some nodes in reserve for it, which would leave fewer for drawing.
 - Does "a few hundred thousand edits should take seconds" cover vast fills and tilings? It's taken to mean cells, sprites and small regions. README.md has the times for vast ones.
 - Does "a megabyte" mean 1,000,000 bytes or 1,048,576? The pool and its table stay under the smaller.
@@ -17,9 +16,11 @@
 6. The pool and its lookup table fit in a megabyte, whatever I draw.
 7. A few hundred thousand edits of cells, sprites or small regions take seconds at most, even when the pool is nearly full.
 8. A snapshot only ever gives me the picture that it was taken of, and another canvas's snapshot changes nothing of mine.
+9. A viewport over the limit is refused, and my program carries on with its picture.
 
 ## Other rules
 - A region with no cells is accepted if its corner is on the canvas or its border, and an edit of it does nothing. A negative size fails with `:off_canvas`.
+- A negative `max_cells` refuses every viewport, even one with no cells.
 - The 19 blank squares always count as live, even if the picture has none of them.
 - A released snapshot is refused from then on, and so is releasing it again. Restoring one doesn't release it, and clearing the canvas keeps them all.
 - There's no limit on the number of snapshots, apart from the nodes that they need.

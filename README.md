@@ -31,14 +31,16 @@ demo/main.stet is a longer example. Build and run it with `stet build demo/main.
 | `stamp(x, y, pattern, transparent = none)` | Draws an image once, leaving out one color if you name it |
 | `tile(region, pattern)`, `fill(region, color)` | Covers a region of any size, starting from its top left cell |
 | `clear()` | Sets every cell to color 0 |
-| `view(region)` | Reads a viewport into an `Image`, at a byte for each cell, so keep it to a size that fits in memory. One that doesn't, such as `everywhere`, stops the program |
+| `view(region, max_cells = 268_435_456)` | Reads a viewport into an `Image`, at a byte for each cell |
 | `snapshot()` | Keeps the picture as it is, without copying it |
-| `restore(s)`, `view_snapshot(s, region)`, `release(s)` | Goes back to a snapshot, reads it, or gives it up |
+| `restore(s)`, `view_snapshot(s, region, max_cells = 268_435_456)`, `release(s)` | Goes back to a snapshot, reads it, or gives it up |
 | `count_live_nodes()` | Says how much of the pool's `capacity` is needed |
 
 Make an `Image` with `Image.parse`, `Image.filled` or `Image.filled_by`, or take one from `view`. Read it with `color_at`, `row` or `cells`.
 
-A call fails with `:off_canvas`, `:pool_full`, `:empty_pattern` or `:unknown_snapshot`, and then changes nothing that you can see.
+A call fails with `:off_canvas`, `:pool_full`, `:empty_pattern`, `:unknown_snapshot` or `:too_large`, and then changes nothing that you can see.
+
+A viewport with more cells than `max_cells` fails with `:too_large`. The default, `default_max_cells`, allows 16,384 by 16,384. Raise it only as far as you have memory for, since running out stops the program. If several failures apply, `:unknown_snapshot` comes first, then `:off_canvas`, then `:too_large`.
 
 A snapshot belongs to the canvas that took it, and any other refuses it with `:unknown_snapshot`. A copy of a canvas has the snapshots that the original had when it was copied, and each releases them separately. The refusal rests on chance: every snapshot carries a random number, so a canvas takes another's snapshot for its own about 1 time in 2^63. In a test with parameters, Stet's `Random` often repeats itself, so if yours mixes canvases, give it `with Random = FakeRandom.new()`.
 
@@ -81,7 +83,8 @@ To time the session, run `stet build test/editor_session.stet -o tmp/session && 
 Proved, for every call that returns or fails. The claims are in canvas.stet, and the lemmas are in tree/proofs/.
 - **Every cell reads back as last painted.** A new or cleared canvas has color 0. `paint`, `stamp`, `tile` and `fill` give each cell of their area its color, and leave every other cell alone. `color_at` and `view` return those colors, including cells that are still waiting beside the tree.
 - **A call that fails changes no cell** of the picture or of any snapshot, whether or not cells are waiting. That's claimed of every public method that edits a canvas, so it covers `restore`, `release` and any that's added later.
-- **A call fails with `:off_canvas`, `:empty_pattern` or `:unknown_snapshot` only for that reason,** and always fails if it has such a reason. The only other failure is an edit's `:pool_full`, which the claims allow at any time.
+- **A call fails with `:off_canvas`, `:empty_pattern`, `:unknown_snapshot` or `:too_large` only for that reason,** and always fails if it has such a reason. The only other failure is an edit's `:pool_full`, which the claims allow at any time.
+- **A viewport with more than `max_cells` is refused** before any of it is read, which is where its memory is taken.
 - **A snapshot keeps the picture that it was taken of** until it's released. `restore` and `view_snapshot` give that picture back. Once it's released it's refused for good, however many others are taken.
 - **A new canvas has no snapshots, and only `snapshot` gives it one.** Each holds a number that `Random` has just drawn from at least 2^60. That those numbers differ is left to chance, and isn't proved.
 - **No two nodes in the pool describe the same square.** The lookup table finds every node, however its buckets overflow.
@@ -94,7 +97,7 @@ Only tested:
 - That `:pool_full` comes only when an edit can't fit, that a sweep frees all that it could, and the number that `count_live_nodes` returns. tests/small_pool.tests and tests/scattered.tests compare these with plain models that count their distinct squares. The second has full sets of waiting cells far apart, and a full-size pool whose buckets overflow. tests/vast_regions.tests tries vast fills and tilings in a pool that's just large enough, and in one that's a node short.
 - That every call ends, and that none panics outside a sweep. Indexes and counts that aren't proved to be in range are checked at run time.
 - Making an `Image`, printing it and reading its rows. The proofs start and end at an image's `cells`.
-- The pool's size, and the speed.
+- The default for `max_cells`, the pool's size, and the speed.
 
 tests/vast_regions.tests and tests/viewports.tests compare the cells with plain models too, which share nothing with the claims. test/editor_session.stet checks that a whole session gives the answers that it did before the package was tuned.
 

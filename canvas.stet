@@ -193,7 +193,7 @@ pub fn Canvas.view(self, region: Region, max_cells: Int = default_max_cells) -> 
       })
   }
 
-  area = area_of(region)
+  area = viewport_area(region, max_cells)
   var viewport = reading.view(@nodes.value, @root, area)
   @pending.show_on(edit viewport, area)
   viewport
@@ -345,7 +345,7 @@ pub fn Canvas.view_snapshot(
       })
   }
 
-  reading.view(@nodes.value, @root_of(snapshot), area_of(region))
+  reading.view(@nodes.value, @root_of(snapshot), viewport_area(region, max_cells))
 }
 
 // Gives up a snapshot, so that the nodes that only it needs can be swept up.
@@ -446,3 +446,9 @@ fn Canvas.root_of(self, snapshot: Snapshot) -> NodeId {
 fn coordinate(n: Int) -> Coordinate { Coordinate.of(n) else fail CanvasError.off_canvas }
 
 fn area_of(region: Region) -> Area { Area.of(region) else fail CanvasError.off_canvas }
+
+fn viewport_area(region: Region, max_cells: Int) -> Area {
+  area = area_of(region)
+  if area.width() * area.height() > max_cells { fail CanvasError.too_large }
+  area
+}

@@ -1,5 +1,5 @@
 // Times a few hundred thousand edits of each kind on a full-size pool, and checks what they leave.
-import canvas { Canvas, Image, Region, Snapshot, everywhere, side }
+import canvas { Canvas, CanvasError, Image, Region, Snapshot, everywhere, side }
 import random { Rng }
 
 const edit_count = 300_000
@@ -88,6 +88,29 @@ fn view_screens(edit art: Canvas, edit rng: Rng) {
   }
 }
 
+// Reads the largest viewport that's allowed by default, and then one with a column more.
+fn view_at_the_limit(edit art: Canvas) {
+  art.paint(16_383, 16_383, 7)
+  kept = art.snapshot()
+  largest = Region { x: 0, y: 0, width: 16_384, height: 16_384 }
+  verify(is_read(() => art.view(largest)), "the largest viewport is read")
+  verify(is_read(() => art.view_snapshot(kept, largest)), "a snapshot's largest viewport is read")
+
+  wider = Region { ..largest, width: 16_385 }
+  verify(not is_read(() => art.view(wider)), "a wider viewport is refused")
+  verify(not is_read(() => art.view_snapshot(kept, wider)), "a snapshot's wider one is refused")
+
+  raised = 268_451_840
+  verify(is_read(() => art.view(wider, max_cells: raised)), "the limit can be raised")
+  verify(is_read(() => art.view_snapshot(kept, wider, max_cells: raised)), "a snapshot's can too")
+}
+
+fn is_read(view: fn() -> Image fails CanvasError) -> Bool {
+  viewport = view() catch :too_large { return false }
+  verify(viewport.color_at(16_383, 16_383) == 7, "a large viewport shows its last row")
+  true
+}
+
 fn time<E>(name: Str, load: fn(edit Canvas, edit Rng) fails E) {
   var art = Canvas.new(), rng = random.new(1)
   start = Clock.monotonic()
@@ -105,4 +128,5 @@ fn main() {
   time("fill", fill_rectangles)
   time("tile a large pattern", (edit art, edit _rng) => tile_large_pattern(edit art))
   time("view 100 screens", view_screens)
+  time("view at the limit", (edit art, edit _rng) => view_at_the_limit(edit art))
 }

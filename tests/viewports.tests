@@ -61,3 +61,27 @@ test "a vast viewport is refused, and the picture is kept" {
   expect art.view_snapshot(kept, everywhere) fails :unknown_snapshot
   expect art.view_snapshot(kept, moved) fails :unknown_snapshot
 }
+
+test "max_cells is the most cells that a viewport may have" {
+  var art = Canvas.new()
+  kept = art.snapshot()
+  (width, height, max_cells, is_read) = each(
+    (4, 3, 12, true),
+    (13, 1, 12, false),
+    (0, side, 0, true),
+    (1, 1, 0, false),
+    (0, 0, -1, false),
+    (1, 1, Int.max_value(), true),
+  )
+
+  region = Region { x: 0, y: 0, width, height }
+  if is_read {
+    expect art.view(region, max_cells) == Image.filled(width, height, 0)
+    expect art.view_snapshot(kept, region, max_cells) == Image.filled(width, height, 0)
+  } else {
+    expect art.view(region, max_cells) fails :too_large
+    expect art.view_snapshot(kept, region, max_cells) fails :too_large
+  }
+}
+
+expect "{canvas.CanvasError.too_large}".contains("max_cells")
