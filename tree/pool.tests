@@ -178,3 +178,47 @@ test "a pool holds exactly its capacity, before and after a sweep" {
     expect pool.used() == blank_count
   }
 }
+
+// An 860 by 860 image has this many leaves. If they're noise, the longest search is of 1 or 2
+// buckets.
+const leaves_in_image = 46_225
+const max_search = 6
+
+fn longest_search_among(leaves: [Leaf]) -> Int {
+  var pool = Pool.new(max_capacity)
+  for cells in leaves { _ = pool.new_leaf(cells) }
+  lookup.longest_search(pool.table)
+}
+
+test "leaves that crowd one pool's table are spread out in the next one's" {
+  set_time_limit(120s)
+
+  // This knows nothing of the hash. It watches which leaves land in the first 100 buckets, until it
+  // has twice as many as they hold.
+  var watched = Pool.new(max_capacity), crowd = List<Leaf>(), cells: Leaf = 0
+  step: u64 = each(1, 1 << 40, 0xd6e8_feb8_6659_fd93)
+  while crowd.size < 4000 {
+    for _ in 0..leaves_in_image {
+      cells = cells +% step
+      _ = watched.new_leaf(cells)
+    }
+
+    for bucket in 0..100 {
+      for id in lookup.ids_in(watched.table, bucket) { crowd.push(watched.word(id)) }
+    }
+
+    watched.sweep()
+  }
+
+  expect longest_search_among(crowd) <= max_search
+}
+
+// A hash can be secret and still crowd these in about one pool in a hundred.
+test "evenly spaced leaves are spread out in every pool" {
+  set_time_limit(120s)
+  factor: u64 = each(1, 0x1_0000_0001, 0x0001_0001_0001_0001, 0xf1de_83e1_9937_733d)
+  for shift in 0..=48 {
+    leaves = List.filled_by(leaves_in_image, n => (u64(n) *% factor) <<% shift)
+    expect longest_search_among(leaves) <= max_search
+  }
+}
