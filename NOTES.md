@@ -1,7 +1,7 @@
 # Notes
 
 ## Open questions about the spec
-- Will it be given images from strangers? The hash is fixed, and an 860 by 860 image can be crafted so that its squares all collide. 300,000 painted cells then take 11 s, and as many small fills over a minute, though the answers stay right. A secret seed would stop that, and it too has to come from the caller or from `Random`.
+- Is it acceptable that the secret hash costs ordinary edits a little? Against a fixed hash, most take 2 to 7% longer, and small stamps that each take a snapshot about 10%. That's taken to be "as fast". The cheaper hashes that were tried let a prepared image crowd the table in some canvases.
 - Should erasing always work in a full pool? It needs room like any other edit, so it can be refused. The alternative is to keep some nodes in reserve for it, which would leave fewer for drawing.
 - Does "a few hundred thousand edits should take seconds" cover vast fills and tilings? It's taken to mean cells, sprites and small regions. README.md has the times for vast ones.
 - Does "a megabyte" mean 1,000,000 bytes or 1,048,576? The pool and its table stay under the smaller.
@@ -17,6 +17,8 @@
 7. A few hundred thousand edits of cells, sprites or small regions take seconds at most, even when the pool is nearly full.
 8. A snapshot only ever gives me the picture that it was taken of, and another canvas's snapshot changes nothing of mine.
 9. A viewport over the limit is refused, and my program carries on with its picture.
+10. No image that was prepared beforehand makes my later edits over three times slower than noise of its size does.
+11. Cells, node counts and refusals are the same on every run.
 
 ## Other rules
 - A region with no cells is accepted if its corner is on the canvas or its border, and an edit of it does nothing. A negative size fails with `:off_canvas`.

@@ -73,7 +73,8 @@ These were measured on one core of a Xeon server with AVX-512. The first comes f
 Some loads take much longer:
 - A fill or a tiling takes time for each different square along its sides. 300,000 overlapping ones of any size, all over the canvas, take 12 s as fills and 35 s with a 3 by 5 pattern.
 - A tiling also takes time for each way that its pattern meets the tree, which is most when the pattern's sides are odd. Over the whole canvas, a random 67 by 67 pattern takes 3 ms, and a nearly blank 4001 by 4001 one can take 13 s to be refused.
-- The hash has no secret, so an image can be crafted to make edits 100 to 200 times slower for as long as it's in the pool.
+
+Each new canvas draws a secret seed for its hash, which its copies share, so an image can't be prepared to collide in it. The seed has no effect on cells, node counts or refusals.
 
 Cells that are painted near each other, with no snapshot or other edit between them, are several times quicker than scattered ones. Up to 64 wait beside the tree, while the pool is sure to have room for them, and go in together. Every read includes them.
 
@@ -87,7 +88,7 @@ Proved, for every call that returns or fails. The claims are in canvas.stet, and
 - **A viewport with more than `max_cells` is refused** before any of it is read, which is where its memory is taken.
 - **A snapshot keeps the picture that it was taken of** until it's released. `restore` and `view_snapshot` give that picture back. Once it's released it's refused for good, however many others are taken.
 - **A new canvas has no snapshots, and only `snapshot` gives it one.** Each holds a number that `Random` has just drawn from at least 2^60. That those numbers differ is left to chance, and isn't proved.
-- **No two nodes in the pool describe the same square.** The lookup table finds every node, however its buckets overflow.
+- **No two nodes in the pool describe the same square.** The lookup table finds every node, whatever its seed and however its buckets overflow.
 - **A sweep takes nothing that the picture or a snapshot needs,** and never runs while an edit is building its tree. It can't panic, so its stack never overflows.
 - **The pool always has room for the waiting cells.**
 - `paint` and `stamp` never allocate memory, even when they sweep.
@@ -97,8 +98,9 @@ Only tested:
 - That `:pool_full` comes only when an edit can't fit, that a sweep frees all that it could, and the number that `count_live_nodes` returns. tests/small_pool.tests and tests/scattered.tests compare these with plain models that count their distinct squares. The second has full sets of waiting cells far apart, and a full-size pool whose buckets overflow. tests/vast_regions.tests tries vast fills and tilings in a pool that's just large enough, and in one that's a node short.
 - That every call ends, and that none panics outside a sweep. Indexes and counts that aren't proved to be in range are checked at run time.
 - Making an `Image`, printing it and reading its rows. The proofs start and end at an image's `cells`.
+- That a prepared image doesn't slow later edits. tree/pool.tests measures the longest search among leaves that were chosen to collide, and bench/timings.stet times painting over a crafted image.
 - The default for `max_cells`, the pool's size, and the speed.
 
-tests/vast_regions.tests and tests/viewports.tests compare the cells with plain models too, which share nothing with the claims. test/editor_session.stet checks that a whole session gives the answers that it did before the package was tuned.
+tests/vast_regions.tests and tests/viewports.tests compare the cells with plain models too, which share nothing with the claims. test/editor_session.stet checks that a whole session gives the answers that it did before the package was tuned, with a new seed on each run.
 
 Checked at run time, with a panic: that a color is below 16, that an `Image`'s own coordinates are in range, and that a new pool gives its 19 blank squares the ids that the code expects.

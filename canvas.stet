@@ -139,7 +139,7 @@ pub proof fn stores_each_square_once(art: Canvas, a: NodeId, b: NodeId) {
   pool.stores_each_square_once(art.nodes.value, a, b)
 }
 
-pub fn Canvas.new() -> Canvas {
+pub fn Canvas.new() -> Canvas uses Random.below {
   claim every x: Coordinate {
     every y: Coordinate { result.cell(x, y) == 0 }
   }
@@ -151,7 +151,7 @@ pub fn Canvas.new() -> Canvas {
 
 // Makes a canvas whose pool fills sooner, for testing how a program copes with that. It takes the
 // same memory. A blank canvas needs 19 nodes.
-pub fn Canvas.with_capacity(node_count: Capacity) -> Canvas {
+pub fn Canvas.with_capacity(node_count: Capacity) -> Canvas uses Random.below {
   claim every x: Coordinate {
     every y: Coordinate { result.cell(x, y) == 0 }
   }

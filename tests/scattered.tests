@@ -128,11 +128,11 @@ test "cells all over the canvas fit exactly when they should" (seed: u32) {
 }
 
 // Returns squares that all belong in the table's last bucket, and so spill over into its first.
-fn colliding_squares(edit rng: Rng, count: Size) -> List<Image> {
+fn colliding_squares(edit rng: Rng, seed: u64, count: Size) -> List<Image> {
   var squares = List<Image>(), word = u64(rng.below(1 << 60))
   while squares.size < count {
     word += 1
-    if lookup.home_of(word) == lookup.bucket_count - 1 {
+    if lookup.home_of(seed, word) == lookup.bucket_count - 1 {
       squares.push(Image.filled_by(4, 4, (x, y) => u8((word >> (16 * y + 4 * x)) & 15)))
     }
   }
@@ -143,7 +143,11 @@ fn colliding_squares(edit rng: Rng, count: Size) -> List<Image> {
 test "a full-size pool whose buckets overflow holds exactly what it should" {
   set_time_limit(120s)
   var rng = random.new(1), pair = Pair.new(canvas.capacity)
-  colliding = colliding_squares(edit rng, 100)
+
+  // The only number that a new canvas draws is its hash's seed.
+  [some(seed)] =
+    Random.below.calls.map(call => call.result) else panic("a new canvas draws one number")
+  colliding = colliding_squares(edit rng, u64(seed), 100)
   for n, square in colliding { pair.draw(4 * n, 0, square) }
   pair.draw(1001, 500_000, noise(edit rng, 870))
   while pair.art.count_live_nodes() < canvas.capacity - 60 {

@@ -29,6 +29,9 @@ const all_slots: u32 = (1 << bucket_size) - 1
 // copied from 324,000 zeros in the program's file.
 pub data Lookup {
   lines: [Line; bucket_count] = [[0; 64]; bucket_count],
+
+  // A secret that decides where each word belongs. It can only be set while the table is empty.
+  seed: u64 = 0,
   entries: ProofOnly<[Entry; id_count]> = proof_only([Entry {}; id_count]),
 }
 
@@ -39,17 +42,26 @@ pub data Entry { key: Key = Key { home: 0, tag: vacant }, bucket: Bucket = 0, sl
 
 pub data Key { home: Bucket, tag: u8 }
 
-pub inline fn key_of(word: u64, is_leaf: Bool) -> Key {
-  claim result.home == home_of(word), result.tag != vacant, (result.tag & 1 == 0) == is_leaf
+pub inline fn key_of(seed: u64, word: u64, is_leaf: Bool) -> Key {
+  claim result.home == home_of(seed, word), result.tag != vacant, (result.tag & 1 == 0) == is_leaf
 
-  byte = u8.wrap(hash_of(word) >> 43)
-  Key { home: home_of(word), tag: if is_leaf { max(byte & 0xfe, 2) } else { byte | 1 } }
+  byte = u8.wrap(hash_of(seed, word) >> 43)
+  Key { home: home_of(seed, word), tag: if is_leaf { max(byte & 0xfe, 2) } else { byte | 1 } }
 }
 
-// The factor is 2^64 over the golden ratio.
-inline fn hash_of(word: u64) -> u64 { word *% 0x9e37_79b9_7f4a_7c15 }
+// This is 2^64 over the golden ratio.
+const hash_factor: u64 = 0x9e37_79b9_7f4a_7c15
 
-pub inline fn home_of(word: u64) -> Bucket { Int(hash_of(word).mul_high(bucket_count)) }
+// One multiplication isn't enough, even with a secret. It leaves evenly spaced words evenly spaced,
+// and under some seeds they then share a few buckets. Folding its two halves together breaks that.
+inline fn hash_of(seed: u64, word: u64) -> u64 {
+  hidden = word ^ seed
+  ((hidden *% hash_factor) ^ hidden.mul_high(hash_factor)) *% hash_factor
+}
+
+pub inline fn home_of(seed: u64, word: u64) -> Bucket {
+  Int(hash_of(seed, word).mul_high(bucket_count))
+}
 
 inline fn next_after(bucket: Bucket) -> Bucket {
   if bucket == bucket_count - 1 { 0 } else { bucket + 1 }
@@ -108,7 +120,7 @@ inline fn write_passed(edit line: Line, count: u16) {
   line.store_le16(passed_at, count)
 }
 
-pub inline fn Lookup.prefetch(self, word: u64) { @lines[home_of(word)].prefetch(0) }
+pub inline fn Lookup.prefetch(self, word: u64) { @lines[home_of(@seed, word)].prefetch(0) }
 
 // Returns the first id under a key that `is_match` accepts.
 pub inline fn Lookup.find(self, key: Key, is_match: fn(u16) -> Bool) -> u16? {
@@ -155,7 +167,7 @@ pub inline fn Lookup.find(self, key: Key, is_match: fn(u16) -> Bool) -> u16? {
 // The table has more slots than the pool has ids, so there's always a vacancy. No id is 0.
 pub inline fn Lookup.insert(edit self, key: Key, id: u16) {
   proved require @is_valid(), key.tag != vacant, id != 0, not @has_id(id)
-  claim @is_valid(), @entries[id].key == key
+  claim @is_valid(), @seed == old @seed, @entries[id].key == key
   claim every other: u16 { other == id or @entries[other] == (old @entries)[other] }
 
   spec open = @open_bucket()
@@ -179,13 +191,14 @@ pub inline fn Lookup.insert(edit self, key: Key, id: u16) {
 
 // Removes a node that's in the table, and returns whether it was a branch.
 pub inline fn Lookup.remove(edit self, word: u64, id: u16) -> Bool {
-  proved require @is_valid(), @has_id(id), @entries[id].key.home == home_of(word)
-  claim @is_valid(), not @has_id(id), result == ((old @entries)[id].key.tag & 1 == 1)
+  proved require @is_valid(), @has_id(id), @entries[id].key.home == home_of(@seed, word)
+  claim @is_valid(), @seed == old @seed
+  claim not @has_id(id), result == ((old @entries)[id].key.tag & 1 == 1)
   claim every other: u16 { other == id or @entries[other] == (old @entries)[other] }
   claim never panics
 
   spec entry = @entries[id]
-  var bucket = home_of(word)
+  var bucket = home_of(@seed, word)
   loop {
     invariant distance(entry.key.home, bucket) <= distance(entry.key.home, entry.bucket)
     invariant has_counted(@lines, old @lines, entry.key.home, bucket, -1)

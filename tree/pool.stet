@@ -85,6 +85,9 @@ pub fn Pool.new(capacity: Capacity) -> Box<Pool> {
   claim every id: NodeId { result.holds(id) == Int(id == blank(root_level)) }
 
   var pool = Box.of(Pool {})
+
+  // With a seed of its own, no image can be prepared whose squares collide. Ids don't depend on it.
+  pool.table.seed = u64(Random.below(Int.max_value()))
   pool.free_slots(capacity)
   pool.add_blanks()
   pool
@@ -189,7 +192,7 @@ pub inline fn Pool.leaf(edit self, cells: Leaf) -> NodeId? {
     (old self).room() == 0
   }
 
-  key = lookup.key_of(cells, is_leaf: true)
+  key = lookup.key_of(@table.seed, cells, is_leaf: true)
   @find(key, cells, proof_only(leaf.level)) else @add(key, cells, proof_only(leaf.level))
 }
 
@@ -206,7 +209,7 @@ pub inline fn Pool.branch(edit self, word: u64) -> NodeId? {
     (old self).room() == 0
   }
 
-  key = lookup.key_of(word, is_leaf: false)
+  key = lookup.key_of(@table.seed, word, is_leaf: false)
   if @find(key, word, proof_only(level)) is some(existing) { return existing }
 
   id = try @add(key, word, proof_only(level))
@@ -229,7 +232,7 @@ inline fn count_parent(edit references: Counts, word: u64) {
 }
 
 inline fn Pool.find(self, key: lookup.Key, word: u64, level: ProofOnly<Level>) -> NodeId? {
-  proved require @is_valid(), key == key_at(word, level), @has_parts(word, level)
+  proved require @is_valid(), key == key_at(@table.seed, word, level), @has_parts(word, level)
   claim if result is some(id) {
     @levels[id] == level and @words[id] == word
   } else {
@@ -242,7 +245,7 @@ inline fn Pool.find(self, key: lookup.Key, word: u64, level: ProofOnly<Level>) -
 // Stores a new node. It's left to the caller to count it as a parent.
 inline fn Pool.add(edit self, key: lookup.Key, word: u64, level: ProofOnly<Level>) -> NodeId? {
   proved require @is_valid(),
-    key == key_at(word, level),
+    key == key_at(@table.seed, word, level),
     @has_parts(word, level),
     @lacks(word, level)
   claim @has_sound_nodes(), @knows_free_slots(), @room() >= (old self).room() - 1

@@ -7,14 +7,14 @@ fn Pool.new_branch(edit self, children: Children) -> NodeId {
 }
 
 fn Pool.find_leaf(self, cells: Leaf) -> NodeId? {
-  @table.find(lookup.key_of(cells, is_leaf: true), id => @words[id] == cells)
+  @table.find(lookup.key_of(@table.seed, cells, is_leaf: true), id => @words[id] == cells)
 }
 
 // Returns leaves that all hash to the same bucket.
-fn colliding_leaves(count: Size) -> List<Leaf> {
+fn Pool.colliding_leaves(self, count: Size) -> List<Leaf> {
   var found = List<Leaf>(), cells: Leaf = 1
   while found.size < count {
-    if lookup.home_of(cells) == lookup.home_of(1) { found.push(cells) }
+    if lookup.home_of(@table.seed, cells) == lookup.home_of(@table.seed, 1) { found.push(cells) }
     cells += 1
   }
 
@@ -48,7 +48,7 @@ test "a leaf isn't mistaken for a branch with the same bits" {
 
 test "squares in the same bucket are told apart" {
   var pool = Pool.new(100)
-  leaves = colliding_leaves(3)
+  leaves = pool.colliding_leaves(3)
   ids = leaves.map(cells => pool.new_leaf(cells))
   expect ids.map(id => pool.word(id)) == leaves
   expect leaves.map(cells => pool.new_leaf(cells)) == ids
@@ -100,7 +100,7 @@ test "a released tree that's found again before a sweep is kept whole" {
 
 test "freeing a square leaves the others in its bucket" {
   var pool = Pool.new(100)
-  leaves = colliding_leaves(3)
+  leaves = pool.colliding_leaves(3)
   roots = leaves.map(cells => pool.new_tree(cells))
   dropped = each(0..3)
   for i, root in roots {

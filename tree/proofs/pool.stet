@@ -48,19 +48,19 @@ spec fn is_indexed(table: Lookup, words: Words, levels: Levels) -> Bool {
     if levels[id] == unused {
       not table.has_id(id)
     } else {
-      table.entries[id].key == key_at(words[id], levels[id])
+      table.entries[id].key == key_at(table.seed, words[id], levels[id])
     }
   }
 }
 
-spec fn key_at(word: u64, level: Int) -> lookup.Key {
+spec fn key_at(seed: u64, word: u64, level: Int) -> lookup.Key {
   opaque
 
-  claim result.home == lookup.home_of(word),
+  claim result.home == lookup.home_of(seed, word),
     result.tag != 0,
     (result.tag & 1 == 1) == (level != leaf.level)
 
-  lookup.key_of(word, level == leaf.level)
+  lookup.key_of(seed, word, level == leaf.level)
 }
 
 // Every branch's children are in the pool, one level down.
