@@ -1,6 +1,6 @@
 // Checks the speeds that only mean something in an optimized build. test/timings.sh runs it.
-import canvas { Canvas, Image, Region }
-import random
+import canvas { Canvas, Image, Region, side }
+import random { Rng }
 
 // Loads that are compared take turns, and each one's best time counts, so that a busy moment on the
 // machine doesn't fail the check.
@@ -54,4 +54,68 @@ fn check_crafted_image() {
   verify(over_crafted <= over_ordinary * 3, "a crafted image is at most three times as slow")
 }
 
-fn main() { check_crafted_image() }
+// Returns the region between two random cells of a square at the canvas's top left.
+fn random_region(edit rng: Rng, size: Size) -> Region {
+  (x, y, other_x, other_y) = (rng.below(size), rng.below(size), rng.below(size), rng.below(size))
+  Region {
+    x: min(x, other_x),
+    y: min(y, other_y),
+    width: (x - other_x).abs() + 1,
+    height: (y - other_y).abs() + 1,
+  }
+}
+
+type Cover = fill | tile
+
+// Times 30,000 edits of random regions in a square of this size.
+fn time_covering(cover: Cover, size: Size) -> Duration {
+  var art = Canvas.new(), rng = random.new(1)
+  pattern = Image.parse("123\n456\n789\nabc\ndef")
+
+  start = Clock.monotonic()
+  for _ in 0..30_000 {
+    region = random_region(edit rng, size)
+    (dx, dy) = (region.width - 1, region.height - 1)
+    expected = match cover {
+      :fill => {
+        color = u8(rng.below(16))
+        art.fill(region, color)
+        color
+      }
+      :tile => {
+        art.tile(region, pattern)
+        pattern.color_at(dx % pattern.width, dy % pattern.height)
+      }
+    }
+
+    verify(art.color_at(region.x + dx, region.y + dy) == expected, "an edit reaches its far corner")
+  }
+
+  Clock.monotonic() - start
+}
+
+// 300,000 vast edits may take a minute.
+const vast_time_limit = 6s
+
+// On a fast machine, vast edits could get ten times slower and still be within that limit. So they
+// may also take only `max_ratio` times as long as small ones.
+fn check_vast_edits(cover: Cover, max_ratio: Int) {
+  var vast = 24h, small = 24h
+  for _ in 0..rounds {
+    vast = min(vast, time_covering(cover, side))
+    small = min(small, time_covering(cover, 256))
+  }
+
+  Console.print("{cover.name} vast regions: {vast.ms()} ms")
+  Console.print("{cover.name} small regions: {small.ms()} ms")
+  verify(vast <= small * max_ratio, "vast edits keep pace with small ones")
+  verify(vast <= vast_time_limit, "300,000 vast edits would take a minute at most")
+}
+
+fn main() {
+  check_crafted_image()
+
+  // These are about three times the ratios that were measured.
+  check_vast_edits(:fill, max_ratio: 24)
+  check_vast_edits(:tile, max_ratio: 42)
+}
