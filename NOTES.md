@@ -1,7 +1,7 @@
 # Notes
 
 ## Open questions about the spec
-- Is it acceptable that the secret hash costs ordinary edits a little? Against a fixed hash, most take 2 to 7% longer, and small stamps that each take a snapshot about 10%. That's taken to be "as fast". The cheaper hashes that were tried let a prepared image crowd the table in some canvases.
+None.
 
 ## Rules that must always hold
 1. Every cell reads back as I last painted it, and an edit changes no cell outside its area.
@@ -13,8 +13,15 @@
 7. A few hundred thousand edits of cells, sprites or small regions take seconds at most, even when the pool is nearly full. 300,000 fills of vast regions take about a minute at most, and so do as many vast tilings with a pattern as small as 3 by 5. Larger patterns may take longer.
 8. A snapshot only ever gives me the picture that it was taken of, and another canvas's snapshot changes nothing of mine.
 9. A viewport over the limit is refused, and my program carries on with its picture.
-10. No image that was prepared beforehand makes my later edits over three times slower than noise of its size does.
+10. No image or save that was prepared beforehand makes my later edits over three times slower than noise of its size does.
 11. Cells, node counts and refusals are the same on every run.
+12. Whatever I save comes back, cell for cell, in the picture and in every listed snapshot. Later releases still open it.
+13. A save's bytes depend only on its pictures, in order. It takes at most 10 bytes for each node that they need, plus 4 for each listed snapshot, plus 64.
+14. Saving changes nothing, and works in a full pool.
+15. Bytes that no save could have given are refused as `:damaged`, whatever room there is. No bytes stop my program, hang it, or take memory out of proportion to their length, apart from a new canvas's megabyte.
+16. An open or an import is told that the pool is full exactly when the whole save wouldn't fit, even after a sweep. A failed import leaves my picture, my snapshots and my free room as they were.
+17. After an open or an import, all of these rules still hold. An opened canvas is a different canvas from every other, for rule 8.
+18. Saving, opening and importing each take a tenth of a second at most, for a full pool with 1,000 snapshots.
 
 ## Other rules
 - Erasing needs room like any other edit. No nodes are kept in reserve for it.
@@ -26,3 +33,6 @@
 - There's no limit on the number of snapshots, apart from the nodes that they need.
 - `tile` has no transparent color. Only `stamp` does.
 - An image with no cells may not keep its width and height when it's printed and parsed again.
+- The secret hash may cost ordinary edits what it does now, which is up to about 10% against a fixed one.
+- A save with a version that this release doesn't know fails with `:damaged`, like any other bytes that it couldn't have written.
+- A save doesn't record the pool's capacity, so one from a small canvas opens with the full capacity.
