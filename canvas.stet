@@ -6,6 +6,8 @@
 pub module
 
 import ./image
+import ./saves/encoding
+import ./saves/packing
 import ./tree/filling { Fill }
 import ./tree/geometry { Area }
 import ./tree/layer { Edit }
@@ -365,6 +367,14 @@ pub fn Canvas.count_live_nodes(edit self) -> Int {
   @settle()
   @sweep()
   @nodes.used()
+}
+
+// Returns the picture and the listed snapshots' pictures as bytes, which depend on nothing else.
+// FORMAT.md describes them. This needs no room, and changes nothing that you can see.
+pub fn Canvas.save(edit self, listed: [Snapshot] = []) -> List<u8> fails CanvasError {
+  listed_roots = listed.map(snapshot => @root_of(snapshot))
+  @settle()
+  encoding.encode(packing.pack(@nodes.value, [@root] + listed_roots))
 }
 
 // Makes an edit. Its tree is built beside the old one, and the root is switched last.
