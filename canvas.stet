@@ -6,8 +6,10 @@
 pub module
 
 import ./image
+import ./saves/contents { Contents }
 import ./saves/encoding
 import ./saves/packing
+import ./saves/unpacking
 import ./tree/filling { Fill }
 import ./tree/geometry { Area }
 import ./tree/layer { Edit }
@@ -45,7 +47,13 @@ pub const everywhere: Region = Region { x: 0, y: 0, width: side, height: side }
 pub const default_max_cells = 16_384 * 16_384
 
 // A call that fails leaves the picture and the snapshots as they were.
-pub type CanvasError = off_canvas | pool_full | empty_pattern | unknown_snapshot | too_large
+pub type CanvasError =
+  | off_canvas
+  | pool_full
+  | empty_pattern
+  | unknown_snapshot
+  | too_large
+  | damaged
 
 CanvasError is Shown {
   fn text(self) -> Text {
@@ -55,6 +63,7 @@ CanvasError is Shown {
       :empty_pattern => "a pattern with no cells can't tile a region"
       :unknown_snapshot => "the canvas has no such snapshot, or it has been released"
       :too_large => "the viewport has more cells than max_cells allows"
+      :damaged => "the save is damaged, or isn't one that this release can read"
     }
   }
 }
@@ -377,6 +386,17 @@ pub fn Canvas.save(edit self, listed: [Snapshot] = []) -> List<u8> fails CanvasE
   encoding.encode(packing.pack(@nodes.value, [@root] + listed_roots))
 }
 
+// Makes a new canvas from a save, and returns it with a new snapshot for each one that was listed.
+pub fn Canvas.open(bytes: [u8], node_count: Capacity = capacity) -> (Canvas, List<Snapshot>)
+    fails CanvasError uses Random.below {
+  saved = contents_of(bytes)
+  var art = Canvas.with_capacity(node_count)
+  roots = unpacking.unpack(edit art.nodes.value, saved) else fail :pool_full
+  art.set_root(roots[0])
+  listed = art.keep_all(roots[1..])
+  (art, listed)
+}
+
 // Makes an edit. Its tree is built beside the old one, and the root is switched last.
 inline fn Canvas.apply(edit self, change: any Edit) {
   claim if fails { fails :pool_full and @has_picture_of(old self) }
@@ -447,11 +467,20 @@ fn Canvas.set_root(edit self, root: NodeId) {
   @nodes.release(replace(edit @root, root))
 }
 
+// Takes a snapshot of each of these pictures.
+fn Canvas.keep_all(edit self, roots: [NodeId]) -> List<Snapshot> {
+  var kept = List<Snapshot>()
+  for root in roots { kept.push(@snapshots.add(edit @nodes.value, root)) }
+  kept
+}
+
 fn Canvas.root_of(self, snapshot: Snapshot) -> NodeId {
   claim if succeeds { @nodes.has_root(result) }
 
   @snapshots.root_of(snapshot) else fail CanvasError.unknown_snapshot
 }
+
+fn contents_of(bytes: [u8]) -> Contents { encoding.decode(bytes) else fail CanvasError.damaged }
 
 fn coordinate(n: Int) -> Coordinate { Coordinate.of(n) else fail CanvasError.off_canvas }
 

@@ -7,6 +7,15 @@ import ./contents { Contents, Square }
 const signature: u64 = 0x5341_564e_4143_4354
 const version: u32 = 1
 
+const version_at = 8
+const square_count_at = 12
+const listed_count_at = 16
+const header_size = 24
+
+const square_size = 9
+const number_size = 2
+const checksum_size = 4
+
 pub fn encode(saved: Contents) -> List<u8> {
   var bytes = List<u8>()
   bytes.put_le64(signature)
@@ -21,4 +30,37 @@ pub fn encode(saved: Contents) -> List<u8> {
   for number in saved.pictures { bytes.put_le16(number) }
   bytes.put_le32(crc.crc32(0, bytes))
   bytes
+}
+
+// Returns none for any bytes that `encode` wouldn't give for a canvas.
+pub fn decode(bytes: [u8]) -> Contents? {
+  if not is_intact(bytes) { return none }
+
+  square_count = Int(bytes.load_le32(square_count_at))
+  pictures_at = header_size + square_size * square_count
+  saved = Contents {
+    squares: List.filled_by(square_count, i => square_at(bytes, header_size + square_size * i)),
+    pictures: List.filled_by(
+      Int(bytes.load_le64(listed_count_at)) + 1,
+      i => bytes.load_le16(pictures_at + number_size * i),
+    ),
+  }
+
+  if saved.is_canonical() { saved } else { none }
+}
+
+// The bytes are of this version, as many as their counts call for, and match their checksum.
+fn is_intact(bytes: [u8]) -> Bool {
+  if bytes.size < header_size { return false }
+  if bytes.load_le64(0) != signature or bytes.load_le32(version_at) != version { return false }
+
+  square_count = i128(bytes.load_le32(square_count_at))
+  picture_count = i128(bytes.load_le64(listed_count_at)) + 1
+  end = bytes.size - checksum_size
+  end == header_size + square_size * square_count + number_size * picture_count
+    and bytes.load_le32(end) == crc.crc32(0, bytes[..end])
+}
+
+fn square_at(bytes: [u8], at: Size) -> Square {
+  Square { level: bytes[at], word: bytes.load_le64(at + 1) }
 }

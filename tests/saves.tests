@@ -46,6 +46,9 @@ test "the bytes depend on the picture, and not on how it was drawn" {
 
   saved = a.save()
   expect b.save() == saved
+  var (opened, _) = Canvas.open(saved)
+  expect opened.count_live_nodes() == 56
+
   b.paint(0, 0, 2)
   expect b.save() != saved
   b.paint(0, 0, 3)
@@ -68,4 +71,83 @@ test "a full pool is saved like any other, and stays as it was" {
   roomy.paint(0, 0, 1)
   expect full.save() == roomy.save()
   expect full.color_at(0, 0) == 1 and full.count_live_nodes() == 38
+}
+
+test "the example in FORMAT.md still opens" {
+  (art, listed) = Canvas.open(example())
+  expect "{art.view(Region { x: last - 1, y: last - 1, width: 2, height: 2 })}" == "33\n39"
+  expect art.color_at(0, 0) == 3 and corners(art, listed) == [0]
+}
+
+// Returns each snapshot's color at (0, 0).
+fn corners(art: Canvas, snapshots: [Snapshot]) -> List<Color> {
+  corner = Region { x: 0, y: 0, width: 1, height: 1 }
+  snapshots.map(snapshot => art.view_snapshot(snapshot, corner).cells[0])
+}
+
+// Its last cell is still waiting beside the tree when it's saved.
+fn checkered_save() -> List<u8> {
+  var art = Canvas.new()
+  art.tile(everywhere, Image.parse("1.\n.1"))
+  art.stamp(900_001, 500_000, Image.parse("7.7\n777"), transparent: 0)
+  art.paint(900_005, 500_001, 15)
+  art.save()
+}
+
+test "a trillion cells are saved in a few hundred bytes, and come back" {
+  saved = checkered_save()
+  expect saved.size <= 634
+
+  var (art, listed) = Canvas.open(saved)
+  expect "{art.view(Region { x: 900_000, y: 500_000, width: 6, height: 2 })}" == "17171.\n.777.f"
+  expect art.color_at(last, last) == 1 and art.count_live_nodes() == 57
+  expect listed.is_empty() and art.save() == saved
+}
+
+test "a blank canvas is saved, and opens in the smallest pool" {
+  var blank = Canvas.new()
+  var (art, _) = Canvas.open(blank.save(), 19)
+  expect art.color_at(0, 0) == 0 and art.count_live_nodes() == 19
+}
+
+test "listed snapshots come back in order, and each is released separately" {
+  var original = Canvas.new()
+  [one, two, three] = List.filled_by(3, n => {
+    original.paint(0, 0, u8(n + 1))
+    original.snapshot()
+  }) else panic("three were taken")
+
+  original.paint(0, 0, 4)
+  saved = original.save([three, one, three])
+
+  var (art, listed) = Canvas.open(saved)
+  expect art.color_at(0, 0) == 4 and corners(art, listed) == [3, 1, 3]
+  expect art.count_live_nodes() == 76
+  art.release(listed[0])
+  expect corners(art, listed[1..]) == [1, 3] and art.count_live_nodes() == 76
+  art.release(listed[2])
+  expect art.count_live_nodes() == 57
+
+  var (twin, twins_listed) = Canvas.open(saved)
+  expect art.restore(one) fails :unknown_snapshot
+  expect art.restore(twins_listed[1]) fails :unknown_snapshot
+  expect original.restore(listed[1]) fails :unknown_snapshot
+  expect twin.restore(listed[1]) fails :unknown_snapshot
+
+  original.release(two)
+  expect original.save([one, two]) fails :unknown_snapshot
+}
+
+test "a save opens only in a pool that has room for all of it" {
+  var full = Canvas.with_capacity(38)
+  full.paint(0, 0, 1)
+  saved = full.save()
+  expect Canvas.open(saved, 37) fails :pool_full
+
+  var (small, _) = Canvas.open(saved, 38)
+  expect small.color_at(0, 0) == 1
+  expect small.paint(0, 0, 2) fails :pool_full
+
+  var (roomy, _) = Canvas.open(saved)
+  roomy.paint(0, 0, 2)
 }
