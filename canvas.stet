@@ -84,7 +84,9 @@ pub type Canvas { nodes: Box<Pool>, root: NodeId, pending: Stroke, snapshots: Sn
     if fails { @has_picture_of(old self) and @has_snapshots_of(old self) }
   }
   // No edit or sweep changes a snapshot.
-  claim every method except [snapshot, release] { @has_snapshots_of(old self) }
+  claim every method except [snapshot, release, import_save, keep_all] {
+    @has_snapshots_of(old self)
+  }
   // A snapshot that has been released is refused from then on.
   claim every pub method { @has_releases_of(old self) }
 
@@ -397,6 +399,23 @@ pub fn Canvas.open(bytes: [u8], node_count: Capacity = capacity) -> (Canvas, Lis
   (art, listed)
 }
 
+// Brings in a save, and returns a new snapshot of its picture and then of each one that was listed.
+// The canvas's own picture stays as it is, and squares that it already has need no room.
+pub fn Canvas.import_save(edit self, bytes: [u8]) -> List<Snapshot> fails CanvasError
+    uses Random.below {
+  claim @has_picture_of(old self)
+  claim every snapshot: Snapshot {
+    if (old self).has(snapshot) { @agrees_on(snapshot, old self) }
+  }
+
+  saved = contents_of(bytes)
+  @settle()
+
+  // A first attempt may fail only for the garbage that was in the pool. The second has none.
+  roots = @try_unpack(saved) else @try_unpack(saved) else fail :pool_full
+  @keep_all(roots)
+}
+
 // Makes an edit. Its tree is built beside the old one, and the root is switched last.
 inline fn Canvas.apply(edit self, change: any Edit) {
   claim if fails { fails :pool_full and @has_picture_of(old self) }
@@ -465,6 +484,14 @@ fn Canvas.set_root(edit self, root: NodeId) {
   @pending.clear()
   @nodes.hold(root)
   @nodes.release(replace(edit @root, root))
+}
+
+// Returns the roots of a save's pictures. If they don't fit, it sweeps, which frees all that it
+// made.
+fn Canvas.try_unpack(edit self, saved: Contents) -> List<NodeId>? {
+  roots = unpacking.unpack(edit @nodes.value, saved)
+  if roots is none { @sweep() }
+  roots
 }
 
 // Takes a snapshot of each of these pictures.

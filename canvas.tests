@@ -281,7 +281,18 @@ test "one picture can have more snapshots than a u16 counts" {
   expect art.count_live_nodes() == pool.blank_count
 }
 
-type Refusal = paint | stamp | tile | fill | empty_pattern | too_large | restore | release
+type Refusal =
+  | paint
+  | stamp
+  | tile
+  | fill
+  | empty_pattern
+  | too_large
+  | restore
+  | release
+  | save
+  | damaged
+  | large_save
 
 test "a call that's refused keeps the cells that are waiting, and the snapshots" {
   var art = Canvas.with_capacity(2000), expected = Image.filled(8, 8, 1)
@@ -306,10 +317,29 @@ test "a call that's refused keeps the cells that are waiting, and the snapshots"
     :too_large => expect art.stamp(0, 0, noise(200, 200, 1)) fails :pool_full
     :restore => expect art.restore(released) fails :unknown_snapshot
     :release => expect art.release(released) fails :unknown_snapshot
+    :save => expect art.save([kept, released]) fails :unknown_snapshot
+    :damaged => expect art.import_save("not a save") fails :damaged
+    :large_save => {
+      var large = Canvas.new()
+      large.stamp(0, 0, noise(200, 200, 1))
+      expect art.import_save(large.save()) fails :pool_full
+    }
   }
 
   expect art.view(visible) == expected
   _ = art.count_live_nodes()
   expect art.view(visible) == expected
   expect art.view_snapshot(kept, visible) == Image.filled(8, 8, 1)
+}
+
+test "an import that doesn't fit leaves no room taken, even before the next sweep" {
+  var large = Canvas.new(), art = Canvas.with_capacity(pool.blank_count + 250)
+  large.stamp(0, 0, noise(64, 64, 2))
+  art.stamp(0, 0, noise(32, 32, 1))
+  kept = art.snapshot()
+  room = art.nodes.room()
+
+  expect art.import_save(large.save()) fails :pool_full
+  expect art.nodes.room() == room
+  expect art.view_snapshot(kept, region(0, 0, 32, 32)) == noise(32, 32, 1)
 }

@@ -151,3 +151,69 @@ test "a save opens only in a pool that has room for all of it" {
   var (roomy, _) = Canvas.open(saved)
   roomy.paint(0, 0, 2)
 }
+
+test "a full canvas imports its own save, whose squares need no room" {
+  var art = Canvas.with_capacity(38)
+  art.paint(0, 0, 1)
+  imported = art.import_save(art.save())
+  expect corners(art, imported) == [1] and art.count_live_nodes() == 38
+}
+
+// Its picture has 1 at (0, 0), and its one snapshot has 3.
+fn save_with_history() -> List<u8> {
+  var art = Canvas.new()
+  art.paint(0, 0, 3)
+  earlier = art.snapshot()
+  art.paint(0, 0, 1)
+  art.save([earlier])
+}
+
+test "an import leaves the picture alone, and fits exactly once the pool has been swept" {
+  var art = Canvas.with_capacity(76)
+  art.paint(0, 0, 5)
+  has_garbage = each(false, true)
+  if has_garbage { art.release(art.snapshot()) }
+  art.paint(0, 0, 2)
+
+  imported = art.import_save(save_with_history())
+  expect art.color_at(0, 0) == 2 and corners(art, imported) == [1, 3]
+  expect art.count_live_nodes() == 76
+  art.restore(imported[0])
+  expect art.color_at(0, 0) == 1
+}
+
+test "an import that's a node short fails, and adds nothing" {
+  var art = Canvas.with_capacity(75)
+  art.paint(0, 0, 5)
+  art.paint(0, 0, 2)
+  expect art.import_save(save_with_history()) fails :pool_full
+  expect art.color_at(0, 0) == 2 and art.count_live_nodes() == 38
+}
+
+test "reverting to a save can be undone" {
+  var art = Canvas.new()
+  art.paint(0, 0, 1)
+  saved = art.save()
+  art.paint(0, 0, 2)
+  undo = art.snapshot()
+
+  art.restore(art.import_save(saved)[0])
+  expect art.color_at(0, 0) == 1
+  art.restore(undo)
+  expect art.color_at(0, 0) == 2
+}
+
+test "a save can list more snapshots of one picture than a u16 counts" {
+  var original = Canvas.new()
+  original.paint(0, 0, 1)
+  saved = original.save(List.filled(70_000, original.snapshot()))
+
+  var (art, listed) = Canvas.open(saved)
+  all = listed + art.import_save(saved)
+  expect all.size == 140_001
+  art.clear()
+  for snapshot in all[1..] { art.release(snapshot) }
+  expect corners(art, all[..1]) == [1] and art.count_live_nodes() == 38
+  art.release(all[0])
+  expect art.count_live_nodes() == 19
+}
