@@ -1,5 +1,5 @@
 // Checks the speeds that only mean something in an optimized build. test/timings.sh runs it.
-import canvas { Canvas, Image, Region, side }
+import canvas { Canvas, Image, Region, Snapshot, side }
 import random { Rng }
 
 // Loads that are compared take turns, and each one's best time counts, so that a busy moment on the
@@ -15,17 +15,35 @@ fn verify(is_true: Bool, what: Str) {
 const image_side = 860
 
 // The 4 by 4 squares are numbered from 1, and square n's cells are the hex digits of n * factor.
-fn multiples_of(factor: u64) -> Image {
-  Image.filled_by(image_side, image_side, (x, y) => {
-    n = u64(y / 4 * (image_side / 4) + x / 4 + 1)
+fn multiples_of(factor: u64, size: Size = image_side) -> Image {
+  Image.filled_by(size, size, (x, y) => {
+    n = u64(y / 4 * (size / 4) + x / 4 + 1)
     u8(((n *% factor) >> (16 * (y % 4) + 4 * (x % 4))) & 15)
   })
 }
 
-// Times 300,000 random cells, which are the same at each call.
-fn time_painting_over(image: Image) -> Duration {
-  var art = Canvas.new(), rng = random.new(1), expected = copy image
+// How an image gets onto a canvas.
+type Arrival = stamped | opened | imported
+
+fn canvas_with(image: Image, arrival: Arrival) -> Canvas {
+  var art = Canvas.new()
   art.stamp(0, 0, image)
+  match arrival {
+    :stamped => art
+    :opened => Canvas.open(art.save()).0
+    :imported => {
+      var other = Canvas.new()
+      snapshot = other.import_save(art.save())[0]
+      other.restore(snapshot)
+      other.release(snapshot)
+      other
+    }
+  }
+}
+
+// Times 300,000 random cells, which are the same at each call.
+fn time_painting_over(image: Image, arrival: Arrival) -> Duration {
+  var art = canvas_with(image, arrival), rng = random.new(1), expected = copy image
 
   start = Clock.monotonic()
   for _ in 0..300_000 {
@@ -40,16 +58,16 @@ fn time_painting_over(image: Image) -> Duration {
   elapsed
 }
 
-fn check_crafted_image() {
+fn check_crafted_image(arrival: Arrival) {
   // The first factor undoes a multiplication by 2^64 over the golden ratio, which the hash uses.
   (crafted, ordinary) = (multiples_of(0xf1de_83e1_9937_733d), multiples_of(0xd6e8_feb8_6659_fd93))
   var over_crafted = 24h, over_ordinary = 24h
   for _ in 0..rounds {
-    over_crafted = min(over_crafted, time_painting_over(crafted))
-    over_ordinary = min(over_ordinary, time_painting_over(ordinary))
+    over_crafted = min(over_crafted, time_painting_over(crafted, arrival))
+    over_ordinary = min(over_ordinary, time_painting_over(ordinary, :stamped))
   }
 
-  Console.print("paint over a crafted image: {over_crafted.ms()} ms")
+  Console.print("paint over a crafted image, {arrival.name}: {over_crafted.ms()} ms")
   Console.print("paint over an ordinary image: {over_ordinary.ms()} ms")
   verify(over_crafted <= over_ordinary * 3, "a crafted image is at most three times as slow")
 }
@@ -112,8 +130,58 @@ fn check_vast_edits(cover: Cover, max_ratio: Int) {
   verify(vast <= vast_time_limit, "300,000 vast edits would take a minute at most")
 }
 
+const save_time_limit = 100ms
+
+fn check_call<E>(name: Str, call: fn() fails E) {
+  var best = 24h
+  for _ in 0..rounds {
+    start = Clock.monotonic()
+    call()
+    best = min(best, Clock.monotonic() - start)
+  }
+
+  Console.print("{name}: {best.micros()} us")
+  verify(best <= save_time_limit, "{name} takes a tenth of a second at most")
+}
+
+fn check_saves(name: Str, edit art: Canvas, listed: [Snapshot]) {
+  saved = art.save(listed)
+  check_call("save {name}", () => verify(art.save(listed) == saved, "a save is the same each time"))
+  check_call("open {name}", () => verify(Canvas.open(saved).1.size == 1000, "snapshots come back"))
+  check_call("import {name}", () => verify(art.import_save(saved).size == 1001, "all are imported"))
+
+  // This is the slowest import, which nearly fills the pool twice and is swept away each time.
+  var crowded = Canvas.new()
+  crowded.stamp(1, 1, multiples_of(0x9e37_79b9_7f4a_7c15, 64))
+  check_call("refuse {name}", () => {
+    _ = crowded.import_save(saved) catch :pool_full { return }
+    verify(false, "a full pool's save doesn't fit beside another picture")
+  })
+}
+
+// Most of its nodes are leaves, and all of its snapshots are alike.
+fn check_saving_noise() {
+  var art = Canvas.new()
+  art.stamp(0, 0, multiples_of(0xd6e8_feb8_6659_fd93, 884))
+  listed = List.filled_by(1000, _ => art.snapshot())
+  check_saves("noise", edit art, listed)
+}
+
+// Most of its nodes are branches, and all of its snapshots differ.
+fn check_saving_history() {
+  var art = Canvas.new(), rng = random.new(1), listed = List<Snapshot>()
+  loop {
+    art.paint(rng.below(side), rng.below(side), u8(1 + rng.below(15))) catch :pool_full { break }
+    if listed.size < 1000 { listed.push(art.snapshot()) }
+  }
+
+  check_saves("a history", edit art, listed)
+}
+
 fn main() {
-  check_crafted_image()
+  for arrival in Arrival.all { check_crafted_image(arrival) }
+  check_saving_noise()
+  check_saving_history()
 
   // These are about three times the ratios that were measured.
   check_vast_edits(:fill, max_ratio: 24)

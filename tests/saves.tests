@@ -217,3 +217,25 @@ test "a save can list more snapshots of one picture than a u16 counts" {
   art.release(all[0])
   expect art.count_live_nodes() == 19
 }
+
+test "a nearly full pool is saved, opened and imported with 1,000 snapshots" {
+  set_time_limit(120s)
+  image = Image.filled_by(884, 884, (x, y) => {
+    n = u64(y / 4 * 221 + x / 4 + 1)
+    u8(((n *% 0xd6e8_feb8_6659_fd93) >> (16 * (y % 4) + 4 * (x % 4))) & 15)
+  })
+
+  var original = Canvas.new()
+  original.stamp(0, 0, image)
+  taken = List.filled_by(1000, _ => original.snapshot())
+  saved = original.save(taken)
+  expect saved.size <= 657_834
+
+  var (art, listed) = Canvas.open(saved)
+  visible = Region { x: 0, y: 0, width: 884, height: 884 }
+  expect art.view(visible) == image and art.view_snapshot(listed[999], visible) == image
+  expect listed.size == 1000 and art.count_live_nodes() == 65_377
+
+  expect original.import_save(saved).size == 1001
+  expect original.count_live_nodes() == 65_377
+}
