@@ -136,6 +136,42 @@ pub spec fn Canvas.agrees_on(self, snapshot: Snapshot, earlier: Canvas) -> Bool 
   }
 }
 
+// The bytes meet all the rules in FORMAT.md.
+pub spec fn is_save(bytes: [u8]) -> Bool { encoding.is_save(bytes) }
+
+// How many pictures a save has: the canvas's own, and one for each listed snapshot.
+pub spec fn picture_count(bytes: [u8]) -> Int { encoding.pictures_in(bytes).size }
+
+// The color that FORMAT.md gives a cell in one of a save's pictures. The canvas's own is number 0.
+pub spec fn cell_in_save(bytes: [u8], picture: Int, x: Coordinate, y: Coordinate) -> Color {
+  contents.cell(encoding.squares_in(bytes), encoding.pictures_in(bytes), picture, x, y)
+}
+
+// The snapshots show a save's pictures, from the `first` to the last.
+pub spec fn Canvas.agrees_with_save(self, kept: [Snapshot], bytes: [u8], first: Int) -> Bool {
+  first + kept.size == picture_count(bytes)
+    and (every i, snapshot in kept {
+      every x: Coordinate {
+        every y: Coordinate {
+          @saved_cell(snapshot, x, y) == cell_in_save(bytes, first + i, x, y)
+        }
+      }
+    })
+}
+
+// These snapshots are new and all different, and every other is as it was.
+pub spec fn Canvas.has_gained(self, added: [Snapshot], earlier: Canvas) -> Bool {
+  are_distinct(added)
+    and (every snapshot in added { not earlier.has(snapshot) })
+    and (every other: Snapshot { added.has(other) or @agrees_on(other, earlier) })
+}
+
+pub spec fn are_distinct(kept: [Snapshot]) -> Bool {
+  every j in 0..kept.size {
+    every i in 0..j { kept[i] != kept[j] }
+  }
+}
+
 pub spec fn is_in(region: Region, x: Int, y: Int) -> Bool {
   0 <= x - region.x < region.width and 0 <= y - region.y < region.height
 }
@@ -170,6 +206,7 @@ pub fn Canvas.with_capacity(node_count: Capacity) -> Canvas uses Random.below {
   }
 
   claim every snapshot: Snapshot { not result.has(snapshot) }
+  claim result.pending.is_empty()
 
   var nodes = Pool.new(node_count)
   nodes.hold(blank_root)
@@ -391,11 +428,29 @@ pub fn Canvas.save(edit self, listed: [Snapshot] = []) -> List<u8> fails CanvasE
 // Makes a new canvas from a save, and returns it with a new snapshot for each one that was listed.
 pub fn Canvas.open(bytes: [u8], node_count: Capacity = capacity) -> (Canvas, List<Snapshot>)
     fails CanvasError uses Random.below {
+  claim if is_save(bytes) { succeeds or fails :pool_full } else { fails :damaged }
+  claim if succeeds {
+    every x: Coordinate {
+      every y: Coordinate { result.0.cell(x, y) == cell_in_save(bytes, 0, x, y) }
+    }
+  }
+
+  claim if succeeds {
+    result.0.agrees_with_save(result.1, bytes, 1) and are_distinct(result.1)
+  }
+
+  claim if succeeds {
+    every other: Snapshot { result.1.has(other) or not result.0.has(other) }
+  }
+
   saved = contents_of(bytes)
   var art = Canvas.with_capacity(node_count)
-  roots = unpacking.unpack(edit art.nodes.value, saved) else fail :pool_full
+  roots = art.try_unpack(saved) else fail :pool_full
   art.set_root(roots[0])
+  prove contents.shows_all(art.nodes.value, roots, saved.squares, saved.pictures)
   listed = art.keep_all(roots[1..])
+  prove every i, snapshot in listed { art.snapshots.root_of(snapshot) == roots[i + 1] }
+  prove contents.shows_all(art.nodes.value, roots, saved.squares, saved.pictures)
   (art, listed)
 }
 
@@ -403,9 +458,10 @@ pub fn Canvas.open(bytes: [u8], node_count: Capacity = capacity) -> (Canvas, Lis
 // The canvas's own picture stays as it is, and squares that it already has need no room.
 pub fn Canvas.import_save(edit self, bytes: [u8]) -> List<Snapshot> fails CanvasError
     uses Random.below {
+  claim if is_save(bytes) { succeeds or fails :pool_full } else { fails :damaged }
   claim @has_picture_of(old self)
-  claim every snapshot: Snapshot {
-    if (old self).has(snapshot) { @agrees_on(snapshot, old self) }
+  claim if succeeds {
+    @agrees_with_save(result, bytes, 0) and @has_gained(result, old self)
   }
 
   saved = contents_of(bytes)
@@ -476,7 +532,7 @@ inline fn Canvas.sweep(edit self) {
 // Replaces the whole picture.
 fn Canvas.set_root(edit self, root: NodeId) {
   proved require @nodes.has_root(root)
-  claim @pending.is_empty()
+  claim @pending.is_empty(), @nodes.keeps_nodes_of(old @nodes)
   claim every x: Coordinate {
     every y: Coordinate { @cell(x, y) == (old @nodes).color(root, x, y) }
   }
@@ -489,6 +545,12 @@ fn Canvas.set_root(edit self, root: NodeId) {
 // Returns the roots of a save's pictures. If they don't fit, it sweeps, which frees all that it
 // made.
 fn Canvas.try_unpack(edit self, saved: Contents) -> List<NodeId>? {
+  proved require @pending.is_empty(), contents.follows_rules(saved.squares, saved.pictures)
+  claim @is_settled(old self)
+  claim if result is some(roots) {
+    contents.shows_all(@nodes.value, roots, saved.squares, saved.pictures)
+  }
+
   roots = unpacking.unpack(edit @nodes.value, saved)
   if roots is none { @sweep() }
   roots
@@ -496,8 +558,36 @@ fn Canvas.try_unpack(edit self, saved: Contents) -> List<NodeId>? {
 
 // Takes a snapshot of each of these pictures.
 fn Canvas.keep_all(edit self, roots: [NodeId]) -> List<Snapshot> {
+  proved require every root in roots { @nodes.has_root(root) }
+  claim @has_picture_of(old self), @has_releases_of(old self), @has_gained(result, old self)
+  claim @nodes.keeps_nodes_of(old @nodes), result.size == roots.size
+  claim every i, snapshot in result { @snapshots.root_of(snapshot) == roots[i] }
+
   var kept = List<Snapshot>()
-  for root in roots { kept.push(@snapshots.add(edit @nodes.value, root)) }
+  for i, root in roots {
+    invariant @nodes.is_valid(),
+      @nodes.keeps_nodes_of(old @nodes),
+      @nodes.room() == (old @nodes).room()
+    invariant every id: NodeId {
+      @nodes.holds(id) - @snapshots.holds(id) == Int(id == @root) + Int(id == blank_root)
+    }
+
+    invariant kept.size == i, are_distinct(kept)
+    invariant every k, snapshot in kept {
+      @snapshots.root_of(snapshot) == roots[k] and (old @snapshots).root_of(snapshot) is none
+    }
+
+    invariant every other: Snapshot {
+      kept.has(other) or @snapshots.root_of(other) == (old @snapshots).root_of(other)
+    }
+
+    invariant every other: Snapshot {
+      if (old @snapshots).is_released(other) { @snapshots.is_released(other) }
+    }
+
+    kept.push(@snapshots.add(edit @nodes.value, root))
+  }
+
   kept
 }
 

@@ -1,7 +1,10 @@
 // The bytes of a save, as FORMAT.md lays them out. Saves are kept for years, so any change to them
 // needs a new version, and the old ones still have to be read.
 import crc
-import ./contents { Contents, Square }
+import ../tree/geometry { Coordinate }
+import ../tree/leaf { Color }
+import ../tree/pool { root_level }
+import ./contents { Contents, Number, Square }
 
 // The letters TCCANVAS, lowest byte first.
 const signature: u64 = 0x5341_564e_4143_4354
@@ -15,6 +18,35 @@ const header_size = 24
 const square_size = 9
 const number_size = 2
 const checksum_size = 4
+
+// The bytes meet all the rules in FORMAT.md. Its numbers are written out again here, so that a slip
+// in the constants above can't change what's claimed.
+pub spec fn is_save(bytes: [u8]) -> Bool {
+  is_framed(bytes) and contents.follows_rules(squares_in(bytes), pictures_in(bytes))
+}
+
+// These are rules 1 to 3.
+pub spec fn is_framed(bytes: [u8]) -> Bool {
+  bytes.size >= 30
+    and bytes[..8] == "TCCANVAS".bytes
+    and bytes.load_le32(8) == 1
+    and bytes.size == 30 + 9 * Int(bytes.load_le32(12)) + 2 * Int(bytes.load_le64(16))
+    and bytes.load_le32(bytes.size - 4) == crc.crc32_of(0, bytes[..bytes.size - 4])
+}
+
+pub spec fn squares_in(bytes: [u8]) -> [Square] {
+  if not is_framed(bytes) { return [] }
+
+  range_list(0, bytes.load_le32(12))
+    .map(i => Square { level: bytes.get(24 + 9 * i) else 0, word: bytes.le64(25 + 9 * i) else 0 })
+}
+
+pub spec fn pictures_in(bytes: [u8]) -> [Number] {
+  if not is_framed(bytes) { return [] }
+
+  start = 24 + 9 * Int(bytes.load_le32(12))
+  range_list(0, Int(bytes.load_le64(16)) + 1).map(i => bytes.le16(start + 2 * i) else 0)
+}
 
 pub fn encode(saved: Contents) -> List<u8> {
   var bytes = List<u8>()
@@ -34,6 +66,14 @@ pub fn encode(saved: Contents) -> List<u8> {
 
 // Returns none for any bytes that `encode` wouldn't give for a canvas.
 pub fn decode(bytes: [u8]) -> Contents? {
+  claim (result is not none) == is_save(bytes)
+  claim if result is some(saved) {
+    saved.squares == squares_in(bytes) and saved.pictures == pictures_in(bytes)
+  }
+
+  claim never panics
+  claim terminates
+
   if not is_intact(bytes) { return none }
 
   square_count = Int(bytes.load_le32(square_count_at))
@@ -51,6 +91,8 @@ pub fn decode(bytes: [u8]) -> Contents? {
 
 // The bytes are of this version, as many as their counts call for, and match their checksum.
 fn is_intact(bytes: [u8]) -> Bool {
+  claim result == is_framed(bytes)
+
   if bytes.size < header_size { return false }
   if bytes.load_le64(0) != signature or bytes.load_le32(version_at) != version { return false }
 

@@ -23,6 +23,8 @@ fn add_trees(
   ids: [NodeId],
   level: Level,
 ) {
+  decreases level
+
   row = without_repeats(ids)
   if level > leaf.level {
     add_trees(edit squares, edit numbers, nodes, children_of(nodes, row), level - 1)
