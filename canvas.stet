@@ -420,6 +420,15 @@ pub fn Canvas.count_live_nodes(edit self) -> Int {
 // Returns the picture and the listed snapshots' pictures as bytes, which depend on nothing else.
 // FORMAT.md describes them. This needs no room, and changes nothing that you can see.
 pub fn Canvas.save(edit self, listed: [Snapshot] = []) -> List<u8> fails CanvasError {
+  claim if listed.all(snapshot => @has(snapshot)) { succeeds } else { fails :unknown_snapshot }
+  claim @has_picture_of(old self)
+  claim if succeeds { is_save(result) and @agrees_with_save(listed, result, 1) }
+  claim if succeeds {
+    every x: Coordinate {
+      every y: Coordinate { cell_in_save(result, 0, x, y) == @cell(x, y) }
+    }
+  }
+
   listed_roots = listed.map(snapshot => @root_of(snapshot))
   @settle()
   encoding.encode(packing.pack(@nodes.value, [@root] + listed_roots))

@@ -49,19 +49,40 @@ pub spec fn pictures_in(bytes: [u8]) -> [Number] {
 }
 
 pub fn encode(saved: Contents) -> List<u8> {
+  proved require contents.follows_rules(saved.squares, saved.pictures), saved.pictures.size > 0
+  claim is_save(result), squares_in(result) == saved.squares, pictures_in(result) == saved.pictures
+
   var bytes = List<u8>()
   bytes.put_le64(signature)
   bytes.put_le32(version)
   bytes.put_le32(u32(saved.squares.size))
   bytes.put_le64(u64(saved.pictures.size - 1))
-  for Square { level, word } in saved.squares {
+  spec header = bytes
+  for i, Square { level, word } in saved.squares {
+    invariant bytes.size == 24 + 9 * i, bytes[..24] == header, has_squares(bytes, saved.squares, i)
+
     bytes.push(level)
     bytes.put_le64(word)
   }
 
-  for number in saved.pictures { bytes.put_le16(number) }
+  spec start = bytes
+  for i, number in saved.pictures {
+    invariant bytes.size == start.size + 2 * i, bytes[..start.size] == start
+    invariant every k in 0..i { bytes.load_le16(start.size + 2 * k) == saved.pictures[k] }
+
+    bytes.put_le16(number)
+  }
+
   bytes.put_le32(crc.crc32(0, bytes))
   bytes
+}
+
+spec fn has_squares(bytes: [u8], squares: [Square], count: Int) -> Bool {
+  count <= squares.size
+    and 24 + 9 * count <= bytes.size
+    and (every k in 0..count {
+      bytes[24 + 9 * k] == squares[k].level and bytes.load_le64(25 + 9 * k) == squares[k].word
+    })
 }
 
 // Returns none for any bytes that `encode` wouldn't give for a canvas.
