@@ -127,3 +127,22 @@ fn is_intact(bytes: [u8]) -> Bool {
 fn square_at(bytes: [u8], at: Size) -> Square {
   Square { level: bytes[at], word: bytes.load_le64(at + 1) }
 }
+
+pub proof fn refuses_a_changed_byte(bytes: [u8], at: Int, byte: u8) {
+  require is_save(bytes), 0 <= at < bytes.size, byte != bytes[at]
+  claim not is_save(bytes.with_item_at(at, byte))
+
+  (changed, end) = (bytes.with_item_at(at, byte), bytes.size - 4)
+  if at < end {
+    crc.crc32_shows_change(0, bytes[..end], at, byte)
+    prove changed[..end] == bytes[..end].with_item_at(at, byte)
+  } else {
+    prove changed[..end] == bytes[..end]
+  }
+}
+
+// So a save that's cut short is refused, and so is one with anything added.
+pub proof fn no_save_starts_another(shorter: [u8], longer: [u8]) {
+  require shorter.is_prefix_of(longer), shorter.size < longer.size
+  claim not (is_save(shorter) and is_save(longer))
+}
