@@ -456,7 +456,6 @@ pub fn Canvas.open(bytes: [u8], node_count: Capacity = capacity) -> (Canvas, Lis
   var art = Canvas.with_capacity(node_count)
   roots = art.try_unpack(saved) else fail :pool_full
   art.set_root(roots[0])
-  prove contents.shows_all(art.nodes.value, roots, saved.squares, saved.pictures)
   listed = art.keep_all(roots[1..])
   prove every i, snapshot in listed { art.snapshots.root_of(snapshot) == roots[i + 1] }
   prove contents.shows_all(art.nodes.value, roots, saved.squares, saved.pictures)
@@ -574,13 +573,6 @@ fn Canvas.keep_all(edit self, roots: [NodeId]) -> List<Snapshot> {
 
   var kept = List<Snapshot>()
   for i, root in roots {
-    invariant @nodes.is_valid(),
-      @nodes.keeps_nodes_of(old @nodes),
-      @nodes.room() == (old @nodes).room()
-    invariant every id: NodeId {
-      @nodes.holds(id) - @snapshots.holds(id) == Int(id == @root) + Int(id == blank_root)
-    }
-
     invariant kept.size == i, are_distinct(kept)
     invariant every k, snapshot in kept {
       @snapshots.root_of(snapshot) == roots[k] and (old @snapshots).root_of(snapshot) is none
@@ -588,10 +580,6 @@ fn Canvas.keep_all(edit self, roots: [NodeId]) -> List<Snapshot> {
 
     invariant every other: Snapshot {
       kept.has(other) or @snapshots.root_of(other) == (old @snapshots).root_of(other)
-    }
-
-    invariant every other: Snapshot {
-      if (old @snapshots).is_released(other) { @snapshots.is_released(other) }
     }
 
     kept.push(@snapshots.add(edit @nodes.value, root))

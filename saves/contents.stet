@@ -77,8 +77,6 @@ fn Contents.has_all_parts(self) -> Bool {
   claim result == (is_closed(@squares) and are_pictures(@squares, @pictures))
 
   for i, Square { level, word } in @squares {
-    invariant every k in 0..i { has_parts(@squares, k, @squares[k].word, @squares[k].level) }
-
     if not (leaf.level <= level <= root_level) { return false }
     if level == leaf.level { continue }
 
@@ -120,11 +118,7 @@ fn Contents.uses_every_square(self) -> Bool {
   claim result == are_used(@squares, @pictures)
 
   var is_used = List.filled(@squares.size + 1, false)
-  for i, number in @pictures {
-    invariant every n: Number { n > @squares.size or is_used[n] == @pictures[..i].has(n) }
-
-    is_used[number] = true
-  }
+  for number in @pictures { is_used[number] = true }
 
   for i, Square { level, word } in @squares {
     invariant every n: Number {
@@ -136,10 +130,7 @@ fn Contents.uses_every_square(self) -> Bool {
   }
 
   for number in 1..is_used.size {
-    if not is_used[number] {
-      prove not (@pictures.has(u16(number)) or is_part(@squares, @squares.size, u16(number)))
-      return false
-    }
+    if not is_used[number] { return false }
   }
 
   true

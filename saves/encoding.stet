@@ -133,12 +133,7 @@ pub proof fn refuses_a_changed_byte(bytes: [u8], at: Int, byte: u8) {
   claim not is_save(bytes.with_item_at(at, byte))
 
   (changed, end) = (bytes.with_item_at(at, byte), bytes.size - 4)
-  if at < end {
-    crc.crc32_shows_change(0, bytes[..end], at, byte)
-    prove changed[..end] == bytes[..end].with_item_at(at, byte)
-  } else {
-    prove changed[..end] == bytes[..end]
-  }
+  if at < end { crc.crc32_shows_change(0, bytes[..end], at, byte) }
 }
 
 // So a save that's cut short is refused, and so is one with anything added.

@@ -64,9 +64,6 @@ fn list_trees(nodes: Pool, ids: [NodeId], level: Level, edit numbers: Numbers) -
     if below.size < number <= squares.size {
       any id in ids { numbers[id] == number }
     }
-  } by {
-    prove squares[number - 1].level <= level
-    prove any id in row { numbers[id] == number }
   }
 
   squares
@@ -94,7 +91,7 @@ fn children_of(nodes: Pool, row: [NodeId], level: Level) -> List<NodeId> {
     every q: Quadrant { result[4 * i + q] == nodes.child(id, q) }
   }
 
-  prove every id in row { nodes.has_parts(nodes.word(id), level) } by { pool.parts_of(nodes, id) }
+  prove every id in row { nodes.has_parts(nodes.word(id), level) }
   List.filled_by(4 * row.size, i => nodes.child(row[i / 4], i % 4))
 }
 
@@ -155,9 +152,6 @@ fn add_row(
   } by {
     word = listed[k - below.size]
     prove words.has(word) and word != 0
-    i = words.find(word) else 0
-    prove is_number_of(numbers[row[i]], word, listed, first)
-    prove numbers[row[i]] == k + 1
   }
 }
 

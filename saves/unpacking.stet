@@ -19,7 +19,6 @@ pub fn unpack(edit nodes: Pool, saved: Contents) -> List<NodeId>? {
   var placed = Placed { blanks: [no_node; root_level + 1], ids: [] }
   for level in leaf.level..root_level + 1 {
     invariant nodes.is_valid(), nodes.extends(old nodes), placed.ids.is_empty()
-    invariant placed.is_right(nodes, squares, level)
 
     placed.blanks[level] = try placed.node_for(edit nodes, proof_only(squares), 0, level)
   }

@@ -81,6 +81,5 @@ pub proof fn shows_by_parts(nodes: Pool, id: NodeId, squares: [Square], word: u6
 
   claim shows(nodes, id, squares, word, level)
 
-  pool.parts_of(nodes, id)
   pool.colors_of(nodes, nodes.word(id), level)
 }
