@@ -1,9 +1,6 @@
 // The bytes of a save, as FORMAT.md lays them out. Saves are kept for years, so any change to them
 // needs a new version, and the old ones still have to be read.
 import crc
-import ../tree/geometry { Coordinate }
-import ../tree/leaf { Color }
-import ../tree/pool { root_level }
 import ./contents { Contents, Number, Square }
 
 // The letters TCCANVAS, lowest byte first.
@@ -132,7 +129,7 @@ pub proof fn refuses_a_changed_byte(bytes: [u8], at: Int, byte: u8) {
   require is_save(bytes), 0 <= at < bytes.size, byte != bytes[at]
   claim not is_save(bytes.with_item_at(at, byte))
 
-  (changed, end) = (bytes.with_item_at(at, byte), bytes.size - 4)
+  end = bytes.size - 4
   if at < end { crc.crc32_shows_change(0, bytes[..end], at, byte) }
 }
 

@@ -47,6 +47,7 @@ fn list_trees(nodes: Pool, ids: [NodeId], level: Level, edit numbers: Numbers) -
     keeps_colors(below, squares, words[i], level)
   }
 
+  // A square that was no other's part is a child of one in this row, which is therefore listed.
   prove every number: Number {
     if 1 <= number <= below.size { is_part(squares, squares.size, number) }
   } by {
