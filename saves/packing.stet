@@ -1,5 +1,4 @@
 // Lists the squares that some of a pool's pictures need, in the order of a save.
-import arrays
 import ../tree/geometry { Coordinate, quadrant_at }
 import ../tree/leaf
 import ../tree/pool { Level, NodeId, Pool, Quadrant, child_in, root_level }
@@ -111,7 +110,9 @@ fn saved_words(nodes: Pool, row: [NodeId], level: Level, numbers: Numbers) -> Li
 fn renumber(word: u64, numbers: Numbers) -> u64 {
   claim every q: Quadrant { child_in(result, q) == numbers[child_in(word, q)] }
 
-  pool.pack(arrays.map([0, 1, 2, 3], quadrant => numbers[child_in(word, quadrant)]))
+  var parts = [blank; 4]
+  for quadrant in 0..4 { parts[quadrant] = numbers[child_in(word, quadrant)] }
+  pool.pack(parts)
 }
 
 // Lists one level's squares in order of their words. Only a blank square has the word 0.

@@ -1,5 +1,4 @@
 // Puts a save's squares in a pool. Each is looked up first, so those that it has are shared.
-import arrays
 import ../tree/leaf
 import ../tree/pool { Level, NodeId, Pool, no_node, root_level }
 import ./contents { Contents, Number, Square, blank, has_parts, names, shows, word_of }
@@ -51,7 +50,11 @@ fn Placed.node_for(
 
   if level == leaf.level { return nodes.leaf(word) }
 
-  children = arrays.map([0, 1, 2, 3], quadrant => @id_of(pool.child_in(word, quadrant), level - 1))
+  var children = [no_node; 4]
+  for quadrant in 0..4 {
+    children[quadrant] = @id_of(pool.child_in(word, quadrant), level - 1)
+  }
+
   prove every q in 0..4 {
     shows(nodes, children[q], squares, word_of(squares, pool.child_in(word, q)), level - 1)
   }
