@@ -35,4 +35,5 @@ None.
 - An image with no cells may not keep its width and height when it's printed and parsed again.
 - The secret hash may cost ordinary edits what it does now, which is up to about 10% against a fixed one.
 - A save with a version that this release doesn't know fails with `:damaged`, like any other bytes that it couldn't have written.
+- A save's picture slows later edits just as the same cells would if they were drawn. So a vast fill whose side runs through thousands of different squares is slow either way, and that isn't a breach of rule 10.
 - A save doesn't record the pool's capacity, so one from a small canvas opens with the full capacity.

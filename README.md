@@ -34,15 +34,39 @@ demo/main.stet is a longer example. Build and run it with `stet build demo/main.
 | `view(region, max_cells = 268_435_456)` | Reads a viewport into an `Image`, at a byte for each cell |
 | `snapshot()` | Keeps the picture as it is, without copying it |
 | `restore(s)`, `view_snapshot(s, region, max_cells = 268_435_456)`, `release(s)` | Goes back to a snapshot, reads it, or gives it up |
+| `save(listed = [])` | Gives the picture, and the snapshots that you list, as bytes |
+| `Canvas.open(bytes, node_count = capacity)` | Makes a new canvas from a save, and gives it with a snapshot for each that was listed |
+| `import_save(bytes)` | Brings a save into this canvas, as a snapshot of its picture and then one for each that was listed |
 | `count_live_nodes()` | Says how much of the pool's `capacity` is needed |
 
 Make an `Image` with `Image.parse`, `Image.filled` or `Image.filled_by`, or take one from `view`. Read it with `color_at`, `row` or `cells`.
 
-A call fails with `:off_canvas`, `:pool_full`, `:empty_pattern`, `:unknown_snapshot` or `:too_large`, and then changes nothing that you can see.
+A call fails with `:off_canvas`, `:pool_full`, `:empty_pattern`, `:unknown_snapshot`, `:too_large` or `:damaged`, and then changes nothing that you can see.
 
 A viewport with more cells than `max_cells` fails with `:too_large`. The default, `default_max_cells`, allows 16,384 by 16,384. Raise it only as far as you have memory for, since running out stops the program. If several failures apply, `:unknown_snapshot` comes first, then `:off_canvas`, then `:too_large`.
 
 A snapshot belongs to the canvas that took it, and any other refuses it with `:unknown_snapshot`. A copy of a canvas has the snapshots that the original had when it was copied, and each releases them separately. The refusal rests on chance: every snapshot carries a random number, so a canvas takes another's snapshot for its own about 1 time in 2^63. In a test with parameters, Stet's `Random` often repeats itself, so if yours mixes canvases, give it `with Random = FakeRandom.new()`.
+
+## Saving
+These calls give and take bytes, and leave files to you.
+
+```stet
+bytes = art.save([before])
+
+// Later, or in another run. `history` has one snapshot, which shows what `before` did.
+var (opened, history) = Canvas.open(bytes)
+
+// Or go back to the saved picture in a canvas that's in use, in a way that can be undone.
+undo = art.snapshot()
+imported = art.import_save(bytes)
+art.restore(imported[0])
+```
+
+The bytes depend only on the pictures and their order, so you can compare two saves to tell whether anything changed. A save takes 9 bytes for each square that isn't blank, plus 2 for each listed snapshot, plus 30. [FORMAT.md](FORMAT.md) describes it in full. `save` needs no room in the pool. It does need a canvas that you can edit, as `snapshot` does, though it changes nothing that you can see.
+
+An opened canvas is a new one, and no copy, so it shares no snapshots with any other. Each snapshot that `open` or `import_save` gives keeps its nodes until you release it, even if another shows the same picture.
+
+Bytes that no save could have given fail with `:damaged`, and that comes before `:pool_full`. The checksum is there to catch accidents. It doesn't show who made a save, since anyone can write a true one of any picture.
 
 ## What fits
 Each different square takes a node, from the 4 by 4 leaves up to the whole canvas. Squares are aligned to their own size, so a repeat saves most when it falls on a multiple of a power of two.
@@ -56,10 +80,10 @@ Each different square takes a node, from the 4 by 4 leaves up to the whole canva
 
 An edit needs room for its new squares beside the old ones, so in a full pool even erasing can fail. `clear`, `restore` and `release` need no room.
 
-Images and the list of snapshots are outside the megabyte. So is the working memory of a call: `view` keeps 8 rows of its viewport, and `tile` and `fill` keep tables that grow with the pattern's area and with the variety of squares along the region's sides. A 1001 by 1001 pattern over the whole canvas takes about 20 MB.
+Images and the list of snapshots are outside the megabyte. So is the working memory of a call: `view` keeps 8 rows of its viewport, and `tile` and `fill` keep tables that grow with the pattern's area and with the variety of squares along the region's sides. A 1001 by 1001 pattern over the whole canvas takes about 20 MB. Saving, opening and importing take working memory in proportion to the save's length, and `save` takes 128 KB more. The most is for a save that's all snapshots: 10 million of them are 20 MB as bytes, and take about 450 MB once they're opened.
 
 ## Speed
-These were measured on one core of a Xeon server with AVX-512. The first comes from test/editor_session.stet, and the rest from test/full_size.stet.
+These were measured on one core of a Xeon server with AVX-512. The first comes from test/editor_session.stet, the last two from bench/timings.stet, and the rest from test/full_size.stet.
 
 | Load | Time |
 |-|-|
@@ -69,28 +93,33 @@ These were measured on one core of a Xeon server with AVX-512. The first comes f
 | 300,000 fills of up to 32 by 32 | 0.55 s |
 | A 1001 by 1001 pattern tiled over the whole canvas | 0.7 s |
 | A 1920 by 1080 viewport | 0.2 ms |
+| Saving a full pool with 1,000 snapshots | 3 to 6 ms |
+| Opening or importing that, or refusing it for want of room | 1 to 5 ms |
 
 Some loads take much longer:
 - A fill or a tiling takes time for each different square along its sides. 300,000 overlapping ones of any size, all over the canvas, take 12 s as fills and 35 s with a 3 by 5 pattern.
 - A tiling also takes time for each way that its pattern meets the tree, which is most when the pattern's sides are odd. Over the whole canvas, a random 67 by 67 pattern takes 3 ms, and a nearly blank 4001 by 4001 one can take 13 s to be refused.
 
-Each new canvas draws a secret seed for its hash, which its copies share, so an image can't be prepared to collide in it. The seed has no effect on cells, node counts or refusals.
+Each new or opened canvas draws a secret seed for its hash, which its copies share, so an image or a save can't be prepared to collide in it. The seed has no effect on cells, node counts, refusals or saves.
 
 Cells that are painted near each other, with no snapshot or other edit between them, are several times quicker than scattered ones. Up to 64 wait beside the tree, while the pool is sure to have room for them, and go in together. Every read includes them.
 
-test/timings.sh builds and runs bench/timings.stet. It fails if 30,000 vast fills or 3 by 5 tilings take over 6 s, or get about three times slower compared with small ones.
+test/timings.sh builds and runs bench/timings.stet. It fails if 30,000 vast fills or 3 by 5 tilings take over 6 s, or get about three times slower compared with small ones. It also fails if saving, opening or importing a full pool takes over a tenth of a second.
 
 To time the session, run `stet build test/editor_session.stet -o tmp/session && tmp/session 5`. Time only what `stet build` or a release makes. `stet run` and `--dev` use no vectors, and take up to 20 times as long as this.
 
 ## What's proved, and what's tested
-Proved, for every call that returns or fails. The claims are in canvas.stet, and the lemmas are in tree/proofs/.
+Proved, for every call that returns or fails. The claims are in canvas.stet, and the lemmas are in tree/proofs/ and saves/.
 - **Every cell reads back as last painted.** A new or cleared canvas has color 0. `paint`, `stamp`, `tile` and `fill` give each cell of their area its color, and leave every other cell alone. `color_at` and `view` return those colors, including cells that are still waiting beside the tree.
 - **A call that fails changes no cell** of the picture or of any snapshot, whether or not cells are waiting. That's claimed of every public method that edits a canvas, so it covers `restore`, `release` and any that's added later.
-- **A call fails with `:off_canvas`, `:empty_pattern`, `:unknown_snapshot` or `:too_large` only for that reason,** and always fails if it has such a reason. The only other failure is an edit's `:pool_full`, which the claims allow at any time.
+- **A call fails with `:off_canvas`, `:empty_pattern`, `:unknown_snapshot`, `:too_large` or `:damaged` only for that reason,** and always fails if it has such a reason. The only other failure is `:pool_full`, from an edit, an open or an import, which the claims allow at any time.
 - **A viewport with more than `max_cells` is refused** before any of it is read, which is where its memory is taken.
 - **A snapshot keeps the picture that it was taken of** until it's released. `restore` and `view_snapshot` give that picture back. Once it's released it's refused for good, however many others are taken.
-- **A new canvas has no snapshots, and only `snapshot` gives it one.** Each holds a number that `Random` has just drawn from at least 2^60. That those numbers differ is left to chance, and isn't proved.
-- **No two nodes in the pool describe the same square.** The lookup table finds every node, whatever its seed and however its buckets overflow.
+- **A new canvas has no snapshots, and only `snapshot` and `import_save` give it any.** An opened one has just those that `open` returns. Each holds a number that `Random` has just drawn from at least 2^60. That those numbers differ is left to chance, and isn't proved.
+- **Whatever is saved comes back, cell for cell,** if there's room for it. `save` gives bytes that meet the rules in FORMAT.md, and have the cells of the picture and of each listed snapshot, in order. `open` and `import_save` give back the cells that such bytes have, with a different snapshot for each entry.
+- **Saving and importing change no cell** of the picture, or of a snapshot that the canvas had.
+- **Bytes are refused as `:damaged` exactly when they break a rule in FORMAT.md,** whatever room there is. A save that's cut short, added to or changed in any one byte always does. Checking the bytes can't panic or hang.
+- **No two nodes in the pool describe the same square,** even after an open or an import. The lookup table finds every node, whatever its seed and however its buckets overflow.
 - **A sweep takes nothing that the picture or a snapshot needs,** and never runs while an edit is building its tree. It can't panic, so its stack never overflows.
 - **The pool always has room for the waiting cells.**
 - `paint` and `stamp` never allocate memory, even when they sweep.
@@ -98,11 +127,13 @@ Proved, for every call that returns or fails. The claims are in canvas.stet, and
 Only tested:
 - That canvases and their copies refuse each other's snapshots. tests/documents.tests compares them with a model of who owns each one.
 - That `:pool_full` comes only when an edit can't fit, that a sweep frees all that it could, and the number that `count_live_nodes` returns. tests/small_pool.tests and tests/scattered.tests compare these with plain models that count their distinct squares. The second has full sets of waiting cells far apart, and a full-size pool whose buckets overflow. tests/vast_regions.tests tries vast fills and tilings in a pool that's just large enough, and in one that's a node short.
-- That every call ends, and that none panics outside a sweep. Indexes and counts that aren't proved to be in range are checked at run time.
+- That an open or an import gets `:pool_full` exactly when the save can't fit, that a failed import leaves no room taken, and that a save's bytes depend only on its pictures and keep to their size. tests/small_pool.tests compares these with a model that writes its own saves from the cells.
+- That the rules in FORMAT.md let through only bytes that `save` could give. tests/bad_saves.tests forges saves, and checks that any which opens is saved as the same bytes again. tests/saves.tests keeps a save of version 1, which later releases have to open.
+- That every call ends, and that none panics outside a sweep or the check of a save's bytes. Indexes and counts that aren't proved to be in range are checked at run time.
 - Making an `Image`, printing it and reading its rows. The proofs start and end at an image's `cells`.
-- That a prepared image doesn't slow later edits. tree/pool.tests measures the longest search among leaves that were chosen to collide, and bench/timings.stet times painting over a crafted image.
+- That a prepared image or save doesn't slow later edits. tree/pool.tests measures the longest search among leaves that were chosen to collide, and bench/timings.stet times painting over a crafted image that was stamped, opened or imported.
 - The default for `max_cells`, the pool's size, and the speed.
 
 tests/vast_regions.tests and tests/viewports.tests compare the cells with plain models too, which share nothing with the claims. test/editor_session.stet checks that a whole session gives the answers that it did before the package was tuned, with a new seed on each run.
 
-Checked at run time, with a panic: that a color is below 16, that an `Image`'s own coordinates are in range, and that a new pool gives its 19 blank squares the ids that the code expects.
+Checked at run time, with a panic: that a color is below 16, that an `Image`'s own coordinates are in range, that `save` finds no more squares than a pool can hold, and that a new pool gives its 19 blank squares the ids that the code expects.
