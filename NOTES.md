@@ -22,6 +22,9 @@ None.
 16. An open or an import is told that the pool is full exactly when the whole save wouldn't fit, even after a sweep. A failed import leaves my picture, my snapshots and my free room as they were.
 17. After an open or an import, all of these rules still hold. An opened canvas is a different canvas from every other, for rule 8.
 18. Saving, opening and importing each take a tenth of a second at most, for a full pool with 1,000 snapshots.
+19. A line colors exactly these cells, however long it is. If its ends are at least as many columns apart as rows, it has one cell in each column from end to end, and otherwise one in each row. That's the cell whose center is nearest to the straight line between the ends' centers, or of two that are equally near, the upper or the left one.
+20. It's the same line whichever end I give first.
+21. A line takes a second at most, even from corner to corner. 300,000 lines of up to 32 cells take seconds at most.
 
 ## Other rules
 - Erasing needs room like any other edit. No nodes are kept in reserve for it.
