@@ -14,12 +14,14 @@ import ./tree/filling { Fill }
 import ./tree/geometry { Area }
 import ./tree/layer { Edit }
 import ./tree/leaf
+import ./tree/line { Line }
 import ./tree/pool { NodeId, Pool }
 import ./tree/reading
 import ./tree/snapshots { Snapshots }
 import ./tree/stamping { Stamp }
 import ./tree/stroke { Dot, Stroke }
 import ./tree/tiling { Tile }
+import ./tree/tracing { Trace }
 
 // The canvas's width and height. Cell (0, 0) is at the top left.
 pub const side = geometry.side
@@ -329,6 +331,14 @@ pub fn Canvas.fill(edit self, region: Region, color: Color) fails CanvasError {
   }
 
   @apply(Fill { area: area_of(region), color })
+}
+
+// Draws a straight line that's one cell thick, and includes both (x, y) and (to_x, to_y). It has
+// the same cells whichever end comes first.
+pub fn Canvas.draw_line(edit self, x: Int, y: Int, to_x: Int, to_y: Int, color: Color)
+    fails CanvasError {
+  line = Line.between(coordinate(x), coordinate(y), coordinate(to_x), coordinate(to_y))
+  @apply(Trace { line, color })
 }
 
 // Sets every cell to color 0. This needs no new nodes, so it works even when the pool is full.

@@ -286,6 +286,8 @@ type Refusal =
   | stamp
   | tile
   | fill
+  | line
+  | long_line
   | empty_pattern
   | too_large
   | restore
@@ -313,6 +315,8 @@ test "a call that's refused keeps the cells that are waiting, and the snapshots"
     :stamp => expect art.stamp(last, 0, Image.parse("33")) fails :off_canvas
     :tile => expect art.tile(outside, Image.parse("3")) fails :off_canvas
     :fill => expect art.fill(outside, 3) fails :off_canvas
+    :line => expect art.draw_line(0, 0, side, 0, 3) fails :off_canvas
+    :long_line => expect art.draw_line(0, 0, last, 700_000, 3) fails :pool_full
     :empty_pattern => expect art.tile(visible, Image.parse("")) fails :empty_pattern
     :too_large => expect art.stamp(0, 0, noise(200, 200, 1)) fails :pool_full
     :restore => expect art.restore(released) fails :unknown_snapshot

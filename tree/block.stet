@@ -2,6 +2,7 @@
 import ../image { Image }
 import ./geometry { Area, Square }
 import ./leaf { Color, Leaf }
+import ./line { Line }
 
 pub const level = leaf.level + 1
 pub const side = 1 << level
@@ -172,6 +173,22 @@ inline fn columns_between(left: Int, right: Int) -> u32 {
   } by bits
 
   u32.wrap((u64(1) << (4 * right)) -% (u64(1) << (4 * left)))
+}
+
+// Returns a mask of the cells of a block that are on a line.
+pub inline fn crossed_by(line: Line, square: Square) -> Block {
+  var mask = covered_by(line.area, square)
+  for k in 0..side { mask[k] &= row_in_band(line, square.x, square.y + k) }
+  mask
+}
+
+inline fn row_in_band(line: Line, x: Int, y: Int) -> u32 {
+  var row: u32 = 0
+  for column in 0..side {
+    row = with_color(row, column, if line.band_has(x + column, y) { 15 } else { 0 })
+  }
+
+  row
 }
 
 // Takes the cells that have one color out of a mask.

@@ -2,6 +2,7 @@
 import ../image { Image }
 import ./geometry { Area, Coordinate, Square }
 import ./leaf { Color }
+import ./line { Line }
 import ./pool { NodeId, Pool }
 
 pub trait Edit {
@@ -15,7 +16,7 @@ pub trait Edit {
 }
 
 // The optional color is the transparent one.
-pub spec type Ink = solid(Color) | stamp(Image, Color?) | tiles(Image)
+pub spec type Ink = solid(Color) | stamp(Image, Color?) | tiles(Image) | line(Line, Color)
 
 pub spec data Layer { area: Area, ink: Ink }
 
@@ -32,6 +33,7 @@ pub spec fn Layer.color(self, x: Int, y: Int) -> Color? {
       image.cell(column, row)
     }
     :tiles(pattern) => pattern.cell(wrapped(column, pattern.width), wrapped(row, pattern.height))
+    :line(line, color) => if line.band_has(x, y) { color } else { none }
   }
 }
 
@@ -83,7 +85,7 @@ pub spec fn Layer.can_go_on(self, nodes: Pool, before: NodeId, square: Square) -
 pub spec fn Layer.repeats(self, width: Int, height: Int) -> Bool {
   match @ink {
     :solid(_) => true
-    :stamp(_, _) => false
+    :stamp(_, _) | :line(_, _) => false
     :tiles(pattern) =>
       width == min(pattern.width, @area.width()) and height == min(pattern.height, @area.height())
   }
