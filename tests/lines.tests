@@ -1,5 +1,7 @@
 // Straight lines, as a caller sees them.
-import canvas { Canvas, Image, Region, everywhere, side }
+import canvas { Canvas, Color, Image, Region, everywhere, side }
+import random { Rng }
+import ./plain_line { PlainLine }
 
 const last = side - 1
 
@@ -87,4 +89,87 @@ test "a line with an end off the canvas is refused whole" {
   expect art.draw_line(0, 0, n, 5, 1) fails :off_canvas
   expect art.draw_line(0, 0, 5, n, 1) fails :off_canvas
   expect art.save() == Canvas.new().save()
+}
+
+fn draw(edit art: Canvas, line: PlainLine, color: Color) {
+  art.draw_line(line.x, line.y, line.to_x, line.to_y, color)
+}
+
+test "every line in a 10 by 10 window has the cells that the plain model gives it" {
+  // The window lies across the sides of blocks, or of the largest squares, or in the far corner.
+  origin = each(3, side / 2 - 5, side - 10)
+  var art = Canvas.new()
+  for from in 0..100 {
+    for to in 0..100 {
+      (x, y) = (origin + from % 10, origin + from / 10)
+      line = PlainLine { x, y, to_x: origin + to % 10, to_y: origin + to / 10 }
+      var expected = Image.filled(10, 10, 0)
+      for (column, row) in line.cells() { expected.paint(column - origin, row - origin, 7) }
+
+      art.clear()
+      draw(edit art, line, 7)
+      expect art.view(Region { x: origin, y: origin, width: 10, height: 10 }) == expected
+    }
+  }
+}
+
+// Expects a line to have each of the model's cells, and the canvas to be blank once they're erased.
+fn expect_only_cells_of(line: PlainLine) {
+  var art = Canvas.new()
+  draw(edit art, line, 15)
+  for steps in 0..line.length() {
+    (x, y) = line.cell(steps)
+    expect art.color_at(x, y) == 15
+    art.paint(x, y, 0)
+  }
+
+  expect art.save() == Canvas.new().save()
+}
+
+test "a line of a million cells has just the model's" {
+  set_time_limit(120s)
+
+  // The first has a tie in every other row. The second is as near to a diagonal as a line can be,
+  // and the cells in its middle are as near to a tie.
+  expect_only_cells_of(
+    each(
+      PlainLine { x: last, y: last, to_x: side / 2, to_y: 1 },
+      PlainLine { x: 0, y: last, to_x: last, to_y: 1 },
+    )
+  )
+}
+
+// Returns a line anywhere, whose width and height may each be anything up to about 4,000.
+fn random_line(edit rng: Rng) -> PlainLine {
+  (x, y) = (rng.below(side), rng.below(side))
+  (columns, rows) = (1 << rng.below(13), 1 << rng.below(13))
+  PlainLine {
+    x,
+    y,
+    to_x: rng.between(max(x - columns, 0), min(x + columns, last)),
+    to_y: rng.between(max(y - rows, 0), min(y + rows, last)),
+  }
+}
+
+test "so does a line of any slope" (seed: u32) {
+  set_time_limit(120s)
+  var rng = random.new(seed)
+  expect_only_cells_of(random_line(edit rng))
+}
+
+test "a line that's drawn back the other way erases all of itself" (seed: u32) {
+  set_time_limit(120s)
+  var rng = random.new(seed), art = Canvas.new()
+  PlainLine { x, y, to_x, to_y } = random_line(edit rng)
+  art.draw_line(x, y, to_x, to_y, 1)
+  art.draw_line(to_x, to_y, x, y, 0)
+  expect art.save() == Canvas.new().save()
+}
+
+test "a line across the canvas needs room for the old picture and the new one, and no more" {
+  set_time_limit(120s)
+  var exact = Canvas.with_capacity(17_697), short = Canvas.with_capacity(17_696)
+  exact.draw_line(last, 348_575, 0, last, 6)
+  expect short.draw_line(last, 348_575, 0, last, 6) fails :pool_full
+  expect short.save() == Canvas.new().save()
 }

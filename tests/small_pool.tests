@@ -4,6 +4,7 @@
 import canvas { Canvas, Color, Image, Region, Snapshot }
 import crc
 import random { Rng }
+import ./plain_line { PlainLine }
 
 type Grid = List<Color>
 
@@ -111,6 +112,25 @@ fn draw(edit rng: Rng, edit art: Canvas, edit model: Model, capacity: Int) {
   after = model.drawn(region, pattern, transparent)
   expect did_fit == (model.squares_with(after) <= capacity)
   if did_fit { model.grid = after }
+}
+
+// The same, for a line between two random cells of the window.
+fn draw_line(edit rng: Rng, edit art: Canvas, edit model: Model, capacity: Int) {
+  (origin, window) = (model.origin, model.window)
+  (x, y) = (origin + rng.below(window), origin + rng.below(window))
+  (to_x, to_y) = (origin + rng.below(window), origin + rng.below(window))
+  color: Color = if rng.chance(0.3) { 0 } else { u8(rng.below(16)) }
+  var after = copy model.grid
+  for (column, row) in PlainLine { x, y, to_x, to_y }.cells() {
+    after[(row - origin) * window + column - origin] = color
+  }
+
+  if model.squares_with(after) <= capacity {
+    art.draw_line(x, y, to_x, to_y, color)
+    model.grid = after
+  } else {
+    expect art.draw_line(x, y, to_x, to_y, color) fails :pool_full
+  }
 }
 
 // A save, with the grids of its picture and then of its listed snapshots.
@@ -221,7 +241,7 @@ fn compare_with_model(
 
   for _ in 0..steps {
     pick = rng.below(max(model.saved.size, 1))
-    match rng.below(if has_files { 30 } else { 20 }) {
+    match rng.below(if has_files { 34 } else { 24 }) {
       0 | 1 => model.saved.push((art.snapshot(), model.grid))
       2 | 3 => if not model.saved.is_empty() { art.release(model.saved.remove(pick).0) }
       4 => if model.saved.get(pick) is some((snapshot, grid)) {
@@ -234,7 +254,8 @@ fn compare_with_model(
       }
       // Counting sweeps the pool, so it's left out of most steps to let dead nodes build up.
       6 => expect art.count_live_nodes() == model.squares_with(blank)
-      20..=29 => use_files(edit rng, edit art, edit model, edit files, capacity)
+      20..=23 => draw_line(edit rng, edit art, edit model, capacity)
+      24..=33 => use_files(edit rng, edit art, edit model, edit files, capacity)
       else => draw(edit rng, edit art, edit model, capacity)
     }
 
