@@ -1,5 +1,5 @@
 // Checks the speeds that only mean something in an optimized build. test/timings.sh runs it.
-import canvas { Canvas, Image, Region, Snapshot, side }
+import canvas { Canvas, Image, Region, Snapshot, everywhere, side }
 import random { Rng }
 
 // Loads that are compared take turns, and each one's best time counts, so that a busy moment on the
@@ -130,6 +130,40 @@ fn check_vast_edits(cover: Cover, max_ratio: Int) {
   verify(vast <= vast_time_limit, "300,000 vast edits would take a minute at most")
 }
 
+const line_time_limit = 1s
+
+// Times one line from the canvas's left side to its right.
+fn time_line(take art: Canvas, y: Int, to_y: Int, should_fit: Bool) -> Duration {
+  var did_fit = true
+  start = Clock.monotonic()
+  art.draw_line(0, y, side - 1, to_y, 15) catch :pool_full { did_fit = false }
+  elapsed = Clock.monotonic() - start
+  verify(did_fit == should_fit, "a long line fits if there's room for it")
+  verify((art.color_at(side - 1, to_y) == 15) == did_fit, "a long line reaches its far end")
+  elapsed
+}
+
+fn check_line(name: Str, art: Canvas, y: Int, to_y: Int, should_fit: Bool = true) {
+  var best = 24h
+  for _ in 0..rounds { best = min(best, time_line(copy art, y, to_y, should_fit)) }
+
+  Console.print("{name}: {best.ms()} ms")
+  verify(best <= line_time_limit, "{name} takes a second at most")
+}
+
+fn check_long_lines() {
+  var art = Canvas.new()
+  check_line("a level line", art, 7, 7)
+  check_line("a line from corner to corner", art, 0, side - 1)
+  check_line("a slanting line", art, side - 1, 348_575)
+
+  // This is the slowest kind, which is built twice and runs out of room at its last node.
+  check_line("a refused line", Canvas.with_capacity(17_696), side - 1, 348_575, should_fit: false)
+
+  art.tile(everywhere, Image.parse("123\n456\n789\nabc\ndef"))
+  check_line("a line over a tiling", art, 3, side - 1)
+}
+
 const save_time_limit = 100ms
 
 fn check_call<E>(name: Str, call: fn() fails E) {
@@ -182,6 +216,7 @@ fn main() {
   for arrival in Arrival.all { check_crafted_image(arrival) }
   check_saving_noise()
   check_saving_history()
+  check_long_lines()
 
   // These are about three times the ratios that were measured.
   check_vast_edits(:fill, max_ratio: 24)

@@ -70,6 +70,17 @@ fn fill_rectangles(edit art: Canvas, edit rng: Rng) {
   }
 }
 
+// Draws random lines of up to 32 cells in a square. If it's large they fill the pool, and most are
+// then refused.
+fn draw_lines(edit art: Canvas, edit rng: Rng, size: Size) {
+  for _ in 0..edit_count {
+    (x, y, color) = (31 + rng.below(size), 31 + rng.below(size), u8(rng.below(16)))
+    (to_x, to_y) = (x + rng.between(-31, 31), y + rng.between(-31, 31))
+    art.draw_line(x, y, to_x, to_y, color) catch :pool_full { continue }
+    verify(art.color_at(x, y) == color and art.color_at(to_x, to_y) == color, "a line has its ends")
+  }
+}
+
 // The pattern's sides are odd, so it meets the tree in all of its million alignments.
 fn tile_large_pattern(edit art: Canvas) {
   stripe = Image.filled_by(1001, 1001, (x, y) => if (x + y) % 1001 < 40 { 1 } else { 2 })
@@ -126,6 +137,8 @@ fn main() {
   time("paint when nearly full", paint_when_nearly_full)
   time("stamp with undo", stamp_sprites)
   time("fill", fill_rectangles)
+  time("lines", (edit art, edit rng) => draw_lines(edit art, edit rng, 512))
+  time("lines until refused", (edit art, edit rng) => draw_lines(edit art, edit rng, 2048))
   time("tile a large pattern", (edit art, edit _rng) => tile_large_pattern(edit art))
   time("view 100 screens", view_screens)
   time("view at the limit", (edit art, edit _rng) => view_at_the_limit(edit art))
