@@ -183,6 +183,29 @@ pub spec fn is_on_canvas(region: Region) -> Bool {
     and 0 <= region.y <= region.y + region.height <= side
 }
 
+// The cell at (column, row) is on the line from (x, y) to (to_x, to_y), by rule 19 in NOTES.md.
+pub spec fn is_on_line(
+  x: Coordinate,
+  y: Coordinate,
+  to_x: Coordinate,
+  to_y: Coordinate,
+  column: Coordinate,
+  row: Coordinate,
+) -> Bool {
+  line.is_between(x, y, to_x, to_y, column, row)
+}
+
+// It's the same line whichever end comes first.
+pub proof fn line_is_reversible(x: Coordinate, y: Coordinate, to_x: Coordinate, to_y: Coordinate) {
+  claim every column: Coordinate {
+    every row: Coordinate {
+      is_on_line(x, y, to_x, to_y, column, row) == is_on_line(to_x, to_y, x, y, column, row)
+    }
+  } by {
+    line.is_same_from_either_end(x, y, to_x, to_y, column, row)
+  }
+}
+
 // No two of a canvas's nodes describe the same square.
 pub proof fn stores_each_square_once(art: Canvas, a: NodeId, b: NodeId) {
   claim if art.nodes.level_of(a) != pool.unused and art.nodes.look_alike(a, b) { a == b }
@@ -337,8 +360,28 @@ pub fn Canvas.fill(edit self, region: Region, color: Color) fails CanvasError {
 // the same cells whichever end comes first.
 pub fn Canvas.draw_line(edit self, x: Int, y: Int, to_x: Int, to_y: Int, color: Color)
     fails CanvasError {
-  line = Line.between(coordinate(x), coordinate(y), coordinate(to_x), coordinate(to_y))
-  @apply(Trace { line, color })
+  claim never allocates
+  claim if is_in(everywhere, x, y) and is_in(everywhere, to_x, to_y) {
+    succeeds or fails :pool_full
+  } else {
+    fails :off_canvas
+  }
+
+  claim if succeeds {
+    every column: Coordinate {
+      every row: Coordinate {
+        @cell(column, row)
+          == if is_on_line(x, y, to_x, to_y, column, row) {
+            color
+          } else {
+            (old self).cell(column, row)
+          }
+      }
+    }
+  }
+
+  straight = Line.between(coordinate(x), coordinate(y), coordinate(to_x), coordinate(to_y))
+  @apply(Trace { line: straight, color })
 }
 
 // Sets every cell to color 0. This needs no new nodes, so it works even when the pool is full.

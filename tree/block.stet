@@ -177,14 +177,53 @@ inline fn columns_between(left: Int, right: Int) -> u32 {
 
 // Returns a mask of the cells of a block that are on a line.
 pub inline fn crossed_by(line: Line, square: Square) -> Block {
+  claim every y in 0..8 {
+    every x in 0..8 {
+      (column, row) = (square.x + x, square.y + y)
+      color_in(result, x, y)
+        == if line.area.has(column, row) and line.band_has(column, row) { 15 } else { 0 }
+    }
+  }
+
   var mask = covered_by(line.area, square)
-  for k in 0..side { mask[k] &= row_in_band(line, square.x, square.y + k) }
+  for k in 0..side {
+    invariant every y in 0..8 {
+      every x in 0..8 {
+        (column, row) = (square.x + x, square.y + y)
+        color_in(mask, x, y)
+          == if line.area.has(column, row) and (y >= k or line.band_has(column, row)) {
+            15
+          } else {
+            0
+          }
+      }
+    }
+
+    mask[k] = in_both(mask[k], row_in_band(line, square.x, square.y + k))
+  }
+
   mask
 }
 
+inline fn in_both(mask: u32, other: u32) -> u32 {
+  claim every x in 0..8 {
+    color_in_row(result, x) == color_in_row(mask, x) & color_in_row(other, x)
+  } by bits
+
+  mask & other
+}
+
 inline fn row_in_band(line: Line, x: Int, y: Int) -> u32 {
+  claim every k in 0..8 {
+    color_in_row(result, k) == if line.band_has(x + k, y) { 15 } else { 0 }
+  }
+
   var row: u32 = 0
   for column in 0..side {
+    invariant every k in 0..8 {
+      color_in_row(row, k) == if k < column and line.band_has(x + k, y) { 15 } else { 0 }
+    }
+
     row = with_color(row, column, if line.band_has(x + column, y) { 15 } else { 0 })
   }
 

@@ -4,6 +4,8 @@
 // it can be drawn in the tree's order.
 import ./geometry { Area, Coordinate, Square, side }
 
+part proofs/line
+
 // How many columns or rows one cell is past another.
 type Distance = Int where -side < it < side
 
@@ -21,6 +23,23 @@ pub data Line {
 }
 
 pub fn Line.between(x: Coordinate, y: Coordinate, to_x: Coordinate, to_y: Coordinate) -> Line {
+  claim every column: Coordinate {
+    every row: Coordinate {
+      (result.area.has(column, row) and result.band_has(column, row))
+        == is_between(x, y, to_x, to_y, column, row)
+    }
+  } by {
+    if x != to_x {
+      nearest_is_within_half(to_x - x, to_y - y, column - x, row - y)
+      stays_between(to_x - x, to_y - y, column - x, row - y)
+    }
+
+    if y != to_y {
+      nearest_is_within_half(to_y - y, to_x - x, row - y, column - x)
+      stays_between(to_y - y, to_x - x, row - y, column - x)
+    }
+  }
+
   area = Area {
     left: min(x, to_x),
     top: min(y, to_y),
@@ -64,6 +83,14 @@ pub inline fn Line.band_has(self, x: Int, y: Int) -> Bool { 0 <= @depth(x, y) < 
 
 // Returns true if all of a square is on one side of the band.
 pub inline fn Line.misses(self, square: Square) -> Bool {
+  claim if result {
+    every x: Coordinate {
+      every y: Coordinate {
+        if square.has(x, y) { not @band_has(x, y) }
+      }
+    }
+  }
+
   // The least and the greatest depths are at corners.
   (corner, reach) = (@depth(square.x, square.y), square.side() - 1)
   least = corner + (min(@per_column, 0) + min(@per_row, 0)) * reach

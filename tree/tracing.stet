@@ -30,6 +30,7 @@ Trace is Painter {
     // allow(may-not-terminate): each call is for a square one level down.
     if square.level > block.level { return @draw_children(edit nodes, before, square) }
 
+    proof block.offsets_in(square)
     rebuilding.paint_block(edit nodes, before, block.solid(@color), block.crossed_by(@line, square))
   }
 }
