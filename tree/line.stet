@@ -35,6 +35,7 @@ pub fn Line.between(x: Coordinate, y: Coordinate, to_x: Coordinate, to_y: Coordi
     }
 
     if y != to_y {
+      // A steep line is a shallow one with its columns and rows swapped.
       nearest_is_within_half(to_y - y, to_x - x, row - y, column - x)
       stays_between(to_y - y, to_x - x, row - y, column - x)
     }

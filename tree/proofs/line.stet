@@ -27,6 +27,7 @@ spec fn is_nearest(run: Distance, rise: Distance, along: Distance, across: Dista
   every other: Int { beats(run, rise, along, across, other) }
 }
 
+// One cell is nearer to the line than another, or as near and not after it.
 spec fn beats(run: Int, rise: Int, along: Int, across: Int, other: Int) -> Bool {
   opaque
   (own, others) = (distance(run, rise, along, across), distance(run, rise, along, other))
@@ -48,17 +49,10 @@ proof fn nearest_is_within_half(run: Distance, rise: Distance, along: Distance, 
   require run != 0
   claim is_nearest(run, rise, along, across) == is_within_half(run, rise, along, across)
 
-  if is_within_half(run, rise, along, across) {
-    prove every other: Int { beats(run, rise, along, across, other) } by {
-      unfold beats(run, rise, along, across, other)
-    }
-  } else {
+  if not is_within_half(run, rise, along, across) {
     // One of its neighbors is the better cell.
     prove not (beats(run, rise, along, across, across - 1)
-        and beats(run, rise, along, across, across + 1)) by {
-      unfold beats(run, rise, along, across, across - 1)
-      unfold beats(run, rise, along, across, across + 1)
-    }
+      and beats(run, rise, along, across, across + 1))
   }
 }
 
@@ -117,20 +111,12 @@ pub proof fn has_one_cell_across(
     }
   }
 
-  if x == to_x and y == to_y {
-    prove every row: Coordinate { is_between(x, y, to_x, to_y, x, row) == (row == y) }
-  } else if is_shallow and min(x, to_x) <= at <= max(x, to_x) {
+  if is_shallow and x != to_x and min(x, to_x) <= at <= max(x, to_x) {
     only = y + nearest(to_x - x, to_y - y, at - x)
-    prove every row: Coordinate { is_between(x, y, to_x, to_y, at, row) == (row == only) } by {
-      unfold is_between(x, y, to_x, to_y, at, row)
-    }
+    prove every row: Coordinate { is_between(x, y, to_x, to_y, at, row) == (row == only) }
   } else if not is_shallow and min(y, to_y) <= at <= max(y, to_y) {
     only = x + nearest(to_y - y, to_x - x, at - y)
-    prove every column: Coordinate {
-      is_between(x, y, to_x, to_y, column, at) == (column == only)
-    } by {
-      unfold is_between(x, y, to_x, to_y, column, at)
-    }
+    prove every column: Coordinate { is_between(x, y, to_x, to_y, column, at) == (column == only) }
   }
 }
 
