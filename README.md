@@ -30,6 +30,7 @@ demo/main.stet is a longer example. Build and run it with `stet build demo/main.
 | `paint(x, y, color)`, `color_at(x, y)` | Sets or reads one cell. (0, 0) is the top left, and a new canvas has color 0 |
 | `stamp(x, y, pattern, transparent = none)` | Draws an image once, leaving out one color if you name it |
 | `tile(region, pattern)`, `fill(region, color)` | Covers a region of any size, starting from its top left cell |
+| `draw_line(x, y, to_x, to_y, color)` | Draws a straight line between two cells, including both |
 | `clear()` | Sets every cell to color 0 |
 | `view(region, max_cells = 268_435_456)` | Reads a viewport into an `Image`, at a byte for each cell |
 | `snapshot()` | Keeps the picture as it is, without copying it |
@@ -46,6 +47,16 @@ A call fails with `:off_canvas`, `:pool_full`, `:empty_pattern`, `:unknown_snaps
 A viewport with more cells than `max_cells` fails with `:too_large`. The default, `default_max_cells`, allows 16,384 by 16,384. Raise it only as far as you have memory for, since running out stops the program. If several failures apply, `:unknown_snapshot` comes first, then `:off_canvas`, then `:too_large`.
 
 A snapshot belongs to the canvas that took it, and any other refuses it with `:unknown_snapshot`. A copy of a canvas has the snapshots that the original had when it was copied, and each releases them separately. The refusal rests on chance: every snapshot carries a random number, so a canvas takes another's snapshot for its own about 1 time in 2^63. In a test with parameters, Stet's `Random` often repeats itself, so if yours mixes canvases, give it `with Random = FakeRandom.new()`.
+
+## Lines
+A line is one cell thick, and is the same whichever end you give first. If its ends are at least as many columns apart as rows, it has one cell in each column, and otherwise one in each row. That's the cell whose center is nearest to the straight line between the ends' centers. Of two that are equally near, it's the upper or the left one. So `art.draw_line(0, 0, 4, 1, 7)` gives:
+
+```
+777..
+...77
+```
+
+Color 0 erases. If either end is off the canvas, the call fails with `:off_canvas`, and nothing is drawn.
 
 ## Saving
 These calls give and take bytes, and leave files to you.
@@ -75,6 +86,8 @@ Each different square takes a node, from the 4 by 4 leaves up to the whole canva
 |-|-|
 | Blank | 19 |
 | The demo's 8 by 4 bricks, everywhere | 39 |
+| A diagonal from corner to corner | 38 |
+| A line that crosses the canvas and rises 700,000 rows | 17,697 |
 | A random 67 by 67 tile, everywhere | about 59,000 |
 | Noise | The pool is full at about 880 by 880 cells |
 
@@ -83,7 +96,7 @@ An edit needs room for its new squares beside the old ones, so in a full pool ev
 Images and the list of snapshots are outside the megabyte. So is the working memory of a call: `view` keeps 8 rows of its viewport, and `tile` and `fill` keep tables that grow with the pattern's area and with the variety of squares along the region's sides. A 1001 by 1001 pattern over the whole canvas takes about 20 MB. Saving, opening and importing take working memory in proportion to the save's length, and `save` takes 128 KB more. The most is for a save that's all snapshots: 10 million of them are 20 MB as bytes, and take about 450 MB once they're opened.
 
 ## Speed
-These were measured on one core of a Xeon server with AVX-512. The first comes from test/editor_session.stet, the last two from bench/timings.stet, and the rest from test/full_size.stet.
+These were measured on one core of a Xeon server with AVX-512. The first comes from test/editor_session.stet, the last three from bench/timings.stet, and the rest from test/full_size.stet.
 
 | Load | Time |
 |-|-|
@@ -91,8 +104,10 @@ These were measured on one core of a Xeon server with AVX-512. The first comes f
 | 300,000 cells painted at random, whether the pool is roomy, nearly full or refusing them | 0.2 to 0.4 s |
 | 300,000 stamps of 16 by 16, each with a snapshot | 0.35 s |
 | 300,000 fills of up to 32 by 32 | 0.55 s |
+| 300,000 lines of up to 32 cells, whether the pool is roomy or refusing them | 0.9 s |
 | A 1001 by 1001 pattern tiled over the whole canvas | 0.7 s |
 | A 1920 by 1080 viewport | 0.2 ms |
+| A line across the whole canvas, or refusing it for want of room | 30 to 100 ms |
 | Saving a full pool with 1,000 snapshots | 3 to 6 ms |
 | Opening or importing that, or refusing it for want of room | 1 to 5 ms |
 
@@ -104,13 +119,14 @@ Each new or opened canvas draws a secret seed for its hash, which its copies sha
 
 Cells that are painted near each other, with no snapshot or other edit between them, are several times quicker than scattered ones. Up to 64 wait beside the tree, while the pool is sure to have room for them, and go in together. Every read includes them.
 
-test/timings.sh builds and runs bench/timings.stet. It fails if 30,000 vast fills or 3 by 5 tilings take over 6 s, or get about three times slower compared with small ones. It also fails if saving, opening or importing a full pool takes over a tenth of a second.
+test/timings.sh builds and runs bench/timings.stet. It fails if 30,000 vast fills or 3 by 5 tilings take over 6 s, or get about three times slower compared with small ones. It also fails if saving, opening or importing a full pool takes over a tenth of a second, or a line across the canvas takes over a second.
 
 To time the session, run `stet build test/editor_session.stet -o tmp/session && tmp/session 5`. Time only what `stet build` or a release makes. `stet run` and `--dev` use no vectors, and take up to 20 times as long as this.
 
 ## What's proved, and what's tested
 Proved, for every call that returns or fails. The claims are in canvas.stet, and the lemmas are in tree/proofs/ and saves/.
 - **Every cell reads back as last painted.** A new or cleared canvas has color 0. `paint`, `stamp`, `tile` and `fill` give each cell of their area its color, and leave every other cell alone. `color_at` and `view` return those colors, including cells that are still waiting beside the tree.
+- **A line colors exactly the cells that are described above,** however long it is, and leaves every other cell alone. They're the same cells whichever end is first. They include both ends, with just one in each column between them, or in each row if the line is steep.
 - **A call that fails changes no cell** of the picture or of any snapshot, whether or not cells are waiting. That's claimed of every public method that edits a canvas, so it covers `restore`, `release` and any that's added later.
 - **A call fails with `:off_canvas`, `:empty_pattern`, `:unknown_snapshot`, `:too_large` or `:damaged` only for that reason,** and always fails if it has such a reason. The only other failure is `:pool_full`, from an edit, an open or an import, which the claims allow at any time.
 - **A viewport with more than `max_cells` is refused** before any of it is read, which is where its memory is taken.
@@ -122,11 +138,11 @@ Proved, for every call that returns or fails. The claims are in canvas.stet, and
 - **No two nodes in the pool describe the same square,** even after an open or an import. The lookup table finds every node, whatever its seed and however its buckets overflow.
 - **A sweep takes nothing that the picture or a snapshot needs,** and never runs while an edit is building its tree. It can't panic, so its stack never overflows.
 - **The pool always has room for the waiting cells.**
-- `paint` and `stamp` never allocate memory, even when they sweep.
+- `paint`, `stamp` and `draw_line` never allocate memory, even when they sweep.
 
 Only tested:
 - That canvases and their copies refuse each other's snapshots. tests/documents.tests compares them with a model of who owns each one.
-- That `:pool_full` comes only when an edit can't fit, that a sweep frees all that it could, and the number that `count_live_nodes` returns. tests/small_pool.tests and tests/scattered.tests compare these with plain models that count their distinct squares. The second has full sets of waiting cells far apart, and a full-size pool whose buckets overflow. tests/vast_regions.tests tries vast fills and tilings in a pool that's just large enough, and in one that's a node short.
+- That `:pool_full` comes only when an edit can't fit, that a sweep frees all that it could, and the number that `count_live_nodes` returns. tests/small_pool.tests and tests/scattered.tests compare these with plain models that count their distinct squares. The second has full sets of waiting cells far apart, and a full-size pool whose buckets overflow. tests/vast_regions.tests tries vast fills and tilings in a pool that's just large enough, and in one that's a node short, and tests/lines.tests does that with a line across the canvas.
 - That an open or an import gets `:pool_full` exactly when the save can't fit, that a failed import leaves no room taken, and that a save's bytes depend only on its pictures and keep to their size. tests/small_pool.tests compares these with a model that writes its own saves from the cells.
 - That the rules in FORMAT.md let through only bytes that `save` could give. tests/bad_saves.tests forges saves, and checks that any which opens is saved as the same bytes again. tests/saves.tests keeps a save of version 1, which later releases have to open.
 - That every call ends, and that none panics outside a sweep or the check of a save's bytes. Indexes and counts that aren't proved to be in range are checked at run time.
@@ -134,6 +150,6 @@ Only tested:
 - That a prepared image or save doesn't slow later edits. tree/pool.tests measures the longest search among leaves that were chosen to collide, and bench/timings.stet times painting over a crafted image that was stamped, opened or imported.
 - The default for `max_cells`, the pool's size, and the speed.
 
-tests/vast_regions.tests and tests/viewports.tests compare the cells with plain models too, which share nothing with the claims. test/editor_session.stet checks that a whole session gives the answers that it did before the package was tuned, with a new seed on each run.
+tests/vast_regions.tests, tests/viewports.tests and tests/lines.tests compare the cells with plain models too, which share nothing with the claims. test/editor_session.stet checks that a whole session gives the answers that it did before the package was tuned, with a new seed on each run.
 
 Checked at run time, with a panic: that a color is below 16, that an `Image`'s own coordinates are in range, that `save` finds no more squares than a pool can hold, and that a new pool gives its 19 blank squares the ids that the code expects.
