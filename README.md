@@ -124,26 +124,27 @@ test/timings.sh builds and runs bench/timings.stet. It fails if 30,000 vast fill
 To time the session, run `stet build test/editor_session.stet -o tmp/session && tmp/session 5`. Time only what `stet build` or a release makes. `stet run` and `--dev` use no vectors, and take up to 20 times as long as this.
 
 ## What's proved, and what's tested
-Proved, for every call that returns or fails. The claims are in canvas.stet, and the lemmas are in tree/proofs/ and saves/.
-- **Every cell reads back as last painted.** A new or cleared canvas has color 0. `paint`, `stamp`, `tile` and `fill` give each cell of their area its color, and leave every other cell alone. `color_at` and `view` return those colors, including cells that are still waiting beside the tree.
+These rules are proved for every call that returns or fails. None of them says that there will be room: that an edit, an open or an import succeeds whenever it fits is only tested. The claims are in canvas.stet, and the lemmas are in tree/proofs/ and saves/.
+- **Every cell reads back as last painted.** A new or cleared canvas has color 0. `paint`, `stamp`, `tile` and `fill` give each cell of their area its color, and leave every other cell alone. `color_at` and `view` return those colors, even for a cell that was only just painted.
 - **A line colors exactly the cells that are described above,** however long it is, and leaves every other cell alone. They're the same cells whichever end is first. They include both ends, with just one in each column between them, or in each row if the line is steep.
-- **A call that fails changes no cell** of the picture or of any snapshot, whether or not cells are waiting. That's claimed of every public method that edits a canvas, so it covers `restore`, `release` and any that's added later.
-- **A call fails with `:off_canvas`, `:empty_pattern`, `:unknown_snapshot`, `:too_large` or `:damaged` only for that reason,** and always fails if it has such a reason. The only other failure is `:pool_full`, from an edit, an open or an import, which the claims allow at any time.
-- **A viewport with more than `max_cells` is refused** before any of it is read, which is where its memory is taken.
+- **A call that fails changes no cell** of the picture or of any snapshot.
+- **A call fails with `:off_canvas`, `:empty_pattern`, `:unknown_snapshot`, `:too_large` or `:damaged` only for that reason,** and always fails if it has such a reason. The only other failure is `:pool_full`, from an edit, an open or an import.
+- **A viewport with more than `max_cells` is refused** before any memory is taken for it.
 - **A snapshot keeps the picture that it was taken of** until it's released. `restore` and `view_snapshot` give that picture back. Once it's released it's refused for good, however many others are taken.
-- **A new canvas has no snapshots, and only `snapshot` and `import_save` give it any.** An opened one has just those that `open` returns. Each holds a number that `Random` has just drawn from at least 2^60. That those numbers differ is left to chance, and isn't proved.
-- **Whatever is saved comes back, cell for cell,** if there's room for it. `save` gives bytes that meet the rules in FORMAT.md, and have the cells of the picture and of each listed snapshot, in order. `open` and `import_save` give back the cells that such bytes have, with a different snapshot for each entry.
+- **A new canvas has no snapshots, and only `snapshot` and `import_save` give it any.** An opened one has just those that `open` returns. Each snapshot carries a random number of its own, with at least 2^60 possible values. That no other canvas draws the same one is left to chance.
+- **Whatever is saved comes back, cell for cell,** when `open` or `import_save` succeeds. That's the picture and each listed snapshot, in order, with a different snapshot for each entry. A save that's unchanged is never refused as `:damaged`.
 - **Saving and importing change no cell** of the picture, or of a snapshot that the canvas had.
-- **Bytes are refused as `:damaged` exactly when they break a rule in FORMAT.md,** whatever room there is. A save that's cut short, added to or changed in any one byte always does. Checking the bytes can't panic or hang.
-- **No two nodes in the pool describe the same square,** even after an open or an import. The lookup table finds every node, whatever its seed and however its buckets overflow.
-- **A sweep takes nothing that the picture or a snapshot needs,** and never runs while an edit is building its tree. It can't panic, so its stack never overflows.
-- **The pool always has room for the waiting cells.**
+- **Bytes are refused as `:damaged` exactly when they break one of FORMAT.md's rules for reading,** whatever room there is. So a save that's cut short, added to or changed in any one byte is always refused. Checking the bytes can't panic or hang.
+- **No two nodes in the pool describe the same square,** even after an open or an import.
+- **A sweep takes nothing that the picture, a snapshot or the edit in progress needs,** and it can't panic.
+- **A cell that `paint` has accepted is never lost for want of room,** even if it's still waiting to go into the tree.
 - `paint`, `stamp` and `draw_line` never allocate memory, even when they sweep.
 
 Only tested:
 - That canvases and their copies refuse each other's snapshots. tests/documents.tests compares them with a model of who owns each one.
 - That `:pool_full` comes only when an edit can't fit, that a sweep frees all that it could, and the number that `count_live_nodes` returns. tests/small_pool.tests and tests/scattered.tests compare these with plain models that count their distinct squares. The second has full sets of waiting cells far apart, and a full-size pool whose buckets overflow. tests/vast_regions.tests tries vast fills and tilings in a pool that's just large enough, and in one that's a node short, and tests/lines.tests does that with a line across the canvas.
 - That an open or an import gets `:pool_full` exactly when the save can't fit, that a failed import leaves no room taken, and that a save's bytes depend only on its pictures and keep to their size. tests/small_pool.tests compares these with a model that writes its own saves from the cells.
+- That another program which follows FORMAT.md reads the same cells from a save. The claims unpack a square's 64 bits with the package's own helpers, so they don't check the order of those bits. tests/saves.tests checks FORMAT.md's example byte for byte.
 - That the rules in FORMAT.md let through only bytes that `save` could give. tests/bad_saves.tests forges saves, and checks that any which opens is saved as the same bytes again. tests/saves.tests keeps a save of version 1, which later releases have to open.
 - That every call ends, and that none panics outside a sweep or the check of a save's bytes. Indexes and counts that aren't proved to be in range are checked at run time.
 - Making an `Image`, printing it and reading its rows. The proofs start and end at an image's `cells`.
@@ -152,4 +153,4 @@ Only tested:
 
 tests/vast_regions.tests, tests/viewports.tests and tests/lines.tests compare the cells with plain models too, which share nothing with the claims. test/editor_session.stet checks that a whole session gives the answers that it did before the package was tuned, with a new seed on each run.
 
-Checked at run time, with a panic: that a color is below 16, that an `Image`'s own coordinates are in range, that `save` finds no more squares than a pool can hold, and that a new pool gives its 19 blank squares the ids that the code expects.
+Checked at run time, with a panic: that a color is below 16, that a `node_count` is from 19 to 65,535, that an `Image`'s own coordinates are in range, that `save` finds no more squares than a pool can hold, and that a new pool gives its 19 blank squares the ids that the code expects.
