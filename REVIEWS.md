@@ -42,3 +42,20 @@ All of it was through a separate project that had added the package with `stet a
 - 101 images aimed at the hash. Painting over the slowest took twice as long as over noise.
 - Viewports, stamps and patterns of 1,048,576 by 1 and by 256, both ways round.
 - `Image.parse` with CR LF, blank lines, capitals and non-ASCII text, README.md's examples, and canvases in four tasks at once.
+
+## 2027-01-07, at 2db75bd
+No new bug was found. The code hasn't changed since the review above, so its bug is still open.
+
+### Gaps, for the owner to decide
+- **A build for JavaScript misses the limits on time in rules 18 and 21.** Its answers are right. In four runs of `stet build --js` under node, opening a full pool with 1,000 snapshots took 165 to 223 ms, where 100 are allowed. Refusing the ticket's case 6 line in a pool of 17,696 nodes took 0.9 to 1.1 s, where 1 is allowed. 300,000 short lines took 13 to 17 s, against 0.6 s natively. Wasm took 5 ms, 0.2 s and 1 s. Nothing promises JavaScript, so this isn't counted as a bug. But README.md names only `stet run` and `--dev` as slow, and an editor in a browser is a likely caller.
+- **A tiling with odd sides is slow even when it changes nothing.** Fill the canvas with 3, read 16,383 by 16,383 cells with `view`, which the default limit allows, and tile the canvas with them. That took 79 s and 2.8 GB, and left the same 38 nodes. It's the known gap about large patterns, at about its worst for a pattern from `view`.
+- **A caller's test with parameters can see another canvas's snapshot accepted,** as README.md warns. That was seen. Plain tests, `each` and `simulate` all refused it.
+
+### What was tried, and held
+Most of it was through a separate project that had added the package.
+- **Other builds.** 96,000 random steps were compared with a plain grid, in builds for AVX-512, for AVX2 alone, with `--min`, for Wasm and for JavaScript. All five gave the same cells, node counts, refusals and saves. So did a stack of 128 KB. A build for arm64 compiles, but wasn't run. `stet release` passes, and a caller sees the failures' messages.
+- **Many snapshots.** Hundreds of thousands, of three pictures, were saved, opened, imported and released in random order. Each gave its own picture's color, and 19 nodes were live at the end.
+- **Extreme saves,** from a writer that was made from FORMAT.md. They had 49,072 squares that share a part, 65,419 different pictures, 3,445 chains from root to leaf, or two pictures with interleaved leaves. Each opened, imported and saved as the same bytes in 6 ms at most, and none made painting slower than noise did. 65,516 squares opened, and 65,517 were `:damaged`.
+- **Memory and wear.** A full canvas adds about 1,005,000 bytes to the process, counting its waiting cells and the allocator's share. 100,000 rounds of making, copying, saving and failing to open one leaked nothing. 50 million cells in a nearly full pool were as quick at the end as at the start.
+- **Rule 7 from a blank canvas,** with 41 loads: fills and tilings of many sizes, bars across the canvas, nested and dragged rectangles, 100 steps of undo, and sprites of up to 128 by 128. The slowest was vast 3 by 5 tilings, at 32 s for 300,000. With three loads running at once, it was on course for 61 s.
+- **The guards** that `stet review --guards` lists were read, and no input was found that fails one, apart from a caller's own mistakes with an `Image`.
