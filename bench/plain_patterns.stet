@@ -1,0 +1,110 @@
+// Checks the time and the memory that it takes to tile with a large pattern that's plain, or plain
+// but for a sprite. A process only knows its highest use of memory so far, so each run has one
+// case. test/plain_patterns.sh runs them all.
+import canvas { Canvas, Image, Region, everywhere }
+import unix { Process }
+
+const time_limit = 2s
+
+// A tiling that's late is tried again, so that a busy moment on the machine doesn't fail the check.
+const tries = 3
+
+data Failed { what: Text }
+
+fn verify(is_true: Bool, what: Str) {
+  if not is_true { fail Failed { what } }
+}
+
+fn peak_memory() -> Int {
+  :ok(_, _, bytes) = Process.resource_usage() else fail Failed { what: "memory can be measured" }
+  bytes
+}
+
+// Tiles a region within the limits, and returns whether it fit. If a case tiles twice, both count
+// their memory from before the first, whose peak would otherwise hide the second's.
+fn tile(edit art: Canvas, region: Region, pattern: Image, since: Int? = none) -> Bool {
+  memory_before = since else peak_memory()
+  for _ in 0..tries {
+    var trial = copy art, did_fit = true
+    start = Clock.monotonic()
+    trial.tile(region, pattern) catch :pool_full { did_fit = false }
+    (elapsed, memory) = (Clock.monotonic() - start, peak_memory() - memory_before)
+
+    name = "{if did_fit { "tile" } else { "refuse" }} {pattern.width} by {pattern.height}"
+    Console.print("{name}: {elapsed.ms()} ms, {memory / 1_000_000} MB")
+    verify(memory <= 2 * pattern.cells.size + 20_000_000, "{name} takes 2 bytes a cell, plus 20 MB")
+    if elapsed <= time_limit {
+      art = trial
+      return did_fit
+    }
+  }
+
+  fail Failed { what: "a tiling takes two seconds at most" }
+}
+
+fn verify_cells(art: Canvas, color: Int, cells: [(Int, Int)]) {
+  for (x, y) in cells {
+    verify(art.color_at(x, y) == color, "({x}, {y}) has color {color}")
+  }
+}
+
+fn spaced(size: Size) -> Image {
+  var pattern = Image.filled(size, size, 0)
+  for y in 100..116 {
+    for x in 100..116 { pattern.paint(x, y, 7) }
+  }
+
+  pattern
+}
+
+fn check_too_many_sprites() {
+  var art = Canvas.new()
+  verify(not tile(edit art, everywhere, spaced(4001)), "it's refused")
+  verify_cells(art, 0, [(100, 100)])
+  verify(art.count_live_nodes() == 19, "it leaves no room taken")
+}
+
+fn check_widest_spacing() {
+  var art = Canvas.new()
+  verify(tile(edit art, everywhere, spaced(16_383)), "it fits")
+  verify(art.count_live_nodes() == 43_837, "it takes 43,837 nodes")
+  verify_cells(art, 7, [(100, 100), (16_483, 16_498), (1_032_244, 1_032_244)])
+  verify_cells(art, 0, [(16_482, 16_498), (1_032_245, 1_032_244)])
+}
+
+fn check_tight_pool() {
+  pattern = spaced(16_383)
+  var exact = Canvas.with_capacity(43_837), short = Canvas.with_capacity(43_836)
+  since = peak_memory()
+  verify(tile(edit exact, everywhere, pattern, since), "it fits exactly")
+  verify(not tile(edit short, everywhere, pattern, since), "it's refused with a node less")
+  verify(short.count_live_nodes() == 19, "it leaves no room taken")
+}
+
+fn check_no_change() {
+  var art = Canvas.new()
+  art.fill(everywhere, 3)
+  saved = art.save()
+  verify(tile(edit art, everywhere, Image.filled(16_383, 16_383, 3)), "it fits")
+  verify(art.count_live_nodes() == 38 and art.save() == saved, "it changes nothing")
+}
+
+fn check_last_cell() {
+  var art = Canvas.new(), pattern = Image.filled(8191, 8191, 2)
+  pattern.paint(8190, 8190, 9)
+  verify(tile(edit art, Region { x: 5, y: 7, width: 100_000, height: 50_000 }, pattern), "it fits")
+  verify_cells(art, 9, [(8195, 8197), (98_296, 49_152)])
+  verify_cells(art, 2, [(5, 7), (8196, 8197), (100_004, 50_006)])
+  verify_cells(art, 0, [(4, 7), (100_005, 50_006)])
+}
+
+fn main() {
+  match Env.args() {
+    ["too-many-sprites"] => check_too_many_sprites()
+    ["widest-spacing"] => check_widest_spacing()
+    ["tight-pool"] => check_tight_pool()
+    ["no-change"] => check_no_change()
+    ["last-cell"] => check_last_cell()
+    else => fail Failed { what: "the argument names a case" }
+  }
+}
