@@ -1,7 +1,8 @@
 // Checks the time and the memory that it takes to tile with a large pattern that's plain, or plain
 // but for a sprite. A process only knows its highest use of memory so far, so each run has one
 // case. test/plain_patterns.sh runs them all.
-import canvas { Canvas, Image, Region, everywhere }
+import canvas { Canvas, Image, Region, everywhere, side }
+import random { Rng }
 import unix { Process }
 
 const time_limit = 2s
@@ -98,6 +99,99 @@ fn check_last_cell() {
   verify_cells(art, 0, [(4, 7), (100_005, 50_006)])
 }
 
+const max_pattern_side = 16_384
+const max_sprite_side = 32
+
+fn random_side(edit rng: Rng) -> Size {
+  match rng.below(6) {
+    0 => rng.between(1, 2 * max_sprite_side)
+    1 => rng.between(1, 2000)
+    2 => (1 << rng.between(8, 14)) - rng.below(3)
+    3 => max_pattern_side - rng.below(4)
+    else => rng.between(1, max_pattern_side)
+  }
+}
+
+// Returns where a sprite starts along one side of a pattern, and its size, which may be 0.
+fn random_place(edit rng: Rng, length: Size) -> (Int, Int) {
+  size = min(if rng.chance(0.5) { max_sprite_side } else { rng.below(max_sprite_side) }, length)
+  room = length - size
+  ([0, room / 2, room, rng.below(room + 1)][rng.below(4)], size)
+}
+
+// Returns a pattern, and the part of it that its sprite takes.
+fn random_pattern(edit rng: Rng) -> (Image, Region) {
+  var pattern = Image.filled(random_side(edit rng), random_side(edit rng), u8(rng.below(16)))
+  (x, width) = random_place(edit rng, pattern.width)
+  (y, height) = random_place(edit rng, pattern.height)
+
+  // A sprite may be missing, have only a few cells, or be noise or solid throughout.
+  (density, lowest_color) = ([0.0, 0.005, 1.0, 1.0][rng.below(4)], [0, 15][rng.below(2)])
+  for row in y..y + height {
+    for column in x..x + width {
+      if rng.chance(density) {
+        pattern.paint(column, row, u8(rng.between(lowest_color, 15)))
+      }
+    }
+  }
+
+  (pattern, Region { x, y, width, height })
+}
+
+// Returns a start and a size. Most are vast, since those are the slow ones.
+fn random_span(edit rng: Rng) -> (Int, Int) {
+  size = match rng.below(5) {
+    0 => rng.between(1, 1 << rng.between(1, 20))
+    1 => side
+    else => side - rng.below(1000)
+  }
+
+  (rng.below(side - size + 1), size)
+}
+
+fn random_background(edit rng: Rng) -> Image {
+  (width, height) = [(1, 1), (31, 31), (1001, 1)][rng.below(3)]
+  Image.filled_by(width, height, (_, _) => u8(rng.below(16)))
+}
+
+fn repeated(pattern: Image, x: Int, y: Int) -> Int {
+  pattern.color_at(x % pattern.width, y % pattern.height)
+}
+
+// Tiles any region of any background with any pattern of this kind. If that fits, it's also tried
+// in a pool that's a node short, which is the slowest way to be refused.
+fn check_drawn(seed: Int) {
+  var rng = random.new(seed), art = Canvas.new()
+  ((pattern, sprite), background) = (random_pattern(edit rng), random_background(edit rng))
+  ((x, width), (y, height)) = (random_span(edit rng), random_span(edit rng))
+  region = Region { x, y, width, height }
+  art.tile(everywhere, background)
+  (saved, count_before) = (art.save(), art.count_live_nodes())
+  _ = art.snapshot()
+
+  since = peak_memory()
+  if not tile(edit art, region, pattern, since) {
+    return verify(art.save() == saved, "a refusal changes nothing")
+  }
+
+  // These cells are in and around copies of the sprite, including those that the region cuts off.
+  for _ in 0..10_000 {
+    dx = rng.below(width / pattern.width + 2) * pattern.width + sprite.x + rng.between(-8, 40)
+    dy = rng.below(height / pattern.height + 2) * pattern.height + sprite.y + rng.between(-8, 40)
+    if not (0 <= x + dx < side and 0 <= y + dy < side) { continue }
+
+    is_inside = 0 <= dx < width and 0 <= dy < height
+    color = if is_inside { repeated(pattern, dx, dy) } else { repeated(background, x + dx, y + dy) }
+    verify_cells(art, color, [(x + dx, y + dy)])
+  }
+
+  needed = art.count_live_nodes()
+  if needed > count_before {
+    art = Canvas.open(saved, needed - 1).0
+    verify(not tile(edit art, region, pattern, since), "it's refused with a node less")
+  }
+}
+
 fn main() {
   match Env.args() {
     ["too-many-sprites"] => check_too_many_sprites()
@@ -105,6 +199,7 @@ fn main() {
     ["tight-pool"] => check_tight_pool()
     ["no-change"] => check_no_change()
     ["last-cell"] => check_last_cell()
+    ["drawn", number] if number.to_int() is some(seed) => check_drawn(seed)
     else => fail Failed { what: "the argument names a case" }
   }
 }
