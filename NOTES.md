@@ -25,6 +25,7 @@ None.
 19. A line colors exactly these cells, however long it is. If its ends are at least as many columns apart as rows, it has one cell in each column from end to end, and otherwise one in each row. That's the cell whose center is nearest to the straight line between the ends' centers, or of two that are equally near, the upper or the left one.
 20. It's the same line whichever end I give first.
 21. A line takes a second at most, even from corner to corner. 300,000 lines of up to 32 cells take seconds at most.
+22. Tiling any region with a plain pattern takes two seconds at most, whether it fits or is refused. Its working memory is at most two bytes for each of the pattern's cells, plus 20 MB. A plain pattern is up to 16,384 by 16,384, and is all one color, or one color but for a sprite of up to 32 by 32 cells anywhere in it.
 
 ## Other rules
 - Erasing needs room like any other edit. No nodes are kept in reserve for it.

@@ -9,7 +9,7 @@ import ./pool { NodeId, Pool }
 part proofs/borders
 
 // The width or the height of a pattern, or of as much of it as an area has room for.
-pub type Period = u32 where it >= 1
+pub type Period = u32 where 1 <= it <= geometry.side
 
 pub type Borders {
   pub readonly width: Period,

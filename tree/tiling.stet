@@ -11,6 +11,7 @@ import ./layer { Edit, Layer, wrapped }
 import ./leaf { Color }
 import ./pool { Level, NodeId, Pool, no_node, root_level }
 import ./rebuilding { Painter }
+import ./sprite { Span, Sprite }
 
 part proofs/tiling
 
@@ -37,6 +38,9 @@ type Tiling {
   // The pattern, continued for 7 more columns and rows, so that no block has to wrap around it.
   extended: Image,
 
+  // Only a large pattern that's mostly plain has one.
+  sprite: Sprite?,
+
   // The squares that are wholly inside the area. Each level's grid has a run of places here, which
   // hold `no_node` until their squares are built.
   inside: List<NodeId>,
@@ -44,18 +48,20 @@ type Tiling {
   borders: Borders,
 }
 
-// At any one level, the squares inside the area repeat every so many columns and rows.
-data Grid { start: Int = 0, columns: Period = 1, rows: Period = 1 }
+// At any one level, the squares inside the area repeat every so many columns and rows. If it makes
+// the grid smaller, there's instead a column for each way that a square can overlap the sprite's
+// columns, and one for all the squares that miss them. The same goes for rows.
+data Grid { start: Size = 0, columns: Period = 1, rows: Period = 1 }
 
 type Grids = [Grid; root_level + 1]
 
 // Returns each level's grid, and how many places they have in all.
-fn lay_out(area: Area, width: Period, height: Period) -> (Grids, Size) {
-  claim are_laid_out(result.0, area, width, height)
+fn lay_out(area: Area, width: Period, height: Period, sprite: Sprite?) -> (Grids, Size) {
+  claim are_laid_out(result.0, area, width, height, sprite)
 
   var grids = [Grid {}; root_level + 1], size = 0
   for level in block.level..root_level + 1 {
-    invariant are_laid_out_below(level, grids, area, width, height)
+    invariant are_laid_out_below(level, grids, area, width, height, sprite)
     invariant every lower in block.level..level { grids[lower].end() <= size }
 
     if min(area.width(), area.height()) >> level == 0 {
@@ -63,8 +69,8 @@ fn lay_out(area: Area, width: Period, height: Period) -> (Grids, Size) {
       break
     }
 
-    columns = grid_length(area.width(), width, level)
-    rows = grid_length(area.height(), height, level)
+    columns = grid_length(area.width(), width, sprite?.columns, level)
+    rows = grid_length(area.height(), height, sprite?.rows, level)
     grids[level] = Grid { start: size, columns: u32(columns), rows: u32(rows) }
     size += columns * rows
   }
@@ -77,18 +83,39 @@ fn Tiling.new(area: Area, pattern: Image) -> Tiling {
   claim result.borders.is_new(result.width, result.height),
     every node in result.inside { node == no_node }
 
-  (width, height) = (min(pattern.width, area.width()), min(pattern.height, area.height()))
-  (grids, size) = lay_out(area, u32(width), u32(height))
+  width: Period = u32(min(pattern.width, area.width()))
+  height: Period = u32(min(pattern.height, area.height()))
+  block_places = count_block_places(area, width, height, none)
+  var sprite: Sprite? = none
+  if block_places > max_unsearched_places { sprite = Sprite.empty(pattern, width, height) }
+  extended = extend(pattern, width, height, edit sprite)
+
+  // A square's place takes longer to find with a sprite, so it has to save at least half of them.
+  if sprite is not none and 2 * count_block_places(area, width, height, sprite) > block_places {
+    sprite = none
+  }
+
+  (grids, size) = lay_out(area, width, height, sprite)
   Tiling {
     area,
     pattern: proof_only(pattern),
-    width: u32(width),
-    height: u32(height),
-    extended: extend(pattern, width, height),
+    width,
+    height,
+    extended,
+    sprite,
     inside: List.filled(size, no_node),
     grids,
-    borders: Borders.new(area, u32(width), u32(height)),
+    borders: Borders.new(area, width, height),
   }
+}
+
+// If the blocks' grid has no more places than this, a tiling is quick whatever its pattern has, and
+// looking for a sprite would only slow it.
+const max_unsearched_places = 1 << 16
+
+inline fn count_block_places(area: Area, width: Period, height: Period, sprite: Sprite?) -> Int {
+  grid_length(area.width(), width, sprite?.columns, block.level)
+    * grid_length(area.height(), height, sprite?.rows, block.level)
 }
 
 // Returns how many squares in a line it takes to get back to the same place in the pattern. That's
@@ -98,20 +125,27 @@ fn repeat_length(period: Period, level: Level) -> Int {
 }
 
 // A grid needs no more columns or rows than its area has room for.
-fn grid_length(length: Size, period: Period, level: Level) -> Int {
-  min(repeat_length(period, level), length >> level)
+fn grid_length(length: Size, period: Period, span: Span?, level: Level) -> Int {
+  count = min(repeat_length(period, level), length >> level)
+  if span is some(known) { min(count, known.overlap_count(level) + 1) } else { count }
 }
 
-// Repeats the top left of a pattern, as far as a block that starts in it can reach.
-fn extend(pattern: Image, width: Size, height: Size) -> Image {
+// Repeats the top left of a pattern, as far as a block that starts in it can reach. A sprite
+// takes in each row meanwhile, which costs little while the row is in the cache.
+fn extend(pattern: Image, width: Size, height: Size, edit sprite: Sprite?) -> Image {
   require width > 0, height > 0
+  proved require encloses(sprite, pattern, width, height, 0)
+  claim encloses(sprite, pattern, width, height, height)
   claim continues(result.cells, result.width, height + margin, pattern, width, height)
 
   stride = width + margin
   var cells: List<Color> = List.filled(stride * (height + margin), 0)
   for y in 0..height + margin {
+    invariant encloses(sprite, pattern, width, height, min(y, height))
+
     if y < height {
       extend_row(edit cells, pattern, width, y)
+      if edit sprite is some(found) { found.take_in(pattern, y) }
     } else {
       proof layer.wraps_whole_turns(y - height, 1, height)
       copy_row(edit cells, stride, y - height, y)
@@ -157,7 +191,7 @@ Tiling is Painter {
   spec fn is_sound(self, nodes: Pool) -> Bool {
     @is_set_up()
       and @borders.is_sound(nodes, @layer())
-      and are_drawn(@inside, @grids, nodes, @layer())
+      and are_drawn(@inside, @grids, @sprite, nodes, @layer())
   }
 
   inline fn draw(edit self, edit nodes: Pool, before: NodeId, square: Square) -> NodeId? {
@@ -180,6 +214,7 @@ Tiling is Painter {
         @grids,
         @width,
         @height,
+        @sprite,
         nodes,
         @layer(),
         before,
@@ -247,15 +282,26 @@ inline fn Tiling.cells_at(self, square: Square) -> block.Block {
 // Returns a square's place in `inside`, or none if it isn't wholly inside the area.
 inline fn Tiling.place_of(self, square: Square) -> Int? {
   claim if result is some(at) {
-    @area.covers(square) and at == place_in(@grids, @area, square)
+    @area.covers(square) and at == place_in(@grids, @area, @sprite, square)
   }
 
   if not @area.covers(square) { return none }
 
   grid = @grids[square.level]
-  column = u32((square.x - @area.left) >> square.level) % grid.columns
-  row = u32((square.y - @area.top) >> square.level) % grid.rows
+  column = line_of(square.x - @area.left, square.level, @sprite?.columns, grid.columns)
+  row = line_of(square.y - @area.top, square.level, @sprite?.rows, grid.rows)
   grid.start + Int(row) * grid.columns + column
+}
+
+// Returns which of a grid's `count` columns or rows has the squares that start at an offset.
+inline fn line_of(offset: Coordinate, level: Level, span: Span?, count: Period) -> u32 {
+  claim result == line_in(offset, level, span, count)
+
+  if span is some(known) and count > known.overlap_count(level) {
+    return known.overlap_of(offset, level)
+  }
+
+  u32(offset >> level) % count
 }
 
 // Returns how far into a pattern a block starts. It may start up to 7 cells before the area does.
