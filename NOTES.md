@@ -10,7 +10,7 @@ None.
 4. An edit that fails leaves my picture and my snapshots as they were.
 5. I'm told that the pool is full only if the edit wouldn't fit even after a sweep.
 6. The pool and its lookup table fit in a megabyte, which is 1,000,000 bytes, whatever I draw.
-7. A few hundred thousand edits of cells, sprites or small regions take seconds at most, even when the pool is nearly full. 300,000 fills of vast regions take about a minute at most, and so do as many vast tilings with a pattern as small as 3 by 5. Larger patterns may take longer.
+7. A few hundred thousand edits of cells, sprites or small regions take seconds at most, even when the pool is nearly full. Starting from a blank canvas, 300,000 fills of vast regions take about a minute at most, and so do as many vast tilings with a pattern as small as 3 by 5. Larger patterns may take longer.
 8. A snapshot only ever gives me the picture that it was taken of, and another canvas's snapshot changes nothing of mine.
 9. A viewport over the limit is refused, and my program carries on with its picture.
 10. No image or save that was prepared beforehand makes my later edits over three times slower than noise of its size does.

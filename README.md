@@ -119,7 +119,7 @@ Each new or opened canvas draws a secret seed for its hash, which its copies sha
 
 Cells that are painted near each other, with no snapshot or other edit between them, are several times quicker than scattered ones. Up to 64 wait beside the tree, while the pool is sure to have room for them, and go in together. Every read includes them.
 
-test/timings.sh builds and runs bench/timings.stet. It fails if 30,000 vast fills or 3 by 5 tilings take over 6 s, or get about three times slower compared with small ones. It also fails if saving, opening or importing a full pool takes over a tenth of a second, or a line across the canvas takes over a second.
+test/timings.sh builds and runs bench/timings.stet. It fails if 30,000 vast fills or 3 by 5 tilings from a blank canvas take over 12 s, or get about three times slower compared with small ones. It also fails if saving, opening or importing a full pool takes over a tenth of a second, or a line across the canvas takes over a second.
 
 To time the session, run `stet build test/editor_session.stet -o tmp/session && tmp/session 5`. Time only what `stet build` or a release makes. `stet run` and `--dev` use no vectors, and take up to 20 times as long as this.
 

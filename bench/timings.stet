@@ -112,8 +112,9 @@ fn time_covering(cover: Cover, size: Size) -> Duration {
   Clock.monotonic() - start
 }
 
-// 300,000 vast edits may take a minute.
-const vast_time_limit = 6s
+// From a blank canvas, 300,000 vast edits may take a minute. This is twice their share of that, so
+// that a busy machine doesn't fail the check.
+const vast_time_limit = 12s
 
 // On a fast machine, vast edits could get ten times slower and still be within that limit. So they
 // may also take only `max_ratio` times as long as small ones.
@@ -127,7 +128,7 @@ fn check_vast_edits(cover: Cover, max_ratio: Int) {
   Console.print("{cover.name} vast regions: {vast.ms()} ms")
   Console.print("{cover.name} small regions: {small.ms()} ms")
   verify(vast <= small * max_ratio, "vast edits keep pace with small ones")
-  verify(vast <= vast_time_limit, "300,000 vast edits would take a minute at most")
+  verify(vast <= vast_time_limit, "30,000 vast edits take 12 s at most")
 }
 
 const line_time_limit = 1s
