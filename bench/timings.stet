@@ -85,10 +85,12 @@ fn random_region(edit rng: Rng, size: Size) -> Region {
 
 type Cover = fill | tile
 
+const small_pattern = "123\n456\n789\nabc\ndef"
+
 // Times 30,000 edits of random regions in a square of this size.
 fn time_covering(cover: Cover, size: Size) -> Duration {
   var art = Canvas.new(), rng = random.new(1)
-  pattern = Image.parse("123\n456\n789\nabc\ndef")
+  pattern = Image.parse(small_pattern)
 
   start = Clock.monotonic()
   for _ in 0..30_000 {
@@ -131,6 +133,84 @@ fn check_vast_edits(cover: Cover, max_ratio: Int) {
   verify(vast <= vast_time_limit, "30,000 vast edits take 12 s at most")
 }
 
+// One fill, or one tiling with a small pattern, may take this long over any picture.
+const cover_time_limit = 1s
+
+// All of the canvas but its outermost rows and columns, which has the longest sides that a region
+// can.
+const inset: Region = Region { x: 1, y: 1, width: side - 2, height: side - 2 }
+
+// Covers the inset with a pattern, by `fill` if it has one cell. Returns how long that took.
+fn check_cover(edit art: Canvas, pattern: Image, should_fit: Bool = true) -> Duration {
+  original = copy art
+  var best = 24h
+  for _ in 0..rounds {
+    art = copy original
+    var did_fit = true
+    start = Clock.monotonic()
+    {
+      if pattern.cells is [color] { art.fill(inset, color) } else { art.tile(inset, pattern) }
+    } catch :pool_full {
+      did_fit = false
+    }
+
+    best = min(best, Clock.monotonic() - start)
+    verify(did_fit == should_fit, "a vast edit fits if there's room for it")
+  }
+
+  verify(best <= cover_time_limit, "a vast edit takes a second at most, whatever is underneath")
+  best
+}
+
+fn check_fills_over_stripes() {
+  var art = Canvas.new(), slowest = 0s
+  art.tile(everywhere, Image.filled_by(1001, 1, (x, _) => u8(16 * x / 1001)))
+  verify(art.count_live_nodes() == 7003, "the stripes take 7,003 nodes")
+  for color in 0..16 {
+    slowest = max(slowest, check_cover(edit art, Image.filled(1, 1, u8(color))))
+  }
+
+  Console.print("fill over stripes: {slowest.micros()} us")
+  verify(art.color_at(1, 1) == 15, "the last fill is on top")
+  verify(art.color_at(1000, 0) == 15 and art.color_at(500, 0) == 7, "the top row keeps its stripes")
+}
+
+// Times a fill and a tiling over a picture, and then each in a pool that's a node short of it.
+fn check_covering(name: Str, edit art: Canvas) {
+  saved = art.save()
+  _ = art.snapshot()
+  for (verb, pattern) in [("fill", Image.filled(1, 1, 9)), ("tile", Image.parse(small_pattern))] {
+    var roomy = copy art
+    accepted = check_cover(edit roomy, pattern)
+    var short = Canvas.open(saved, roomy.count_live_nodes() - 1).0
+    refused = check_cover(edit short, pattern, should_fit: false)
+    Console.print("{verb} over {name}: {accepted.micros()} us, or {refused.micros()} us to refuse")
+  }
+}
+
+fn noise(edit rng: Rng, width: Size, height: Size) -> Image {
+  Image.filled_by(width, height, (_, _) => u8(rng.below(16)))
+}
+
+fn check_varied_pictures() {
+  check_fills_over_stripes()
+
+  var art = Canvas.new(), rng = random.new(1)
+  art.tile(everywhere, noise(edit rng, 31, 31))
+  check_covering("a random tiling", edit art)
+
+  // Most of the pool is in squares along the inset's sides. The edit covers what sets them apart,
+  // so it has to visit them all, and doesn't run out of room on the way.
+  art = Canvas.new()
+  (across, down) = (noise(edit rng, 1301, 1), noise(edit rng, 1, 1301))
+  for at in [1, side - 2] {
+    art.tile(Region { ..inset, y: at, height: 1 }, across)
+    art.tile(Region { ..inset, x: at, width: 1 }, down)
+  }
+
+  check_covering("a frame of noise", edit art)
+}
+
 const line_time_limit = 1s
 
 // Times one line from the canvas's left side to its right.
@@ -161,7 +241,7 @@ fn check_long_lines() {
   // This is the slowest kind, which is built twice and runs out of room at its last node.
   check_line("a refused line", Canvas.with_capacity(17_696), side - 1, 348_575, should_fit: false)
 
-  art.tile(everywhere, Image.parse("123\n456\n789\nabc\ndef"))
+  art.tile(everywhere, Image.parse(small_pattern))
   check_line("a line over a tiling", art, 3, side - 1)
 }
 
@@ -218,6 +298,7 @@ fn main() {
   check_saving_noise()
   check_saving_history()
   check_long_lines()
+  check_varied_pictures()
 
   // These are about three times the ratios that were measured.
   check_vast_edits(:fill, max_ratio: 24)
