@@ -27,6 +27,7 @@ None.
 21. A line takes a second at most, even from corner to corner. 300,000 lines of up to 32 cells take seconds at most.
 22. Tiling any region with a plain pattern takes two seconds at most, whether it fits or is refused. Its working memory is at most two bytes for each of the pattern's cells, plus 20 MB. A plain pattern is up to 16,384 by 16,384, and is all one color, or one color but for a sprite of up to 32 by 32 cells anywhere in it.
 23. One fill, or one tiling with a pattern as small as 3 by 5, takes a second at most, whatever is underneath.
+24. Erasing a square whose side is a power of two, from 4 up, at a multiple of that side, needs at most one node for each doubling from its side to the canvas's.
 
 ## Other rules
 - Erasing needs room like any other edit. No nodes are kept in reserve for it.

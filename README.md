@@ -93,6 +93,8 @@ Each different square takes a node, from the 4 by 4 leaves up to the whole canva
 
 An edit needs room for its new squares beside the old ones, so in a full pool even erasing can fail. `clear`, `restore` and `release` need no room.
 
+**To erase your way out of a full pool,** erase a square whose side is a power of two, at an x and a y that are multiples of that side, as in `art.fill(Region { x: 1024, y: 512, width: 512, height: 512 }, 0)`. For a side of 4 or more, that needs at most one node for each doubling from the square's side to the canvas's: 18 for a side of 4, 11 for 512, and none for the whole canvas. So it can work where erasing one cell, or 500 by 500, is refused. No nodes are kept in reserve for erasing, so the room is `capacity` less `count_live_nodes()`. If that's too little, erase a larger square. What you erase is freed only if no snapshot, and no other part of the picture, has it.
+
 Images and the list of snapshots are outside the megabyte. So is the working memory of a call: `view` keeps 8 rows of its viewport, and `tile` and `fill` keep tables that grow with the pattern's area and with the variety of squares along the region's sides. A 1001 by 1001 pattern over the whole canvas takes about 20 MB. Saving, opening and importing take working memory in proportion to the save's length, and `save` takes 128 KB more. The most is for a save that's all snapshots: 10 million of them are 20 MB as bytes, and take about 450 MB once they're opened.
 
 ## Speed
