@@ -95,7 +95,7 @@ An edit needs room for its new squares beside the old ones, so in a full pool ev
 
 **To erase your way out of a full pool,** erase a square whose side is a power of two, at an x and a y that are multiples of that side, as in `art.fill(Region { x: 1024, y: 512, width: 512, height: 512 }, 0)`. For a side of 4 or more, that needs at most one node for each doubling from the square's side to the canvas's: 18 for a side of 4, 11 for 512, and none for the whole canvas. So it can work where erasing one cell, or 500 by 500, is refused. No nodes are kept in reserve for erasing, so the room is `capacity` less `count_live_nodes()`. If that's too little, erase a larger square. What you erase is freed only if no snapshot, and no other part of the picture, has it.
 
-Images and the list of snapshots are outside the megabyte. So is the working memory of a call: `view` keeps 8 rows of its viewport, and `tile` and `fill` keep tables that grow with the pattern's area and with the variety of squares along the region's sides. A 1001 by 1001 pattern over the whole canvas takes about 20 MB. Saving, opening and importing take working memory in proportion to the save's length, and `save` takes 128 KB more. The most is for a save that's all snapshots: 10 million of them are 20 MB as bytes, and take about 450 MB once they're opened.
+Images and the list of snapshots are outside the megabyte. So is the working memory of a call: `view` keeps 8 rows of its viewport, and `tile` and `fill` keep tables that grow with the pattern's area and with the variety of squares along the region's sides. A 1001 by 1001 pattern over the whole canvas takes about 20 MB, and [Large patterns](#large-patterns) has the most. Saving, opening and importing take working memory in proportion to the save's length, and `save` takes 128 KB more. The most is for a save that's all snapshots: 10 million of them are 20 MB as bytes, and take about 450 MB once they're opened.
 
 ## Speed
 These were measured on one core of a Xeon server with AVX-512. The first comes from test/editor_session.stet, the last three from bench/timings.stet, and the rest from test/full_size.stet.
@@ -113,17 +113,37 @@ These were measured on one core of a Xeon server with AVX-512. The first comes f
 | Saving a full pool with 1,000 snapshots | 3 to 6 ms |
 | Opening or importing that, or refusing it for want of room | 1 to 5 ms |
 
-Some loads take much longer:
-- A fill or a tiling takes time for each different square along its sides. 300,000 overlapping ones of any size, all over the canvas, take 12 s as fills and 35 s with a 3 by 5 pattern.
-- A tiling also takes time for each way that its pattern meets the tree, which is most when the pattern's sides are odd. Over the whole canvas, a random 67 by 67 pattern takes 3 ms, and a nearly blank 4001 by 4001 one can take 13 s to be refused.
+A fill or a tiling takes time for each different square along its sides. One fill, or one tiling with a pattern as small as 3 by 5, takes a second at most over any picture. The slowest that was found takes about 30 ms, over thousands of different squares that were laid along its sides. 300,000 vast ones take a minute at most if they start from a blank canvas, but longer over a varied picture:
+
+| Picture at the start | Edit | Each | 300,000 |
+|-|-|-|-|
+| Blank | Overlapping fills of any size, all over the canvas | 0.04 ms | 12 s |
+| Blank | The same, as 3 by 5 tilings | 0.1 ms | 35 s |
+| A random 31 by 31 tile, everywhere | Vast 3 by 5 tilings, each of which is undone | 0.6 to 0.8 ms | 3 to 4 minutes |
+| 16 upright stripes that repeat every 1,001 columns | Fills of all but the outermost rows and columns | 2 ms | 10 to 12 minutes |
+
+The last two totals are scaled up from shorter runs.
 
 Each new or opened canvas draws a secret seed for its hash, which its copies share, so an image or a save can't be prepared to collide in it. The seed has no effect on cells, node counts, refusals or saves.
 
 Cells that are painted near each other, with no snapshot or other edit between them, are several times quicker than scattered ones. Up to 64 wait beside the tree, while the pool is sure to have room for them, and go in together. Every read includes them.
 
-test/timings.sh builds and runs bench/timings.stet. It fails if 30,000 vast fills or 3 by 5 tilings from a blank canvas take over 12 s, or get about three times slower compared with small ones. It also fails if saving, opening or importing a full pool takes over a tenth of a second, or a line across the canvas takes over a second.
+test/timings.sh builds and runs bench/timings.stet. It fails if 30,000 vast fills or 3 by 5 tilings from a blank canvas take over 12 s, or get about three times slower compared with small ones. It also fails if saving, opening or importing a full pool takes over a tenth of a second, or if a line across the canvas, or one vast fill or 3 by 5 tiling over a varied picture, takes over a second.
 
 To time the session, run `stet build test/editor_session.stet -o tmp/session && tmp/session 5`. Time only what `stet build` or a release makes. `stet run` and `--dev` use no vectors, and take up to 20 times as long as this.
+
+### Large patterns
+A *plain* pattern is up to 16,384 by 16,384, and is all one color, or one color but for a sprite of up to 32 by 32 cells anywhere in it. Tiling any region with one takes two seconds at most, whether it fits or is refused. Its working memory is at most two bytes for each of the pattern's cells, plus 20 MB. test/plain_patterns.sh checks both limits, with patterns of many shapes.
+
+**Any other large pattern can hold you up for minutes,** and the call can't be canceled. That's one with a larger sprite, with marks that are far apart, or with a sprite that wraps around its edges. A tiling takes time and memory for each way that the rectangle around the pattern's marks meets the tree. That's most when the region is vast and the pattern's sides are odd, and least when they're powers of two.
+
+| Pattern, over the whole canvas | Time | Working memory |
+|-|-|-|
+| 16,383 by 16,383, blank but for a 16 by 16 sprite | 0.25 s | 270 MB |
+| 67 by 67, random | 3 ms | under 1 MB |
+| 16,384 by 16,384, one color but for two opposite corners | 0.4 s | 280 MB |
+| 16,383 by 16,383, one color but for two opposite corners | 100 s | 2.6 GB |
+| The worst that was measured: 16,383 by 16,383, made of a random 43 by 43 tile, and refused for want of one node | 230 s | 2.6 GB |
 
 ## What's proved, and what's tested
 These rules are proved for every call that returns or fails. None of them says that there will be room: that an edit, an open or an import succeeds whenever it fits is only tested. The claims are in canvas.stet, and the lemmas are in tree/proofs/ and saves/.
@@ -144,14 +164,14 @@ These rules are proved for every call that returns or fails. None of them says t
 
 Only tested:
 - That canvases and their copies refuse each other's snapshots. tests/documents.tests compares them with a model of who owns each one.
-- That `:pool_full` comes only when an edit can't fit, that a sweep frees all that it could, and the number that `count_live_nodes` returns. tests/small_pool.tests and tests/scattered.tests compare these with plain models that count their distinct squares. The second has full sets of waiting cells far apart, and a full-size pool whose buckets overflow. tests/vast_regions.tests tries vast fills and tilings in a pool that's just large enough, and in one that's a node short, and tests/lines.tests does that with a line across the canvas.
+- That `:pool_full` comes only when an edit can't fit, that a sweep frees all that it could, and the number that `count_live_nodes` returns. tests/small_pool.tests and tests/scattered.tests compare these with plain models that count their distinct squares. The second has full sets of waiting cells far apart, and a full-size pool whose buckets overflow. tests/vast_regions.tests tries vast fills and tilings in a pool that's just large enough, and in one that's a node short, tests/plain_patterns.tests does that with large, mostly plain patterns, and tests/lines.tests with a line across the canvas. tests/erasing.tests checks the room that erasing an aligned square needs.
 - That an open or an import gets `:pool_full` exactly when the save can't fit, that a failed import leaves no room taken, and that a save's bytes depend only on its pictures and keep to their size. tests/small_pool.tests compares these with a model that writes its own saves from the cells.
 - That another program which follows FORMAT.md reads the same cells from a save. The claims unpack a square's 64 bits with the package's own helpers, so they don't check the order of those bits. tests/saves.tests checks FORMAT.md's example byte for byte.
 - That the rules in FORMAT.md let through only bytes that `save` could give. tests/bad_saves.tests forges saves, and checks that any which opens is saved as the same bytes again. tests/saves.tests keeps a save of version 1, which later releases have to open.
 - That every call ends, and that none panics outside a sweep or the check of a save's bytes. Indexes and counts that aren't proved to be in range are checked at run time.
 - Making an `Image`, printing it and reading its rows. The proofs start and end at an image's `cells`.
 - That a prepared image or save doesn't slow later edits. tree/pool.tests measures the longest search among leaves that were chosen to collide, and bench/timings.stet times painting over a crafted image that was stamped, opened or imported.
-- The default for `max_cells`, the pool's size, and the speed.
+- The default for `max_cells`, the pool's size, the speed, and a tiling's working memory.
 
 tests/vast_regions.tests, tests/viewports.tests and tests/lines.tests compare the cells with plain models too, which share nothing with the claims. test/editor_session.stet checks that a whole session gives the answers that it did before the package was tuned, with a new seed on each run.
 
