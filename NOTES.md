@@ -4,6 +4,8 @@
 None.
 
 ## Rules that must always hold
+The time limits are for an optimized native build on an idle machine.
+
 1. Every cell reads back as I last painted it, and an edit changes no cell outside its area.
 2. A square that appears many times is stored once: no two live nodes describe the same square.
 3. A sweep never takes anything that my canvas, my snapshots or the edit I'm making still need.

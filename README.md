@@ -98,6 +98,8 @@ An edit needs room for its new squares beside the old ones, so in a full pool ev
 Images and the list of snapshots are outside the megabyte. So is the working memory of a call: `view` keeps 8 rows of its viewport, and `tile` and `fill` keep tables that grow with the pattern's area and with the variety of squares along the region's sides. A 1001 by 1001 pattern over the whole canvas takes about 20 MB, and [Large patterns](#large-patterns) has the most. Saving, opening and importing take working memory in proportion to the save's length, and `save` takes 128 KB more. The most is for a save that's all snapshots: 10 million of them are 20 MB as bytes, and take about 450 MB once they're opened.
 
 ## Speed
+All of this package's time limits are for an optimized native build on an idle machine. [A build for a browser](#in-a-browser) is slower, and can miss them.
+
 These were measured on one core of a Xeon server with AVX-512. The first comes from test/editor_session.stet, the last three from bench/timings.stet, and the rest from test/full_size.stet.
 
 | Load | Time |
@@ -144,6 +146,20 @@ A *plain* pattern is up to 16,384 by 16,384, and is all one color, or one color 
 | 16,384 by 16,384, one color but for two opposite corners | 0.4 s | 280 MB |
 | 16,383 by 16,383, one color but for two opposite corners | 100 s | 2.6 GB |
 | The worst that was measured: 16,383 by 16,383, made of a random 43 by 43 tile, and refused for want of one node | 230 s | 2.6 GB |
+
+### In a browser
+A Wasm build takes up to 3 times as long as a native one. A JavaScript build takes 6 to 30 times as long for edits, and up to 140 times for viewports and for opening a save. So choose Wasm if you can. These were built with `--lib wasm` and `--lib js`, and timed under node 22.
+
+| Load | Native | Wasm | JavaScript |
+|-|-|-|-|
+| 300,000 cells painted at random | 0.07 s | 0.11 s | 1.8 s |
+| 300,000 fills of up to 32 by 32 | 0.5 s | 0.7 s | 12 s |
+| 300,000 lines of up to 32 cells | 0.4 s | 0.8 s | 10 s |
+| Refusing a line across the whole canvas | 50 ms | 140 ms | 800 ms |
+| 3,000 vast 3 by 5 tilings | 0.26 s | 0.4 s | 3.5 s |
+| Tiling the canvas with a plain 16,383 by 16,383 pattern | 0.17 s | 0.2 s | 1.1 s |
+| A 1920 by 1080 viewport | 0.12 ms | 0.3 ms | 16 ms |
+| Opening a nearly full pool with 1,000 snapshots | 1.2 ms | 2.4 ms | 35 to 160 ms |
 
 ## What's proved, and what's tested
 These rules are proved for every call that returns or fails. None of them says that there will be room: that an edit, an open or an import succeeds whenever it fits is only tested. The claims are in canvas.stet, and the lemmas are in tree/proofs/ and saves/.
