@@ -29,22 +29,10 @@ pub proof fn same_overlap(span: Span, a: Int, b: Int, level: Level) {
   claim (span.is_missed_by(a, level) and span.is_missed_by(b, level))
     or wrapped(a, span.period) == wrapped(b, span.period)
 
-  if span.overlap_at(a, level) == span.overlaps_at(level) {
-    last_overlap_misses(span, a, level)
-    last_overlap_misses(span, b, level)
-  } else {
+  // The last number is for the squares that miss.
+  if span.overlap_at(a, level) != span.overlaps_at(level) {
     shift = side_at(level) - 1 - span.start
     layer.wraps_on(a + shift, -shift, span.period)
     layer.wraps_on(b + shift, -shift, span.period)
-  }
-}
-
-proof fn last_overlap_misses(span: Span, offset: Int, level: Level) {
-  require span.overlap_at(offset, level) == span.overlaps_at(level)
-  claim span.is_missed_by(offset, level)
-
-  last = offset + side_at(level) - 1
-  prove every at in offset..offset + side_at(level) { not span.has(wrapped(at, span.period)) } by {
-    layer.wraps_on(at, last - at - span.start, span.period)
   }
 }

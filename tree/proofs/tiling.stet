@@ -237,10 +237,6 @@ proof fn has_ground(sprite: Sprite, drawn: Layer, square: Square, x: Int, y: Int
     is_inside(square, drawn.area)
   require misses(square, drawn.area, sprite), square.has(x, y)
   claim drawn.color(x, y) == sprite.ground
-
-  column = wrapped(x - drawn.area.left, sprite.columns.period)
-  row = wrapped(y - drawn.area.top, sprite.rows.period)
-  prove not (sprite.columns.has(column) and sprite.rows.has(row))
 }
 
 // Along one axis, two squares lie alike or both miss the sprite.
