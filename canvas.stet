@@ -183,7 +183,8 @@ pub spec fn is_on_canvas(region: Region) -> Bool {
     and 0 <= region.y <= region.y + region.height <= side
 }
 
-// The cell at (column, row) is on the line from (x, y) to (to_x, to_y), by rule 19 in NOTES.md.
+// The cell at (column, row) is on the line from (x, y) to (to_x, to_y), by the rule on lines in
+// NOTES.md.
 pub spec fn is_on_line(
   x: Coordinate,
   y: Coordinate,

@@ -1,5 +1,5 @@
-// Works out a line's cells one at a time, by the words of rule 19 in NOTES.md. It shares no code
-// with the package.
+// Works out a line's cells one at a time, by the words of the rule on lines in NOTES.md. It shares
+// no code with the package.
 
 pub data PlainLine { x: Int, y: Int, to_x: Int, to_y: Int }
 

@@ -1,4 +1,4 @@
-// A line's cells as rule 19 in NOTES.md describes them, and why the band has just those.
+// A line's cells as the rule on lines in NOTES.md describes them, and why the band has just those.
 part of line
 
 pub spec fn is_between(
