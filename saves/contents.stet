@@ -14,23 +14,24 @@ pub type Number = u16
 // This stands for the blank square of any level, which isn't listed.
 pub const blank: Number = 0
 
+// An entry in a save's list. It says what a square looks like, and not where on the canvas it is.
 // The word has a leaf's cells, or the numbers of a branch's four parts.
-pub data Square { level: u8, word: u64 }
+pub data SavedSquare { level: u8, word: u64 }
 
 // The first picture is the canvas's own, and the rest are the listed snapshots'.
-pub data Contents { squares: List<Square>, pictures: List<Number> }
+pub data Contents { squares: List<SavedSquare>, pictures: List<Number> }
 
 // Every canvas has the blank squares too, so none has room for more than this.
 pub const max_squares = 65_516
 
 // The word of the square that has a number.
-pub spec fn word_of(squares: [Square], number: Number) -> u64 {
+pub spec fn word_of(squares: [SavedSquare], number: Number) -> u64 {
   if 1 <= number <= squares.size { squares[number - 1].word } else { 0 }
 }
 
 // A cell's color, if the square of this level around it has this word.
 pub spec fn color_in(
-  squares: [Square],
+  squares: [SavedSquare],
   word: u64,
   level: Int,
   x: Coordinate,
@@ -46,7 +47,7 @@ pub spec fn color_in(
 
 // A cell's color in one of the pictures.
 pub spec fn cell(
-  squares: [Square],
+  squares: [SavedSquare],
   pictures: [Number],
   picture: Int,
   x: Coordinate,
@@ -56,7 +57,7 @@ pub spec fn cell(
 }
 
 // These are rules 4 to 9 of FORMAT.md.
-pub spec fn follows_rules(squares: [Square], pictures: [Number]) -> Bool {
+pub spec fn follows_rules(squares: [SavedSquare], pictures: [Number]) -> Bool {
   squares.size <= max_squares
     and is_closed(squares)
     and is_ordered(squares)
@@ -76,7 +77,7 @@ pub fn Contents.is_canonical(self) -> Bool {
 fn Contents.has_all_parts(self) -> Bool {
   claim result == (is_closed(@squares) and are_pictures(@squares, @pictures))
 
-  for i, Square { level, word } in @squares {
+  for i, SavedSquare { level, word } in @squares {
     if not (leaf.level <= level <= root_level) { return false }
     if level == leaf.level { continue }
 
@@ -89,7 +90,7 @@ fn Contents.has_all_parts(self) -> Bool {
 }
 
 // A number is blank, or is that of one of the first `count` squares, which has this level.
-fn names_square(squares: [Square], count: Size, number: Number, level: Int) -> Bool {
+fn names_square(squares: [SavedSquare], count: Size, number: Number, level: Int) -> Bool {
   require count <= squares.size
   claim result == names(squares, count, number, level)
 
@@ -107,7 +108,7 @@ fn Contents.is_in_order(self) -> Bool {
   true
 }
 
-fn Square.comes_before(self, other: Square) -> Bool {
+fn SavedSquare.comes_before(self, other: SavedSquare) -> Bool {
   @level < other.level or (@level == other.level and @word < other.word)
 }
 
@@ -120,7 +121,7 @@ fn Contents.uses_every_square(self) -> Bool {
   var is_used = List.filled(@squares.size + 1, false)
   for number in @pictures { is_used[number] = true }
 
-  for i, Square { level, word } in @squares {
+  for i, SavedSquare { level, word } in @squares {
     invariant every n: Number {
       n > @squares.size or is_used[n] == (@pictures.has(n) or is_part(@squares, i, n))
     }

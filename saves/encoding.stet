@@ -1,7 +1,7 @@
 // The bytes of a save, as FORMAT.md lays them out. Saves are kept for years, so any change to them
 // needs a new version, and the old ones still have to be read.
 import crc
-import ./contents { Contents, Number, Square }
+import ./contents { Contents, Number, SavedSquare }
 
 // The letters TCCANVAS, lowest byte first.
 const signature: u64 = 0x5341_564e_4143_4354
@@ -31,11 +31,13 @@ pub spec fn is_framed(bytes: [u8]) -> Bool {
     and bytes.load_le32(bytes.size - 4) == crc.crc32_of(0, bytes[..bytes.size - 4])
 }
 
-pub spec fn squares_in(bytes: [u8]) -> [Square] {
+pub spec fn squares_in(bytes: [u8]) -> [SavedSquare] {
   if not is_framed(bytes) { return [] }
 
-  range_list(0, bytes.load_le32(12))
-    .map(i => Square { level: bytes.get(24 + 9 * i) else 0, word: bytes.le64(25 + 9 * i) else 0 })
+  range_list(0, bytes.load_le32(12)).map(i => SavedSquare {
+    level: bytes.get(24 + 9 * i) else 0,
+    word: bytes.le64(25 + 9 * i) else 0,
+  })
 }
 
 pub spec fn pictures_in(bytes: [u8]) -> [Number] {
@@ -55,7 +57,7 @@ pub fn encode(saved: Contents) -> List<u8> {
   bytes.put_le32(u32(saved.squares.size))
   bytes.put_le64(u64(saved.pictures.size - 1))
   spec header = bytes
-  for i, Square { level, word } in saved.squares {
+  for i, SavedSquare { level, word } in saved.squares {
     invariant bytes.size == 24 + 9 * i, bytes[..24] == header, has_squares(bytes, saved.squares, i)
 
     bytes.push(level)
@@ -74,7 +76,7 @@ pub fn encode(saved: Contents) -> List<u8> {
   bytes
 }
 
-spec fn has_squares(bytes: [u8], squares: [Square], count: Int) -> Bool {
+spec fn has_squares(bytes: [u8], squares: [SavedSquare], count: Int) -> Bool {
   count <= squares.size
     and 24 + 9 * count <= bytes.size
     and (every k in 0..count {
@@ -121,8 +123,8 @@ fn is_intact(bytes: [u8]) -> Bool {
     and bytes.load_le32(end) == crc.crc32(0, bytes[..end])
 }
 
-fn square_at(bytes: [u8], at: Size) -> Square {
-  Square { level: bytes[at], word: bytes.load_le64(at + 1) }
+fn square_at(bytes: [u8], at: Size) -> SavedSquare {
+  SavedSquare { level: bytes[at], word: bytes.load_le64(at + 1) }
 }
 
 pub proof fn refuses_a_changed_byte(bytes: [u8], at: Int, byte: u8) {

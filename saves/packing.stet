@@ -2,7 +2,9 @@
 import ../tree/geometry { Coordinate, quadrant_at }
 import ../tree/leaf
 import ../tree/pool { Level, NodeId, Pool, Quadrant, child_in, root_level }
-import ./contents { Contents, Number, Square, blank, has_parts, is_part, names, shows, word_of }
+import ./contents {
+  Contents, Number, SavedSquare, blank, has_parts, is_part, names, shows, word_of,
+}
 
 part proofs/packing
 
@@ -21,14 +23,19 @@ pub fn pack(nodes: Pool, roots: [NodeId]) -> Contents {
 }
 
 // Lists some nodes of one level, after everything that's below them, and gives each its number.
-fn list_trees(nodes: Pool, ids: [NodeId], level: Level, edit numbers: Numbers) -> List<Square> {
+fn list_trees(
+  nodes: Pool,
+  ids: [NodeId],
+  level: Level,
+  edit numbers: Numbers,
+) -> List<SavedSquare> {
   proved require nodes.is_valid(), are_at(nodes, ids, level)
   decreases level
   claim is_listing(result, level), are_numbered(nodes, ids, level, numbers, result)
   claim are_needed(result, ids, numbers)
 
   row = in_order(ids)
-  var squares = List<Square>()
+  var squares = List<SavedSquare>()
   if level > leaf.level {
     squares = list_trees(nodes, children_of(nodes, row, level), level - 1, edit numbers)
   }
@@ -117,7 +124,7 @@ fn renumber(word: u64, numbers: Numbers) -> u64 {
 
 // Lists one level's squares in order of their words. Only a blank square has the word 0.
 fn add_row(
-  edit squares: List<Square>,
+  edit squares: List<SavedSquare>,
   edit numbers: Numbers,
   row: [NodeId],
   words: [u64],
@@ -142,7 +149,7 @@ fn add_row(
 
   listed = in_order(words.filter(word => word != 0))
   first = squares.size + 1
-  squares.append(listed.map(word => Square { level: u8(level), word }))
+  squares.append(listed.map(word => SavedSquare { level: u8(level), word }))
   for i, word in words {
     invariant every k in 0..i { is_number_of(numbers[row[k]], words[k], listed, first) }
 

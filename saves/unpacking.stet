@@ -1,7 +1,7 @@
 // Puts a save's squares in a pool. Each is looked up first, so those that it has are shared.
 import ../tree/leaf
 import ../tree/pool { Level, NodeId, Pool, no_node, root_level }
-import ./contents { Contents, Number, Square, blank, has_parts, names, shows, word_of }
+import ./contents { Contents, Number, SavedSquare, blank, has_parts, names, shows, word_of }
 
 // The nodes of the blank squares, by level, and of the listed ones so far, in order.
 data Placed { blanks: [NodeId; root_level + 1], ids: List<NodeId> }
@@ -22,7 +22,7 @@ pub fn unpack(edit nodes: Pool, saved: Contents) -> List<NodeId>? {
     placed.blanks[level] = try placed.node_for(edit nodes, proof_only(squares), 0, level)
   }
 
-  for i, Square { level, word } in saved.squares {
+  for i, SavedSquare { level, word } in saved.squares {
     invariant nodes.is_valid(), nodes.extends(old nodes), placed.ids.size == i
     invariant placed.is_right(nodes, squares, root_level + 1)
 
@@ -36,7 +36,7 @@ pub fn unpack(edit nodes: Pool, saved: Contents) -> List<NodeId>? {
 fn Placed.node_for(
   self,
   edit nodes: Pool,
-  squares: ProofOnly<List<Square>>,
+  squares: ProofOnly<List<SavedSquare>>,
   word: u64,
   level: Level,
 ) -> NodeId? {
@@ -63,7 +63,7 @@ fn Placed.node_for(
 }
 
 // Each node shows its square, for the listed ones so far and the blank ones below a level.
-spec fn Placed.is_right(self, nodes: Pool, squares: [Square], below: Int) -> Bool {
+spec fn Placed.is_right(self, nodes: Pool, squares: [SavedSquare], below: Int) -> Bool {
   @ids.size <= squares.size
     and below <= root_level + 1
     and (every level in leaf.level..below { shows(nodes, @blanks[level], squares, 0, level) })

@@ -20,7 +20,7 @@ const vacant: u8 = 0
 
 // A bucket fills one cache line. It starts with its tags, and ends with its ids. Between them is
 // a count of the entries that had to go past it, since a search can stop where none has.
-pub type Line = [u8; 64]
+pub type BucketBytes = [u8; 64]
 const passed_at = bucket_size
 const ids_at = 64 - 2 * bucket_size
 const all_slots: u32 = (1 << bucket_size) - 1
@@ -28,7 +28,7 @@ const all_slots: u32 = (1 << bucket_size) - 1
 // This is `data` so that the pool can zero it in place. A value that came from a function would be
 // copied from 324,000 zeros in the program's file.
 pub data Lookup {
-  lines: [Line; bucket_count] = [[0; 64]; bucket_count],
+  buckets: [BucketBytes; bucket_count] = [[0; 64]; bucket_count],
 
   // A secret that decides where each word belongs. It can only be set while the table is empty.
   seed: u64 = 0,
@@ -68,59 +68,59 @@ inline fn next_after(bucket: Bucket) -> Bucket {
 }
 
 // Returns a bit for each slot that has a tag.
-inline fn tagged(line: Line, tag: u8) -> u32 {
+inline fn tagged(bytes: BucketBytes, tag: u8) -> u32 {
   claim every k in 0..32 {
-    has_bit32(result, k) == (k < bucket_size and tag_in(line, k) == tag)
+    has_bit32(result, k) == (k < bucket_size and tag_in(bytes, k) == tag)
   }
 
-  masks.bitmask_x32(k => line[k] == tag) & all_slots
+  masks.bitmask_x32(k => bytes[k] == tag) & all_slots
 }
 
 // Returns a bit for each slot that has an id.
-inline fn holding(line: Line, id: u16) -> u32 {
+inline fn holding(bytes: BucketBytes, id: u16) -> u32 {
   claim every k in 0..32 {
-    has_bit32(result, k) == (k < bucket_size and id_in(line, k) == id)
+    has_bit32(result, k) == (k < bucket_size and id_in(bytes, k) == id)
   }
 
   var halves = [u16(0); 32]
-  for k in 0..32 { halves[k] = line.load_le16(2 * k) }
+  for k in 0..32 { halves[k] = bytes.load_le16(2 * k) }
   masks.bitmask_x32(k => halves[k] == id) >> (ids_at / 2)
 }
 
-inline fn read_id(line: Line, slot: Slot) -> u16 {
-  claim result == id_in(line, slot)
+inline fn read_id(bytes: BucketBytes, slot: Slot) -> u16 {
+  claim result == id_in(bytes, slot)
 
-  line.load_le16(ids_at + 2 * slot)
+  bytes.load_le16(ids_at + 2 * slot)
 }
 
-inline fn read_passed(line: Line) -> u16 {
-  claim result == passed_in(line)
+inline fn read_passed(bytes: BucketBytes) -> u16 {
+  claim result == passed_in(bytes)
 
-  line.load_le16(passed_at)
+  bytes.load_le16(passed_at)
 }
 
 // Returns the tag that the slot had.
-inline fn write_slot(edit line: Line, slot: Slot, tag: u8, id: u16) -> u8 {
-  claim result == tag_in(old line, slot), passed_in(line) == passed_in(old line)
+inline fn write_slot(edit bytes: BucketBytes, slot: Slot, tag: u8, id: u16) -> u8 {
+  claim result == tag_in(old bytes, slot), passed_in(bytes) == passed_in(old bytes)
   claim every k: Slot {
-    tag_in(line, k) == if k == slot { tag } else { tag_in(old line, k) }
+    tag_in(bytes, k) == if k == slot { tag } else { tag_in(old bytes, k) }
   }
 
   claim every k: Slot {
-    id_in(line, k) == if k == slot { id } else { id_in(old line, k) }
+    id_in(bytes, k) == if k == slot { id } else { id_in(old bytes, k) }
   }
 
-  line.store_le16(ids_at + 2 * slot, id)
-  replace(edit line[slot], tag)
+  bytes.store_le16(ids_at + 2 * slot, id)
+  replace(edit bytes[slot], tag)
 }
 
-inline fn write_passed(edit line: Line, count: u16) {
-  claim passed_in(line) == count, has_same_slots(line, old line)
+inline fn write_passed(edit bytes: BucketBytes, count: u16) {
+  claim passed_in(bytes) == count, has_same_slots(bytes, old bytes)
 
-  line.store_le16(passed_at, count)
+  bytes.store_le16(passed_at, count)
 }
 
-pub inline fn Lookup.prefetch(self, word: u64) { @lines[home_of(@seed, word)].prefetch(0) }
+pub inline fn Lookup.prefetch(self, word: u64) { @buckets[home_of(@seed, word)].prefetch(0) }
 
 // Returns the first id under a key that `is_match` accepts.
 pub inline fn Lookup.find(self, key: Key, is_match: fn(u16) -> Bool) -> u16? {
@@ -139,10 +139,10 @@ pub inline fn Lookup.find(self, key: Key, is_match: fn(u16) -> Bool) -> u16? {
       }
     }
 
-    var candidates = tagged(@lines[bucket], key.tag)
+    var candidates = tagged(@buckets[bucket], key.tag)
     while candidates != 0 {
       invariant every k in 0..32 {
-        if has_bit32(candidates, k) { k < bucket_size and tag_in(@lines[bucket], k) == key.tag }
+        if has_bit32(candidates, k) { k < bucket_size and tag_in(@buckets[bucket], k) == key.tag }
       }
 
       invariant every id: u16 {
@@ -151,13 +151,13 @@ pub inline fn Lookup.find(self, key: Key, is_match: fn(u16) -> Bool) -> u16? {
         }
       }
 
-      id = read_id(@lines[bucket], candidates.trailing_zeros())
+      id = read_id(@buckets[bucket], candidates.trailing_zeros())
       if is_match(id) { return id }
       candidates &= candidates - 1
     }
 
     proof none_passes(@entries, bucket)
-    if read_passed(@lines[bucket]) == 0 { break }
+    if read_passed(@buckets[bucket]) == 0 { break }
     bucket = next_after(bucket)
   }
 
@@ -174,17 +174,17 @@ pub inline fn Lookup.insert(edit self, key: Key, id: u16) {
   var bucket = key.home
   loop {
     invariant distance(key.home, bucket) <= distance(key.home, open)
-    invariant has_counted(@lines, old @lines, key.home, bucket, 1)
+    invariant has_counted(@buckets, old @buckets, key.home, bucket, 1)
 
-    vacancies = tagged(@lines[bucket], vacant)
+    vacancies = tagged(@buckets[bucket], vacant)
     if vacancies != 0 {
       slot: Slot = vacancies.trailing_zeros()
-      _ = write_slot(edit @lines[bucket], slot, key.tag, id)
+      _ = write_slot(edit @buckets[bucket], slot, key.tag, id)
       @entries = proof_only(with_entry(@entries, id, Entry { key, bucket, slot }))
       return
     }
 
-    write_passed(edit @lines[bucket], read_passed(@lines[bucket]) + 1)
+    write_passed(edit @buckets[bucket], read_passed(@buckets[bucket]) + 1)
     bucket = next_after(bucket)
   }
 }
@@ -201,17 +201,17 @@ pub inline fn Lookup.remove(edit self, word: u64, id: u16) -> Bool {
   var bucket = home_of(@seed, word)
   loop {
     invariant distance(entry.key.home, bucket) <= distance(entry.key.home, entry.bucket)
-    invariant has_counted(@lines, old @lines, entry.key.home, bucket, -1)
+    invariant has_counted(@buckets, old @buckets, entry.key.home, bucket, -1)
 
-    found = holding(@lines[bucket], id)
+    found = holding(@buckets[bucket], id)
     if found != 0 {
       prove bucket == entry.bucket and found.trailing_zeros() == entry.slot
       @entries = proof_only(with_entry(@entries, id, Entry {}))
-      return write_slot(edit @lines[bucket], found.trailing_zeros(), vacant, 0) & 1 == 1
+      return write_slot(edit @buckets[bucket], found.trailing_zeros(), vacant, 0) & 1 == 1
     }
 
     proof none_passes(@entries, bucket)
-    write_passed(edit @lines[bucket], read_passed(@lines[bucket]) - 1)
+    write_passed(edit @buckets[bucket], read_passed(@buckets[bucket]) - 1)
     bucket = next_after(bucket)
   }
 }

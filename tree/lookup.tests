@@ -32,7 +32,7 @@ test "entries that overflow a bucket are found, whichever others are removed" {
     for i, word in words { expect table.has(word, u16(i + 1)) != is_removed[i] }
   }
 
-  expect table.lines == Lookup {}.lines
+  expect table.buckets == Lookup {}.buckets
 }
 
 test "a leaf and a branch never have the same tag, and neither looks vacant" (

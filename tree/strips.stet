@@ -178,7 +178,7 @@ simd fn unpack_strip(
   stride = square_side * columns.size
   for i in 0..columns.size {
     // The memory that this strip will be appended to is fetched while there's other work to do.
-    for line in 0..4 { cells.prefetch(cells.size + 256 * i + 64 * line) }
+    for cache_line in 0..4 { cells.prefetch(cells.size + 256 * i + 64 * cache_line) }
 
     piece = columns[i].pieces[strip]
     if piece == columns[i].in_buffer { continue }

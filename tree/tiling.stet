@@ -118,7 +118,7 @@ inline fn count_block_places(area: Area, width: Period, height: Period, sprite: 
     * grid_length(area.height(), height, sprite?.rows, block.level)
 }
 
-// Returns how many squares in a line it takes to get back to the same place in the pattern. That's
+// Returns how many squares in a row it takes to get back to the same place in the pattern. That's
 // the pattern's length, divided by the largest factor that it shares with the squares' side.
 fn repeat_length(period: Period, level: Level) -> Int {
   period >> min(period.trailing_zeros(), level)
@@ -288,14 +288,14 @@ inline fn Tiling.place_of(self, square: Square) -> Int? {
   if not @area.covers(square) { return none }
 
   grid = @grids[square.level]
-  column = line_of(square.x - @area.left, square.level, @sprite?.columns, grid.columns)
-  row = line_of(square.y - @area.top, square.level, @sprite?.rows, grid.rows)
+  column = index_of(square.x - @area.left, square.level, @sprite?.columns, grid.columns)
+  row = index_of(square.y - @area.top, square.level, @sprite?.rows, grid.rows)
   grid.start + Int(row) * grid.columns + column
 }
 
 // Returns which of a grid's `count` columns or rows has the squares that start at an offset.
-inline fn line_of(offset: Coordinate, level: Level, span: Span?, count: Period) -> u32 {
-  claim result == line_in(offset, level, span, count)
+inline fn index_of(offset: Coordinate, level: Level, span: Span?, count: Period) -> u32 {
+  claim result == index_in(offset, level, span, count)
 
   if span is some(known) and count > known.overlap_count(level) {
     return known.overlap_of(offset, level)

@@ -5,7 +5,7 @@ spec fn are_at(nodes: Pool, ids: [NodeId], level: Int) -> Bool {
   every id in ids { nodes.level_of(id) == level }
 }
 
-spec fn is_listing(squares: [Square], level: Int) -> Bool {
+spec fn is_listing(squares: [SavedSquare], level: Int) -> Bool {
   contents.is_closed(squares)
     and contents.is_ordered(squares)
     and (every square in squares { square.level <= level })
@@ -17,7 +17,7 @@ spec fn are_numbered(
   ids: [NodeId],
   level: Int,
   numbers: Numbers,
-  squares: [Square],
+  squares: [SavedSquare],
 ) -> Bool {
   every id in ids {
     names(squares, squares.size, numbers[id], level)
@@ -26,7 +26,7 @@ spec fn are_numbered(
 }
 
 // Each square is a part of another, or else is one of these nodes.
-spec fn are_needed(squares: [Square], ids: [NodeId], numbers: Numbers) -> Bool {
+spec fn are_needed(squares: [SavedSquare], ids: [NodeId], numbers: Numbers) -> Bool {
   every number: Number {
     if 1 <= number <= squares.size {
       is_part(squares, squares.size, number) or (any id in ids { numbers[id] == number })
@@ -45,7 +45,7 @@ spec fn is_number_of(number: Number, word: u64, listed: [u64], first: Int) -> Bo
 }
 
 // Listing more squares doesn't change the cells of one that's made of the earlier ones.
-proof fn keeps_colors(squares: [Square], longer: [Square], word: u64, level: Level) {
+proof fn keeps_colors(squares: [SavedSquare], longer: [SavedSquare], word: u64, level: Level) {
   require contents.is_closed(squares), squares.is_prefix_of(longer)
   require has_parts(squares, squares.size, word, level)
   claim every x: Coordinate {
@@ -58,8 +58,8 @@ proof fn keeps_colors(squares: [Square], longer: [Square], word: u64, level: Lev
 }
 
 proof fn keeps_color(
-  squares: [Square],
-  longer: [Square],
+  squares: [SavedSquare],
+  longer: [SavedSquare],
   word: u64,
   level: Level,
   x: Coordinate,

@@ -12,7 +12,7 @@ spec fn Lookup.keeps_each_entry(self) -> Bool {
   every id: u16 {
     Entry { key, bucket, slot } = @entries[id]
     if @has_id(id) {
-      id != 0 and tag_in(@lines[bucket], slot) == key.tag and id_in(@lines[bucket], slot) == id
+      id != 0 and tag_in(@buckets[bucket], slot) == key.tag and id_in(@buckets[bucket], slot) == id
     }
   }
 }
@@ -20,8 +20,8 @@ spec fn Lookup.keeps_each_entry(self) -> Bool {
 spec fn Lookup.has_only_entries(self) -> Bool {
   every bucket: Bucket {
     every slot: Slot {
-      id = id_in(@lines[bucket], slot)
-      if tag_in(@lines[bucket], slot) == vacant {
+      id = id_in(@buckets[bucket], slot)
+      if tag_in(@buckets[bucket], slot) == vacant {
         id == 0
       } else {
         @has_id(id) and @entries[id].bucket == bucket and @entries[id].slot == slot
@@ -31,27 +31,27 @@ spec fn Lookup.has_only_entries(self) -> Bool {
 }
 
 spec fn Lookup.counts_passes(self) -> Bool {
-  every bucket: Bucket { passed_in(@lines[bucket]) == pass_count(@entries, bucket) }
+  every bucket: Bucket { passed_in(@buckets[bucket]) == pass_count(@entries, bucket) }
 }
 
-spec fn tag_in(line: Line, slot: Slot) -> u8 {
+spec fn tag_in(bytes: BucketBytes, slot: Slot) -> u8 {
   opaque
-  line[slot]
+  bytes[slot]
 }
 
-spec fn id_in(line: Line, slot: Slot) -> u16 {
+spec fn id_in(bytes: BucketBytes, slot: Slot) -> u16 {
   opaque
-  line.load_le16(ids_at + 2 * slot)
+  bytes.load_le16(ids_at + 2 * slot)
 }
 
-spec fn passed_in(line: Line) -> u16 {
+spec fn passed_in(bytes: BucketBytes) -> u16 {
   opaque
-  line.load_le16(passed_at)
+  bytes.load_le16(passed_at)
 }
 
-spec fn has_same_slots(line: Line, earlier: Line) -> Bool {
-  (every k: Slot { tag_in(line, k) == tag_in(earlier, k) })
-    and (every k: Slot { id_in(line, k) == id_in(earlier, k) })
+spec fn has_same_slots(bytes: BucketBytes, earlier: BucketBytes) -> Bool {
+  (every k: Slot { tag_in(bytes, k) == tag_in(earlier, k) })
+    and (every k: Slot { id_in(bytes, k) == id_in(earlier, k) })
 }
 
 // How many steps a search takes from one bucket to another.
@@ -71,15 +71,15 @@ spec fn pass_count(entries: [Entry; id_count], bucket: Bucket) -> Int {
 
 // Only the counts from `home` up to `end` have changed, and each by this much.
 spec fn has_counted(
-  lines: [Line; bucket_count],
-  earlier: [Line; bucket_count],
+  buckets: [BucketBytes; bucket_count],
+  earlier: [BucketBytes; bucket_count],
   home: Bucket,
   end: Bucket,
   change: Int,
 ) -> Bool {
   every bucket: Bucket {
-    has_same_slots(lines[bucket], earlier[bucket])
-      and passed_in(lines[bucket]) - passed_in(earlier[bucket])
+    has_same_slots(buckets[bucket], earlier[bucket])
+      and passed_in(buckets[bucket]) - passed_in(earlier[bucket])
         == if distance(home, bucket) < distance(home, end) { change } else { 0 }
   }
 }
@@ -112,11 +112,11 @@ spec fn Lookup.open_bucket(self) -> Bucket {
   opaque
 
   require @is_valid()
-  claim any slot: Slot { tag_in(@lines[result], slot) == vacant }
+  claim any slot: Slot { tag_in(@buckets[result], slot) == vacant }
 
   places = range_list(0, bucket_count * bucket_size)
   if places.find_where(place => @id_at(place) == 0) is some(place) {
-    prove tag_in(@lines[place / bucket_size], place % bucket_size) == vacant
+    prove tag_in(@buckets[place / bucket_size], place % bucket_size) == vacant
     return place / bucket_size
   }
 
@@ -130,14 +130,14 @@ spec fn Lookup.open_bucket(self) -> Bucket {
 
 spec fn Lookup.id_at(self, place: Int) -> u16 {
   if 0 <= place < bucket_count * bucket_size {
-    id_in(@lines[place / bucket_size], place % bucket_size)
+    id_in(@buckets[place / bucket_size], place % bucket_size)
   } else {
     0
   }
 }
 
 pub spec fn Lookup.is_zeroed(self) -> Bool {
-  (every bucket: Bucket { @lines[bucket] == [0; 64] }) and (every id: u16 { not @has_id(id) })
+  (every bucket: Bucket { @buckets[bucket] == [0; 64] }) and (every id: u16 { not @has_id(id) })
 }
 
 pub proof fn starts_valid(table: Lookup) {

@@ -89,12 +89,12 @@ spec fn are_laid_out(
 spec fn place_in(grids: Grids, area: Area, sprite: Sprite?, square: Square) -> Int {
   opaque
   grid = grids[square.level]
-  column = line_in(square.x - area.left, square.level, sprite?.columns, grid.columns)
-  row = line_in(square.y - area.top, square.level, sprite?.rows, grid.rows)
+  column = index_in(square.x - area.left, square.level, sprite?.columns, grid.columns)
+  row = index_in(square.y - area.top, square.level, sprite?.rows, grid.rows)
   grid.start + row * grid.columns + column
 }
 
-spec fn line_in(offset: Int, level: Level, span: Span?, count: Int) -> Int {
+spec fn index_in(offset: Int, level: Level, span: Span?, count: Int) -> Int {
   opaque
 
   claim count <= 0 or 0 <= result < count
@@ -270,8 +270,8 @@ proof fn same_place_lies_alike(
   place_is_in_grid(grids, area, sprite, a)
   place_is_in_grid(grids, area, sprite, b)
   prove a.level == b.level
-  same_line_lies_alike(a.x, b.x, area.left, area.width(), width, sprite?.columns, a.level)
-  same_line_lies_alike(a.y, b.y, area.top, area.height(), height, sprite?.rows, a.level)
+  same_index_lies_alike(a.x, b.x, area.left, area.width(), width, sprite?.columns, a.level)
+  same_index_lies_alike(a.y, b.y, area.top, area.height(), height, sprite?.rows, a.level)
 }
 
 proof fn place_is_in_grid(grids: Grids, area: Area, sprite: Sprite?, square: Square) {
@@ -280,14 +280,14 @@ proof fn place_is_in_grid(grids: Grids, area: Area, sprite: Sprite?, square: Squ
 
   claim grid.start <= place < grid.end()
   claim (place - grid.start) % grid.columns
-    == line_in(square.x - area.left, square.level, sprite?.columns, grid.columns)
+    == index_in(square.x - area.left, square.level, sprite?.columns, grid.columns)
   claim (place - grid.start) / grid.columns
-    == line_in(square.y - area.top, square.level, sprite?.rows, grid.rows)
+    == index_in(square.y - area.top, square.level, sprite?.rows, grid.rows)
 }
 
 // Two squares in the same column or row of a grid are a whole number of patterns apart, unless both
 // miss the sprite.
-proof fn same_line_lies_alike(
+proof fn same_index_lies_alike(
   a: Coordinate,
   b: Coordinate,
   start: geometry.Edge,
@@ -301,7 +301,7 @@ proof fn same_line_lies_alike(
   require if span is some(known) { known.period == period }
   require geometry.start_of(a, level) == a, geometry.start_of(b, level) == b
   require start <= min(a, b), max(a, b) + side_at(level) <= start + length
-  require line_in(a - start, level, span, count) == line_in(b - start, level, span, count)
+  require index_in(a - start, level, span, count) == index_in(b - start, level, span, count)
 
   claim are_alike(a - start, b - start, level, length, period, span)
 
