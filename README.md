@@ -180,7 +180,7 @@ These rules are proved for every call that returns or fails. None of them says t
 
 Only tested:
 - That canvases and their copies refuse each other's snapshots. tests/documents.tests compares them with a model of who owns each one.
-- That `:pool_full` comes only when an edit can't fit, that a sweep frees all that it could, and the number that `count_live_nodes` returns. tests/small_pool.tests and tests/scattered.tests compare these with plain models that count their distinct squares. The second has full sets of waiting cells far apart, and a full-size pool whose buckets overflow. tests/vast_regions.tests tries vast fills and tilings in a pool that's just large enough, and in one that's a node short, tests/plain_patterns.tests does that with large, mostly plain patterns, and tests/lines.tests with a line across the canvas. tests/erasing.tests checks the room that erasing an aligned square needs.
+- That `:pool_full` comes only when an edit can't fit, that a sweep frees all that it could, and the number that `count_live_nodes` returns. tests/small_pool.tests and tests/scattered.tests compare these with simple models that count their distinct squares. The second has full sets of waiting cells far apart, and a full-size pool whose buckets overflow. tests/vast_regions.tests tries vast fills and tilings in a pool that's just large enough, and in one that's a node short, tests/plain_patterns.tests does that with large, mostly plain patterns, and tests/lines.tests with a line across the canvas. tests/erasing.tests checks the room that erasing an aligned square needs.
 - That an open or an import gets `:pool_full` exactly when the save can't fit, that a failed import leaves no room taken, and that a save's bytes depend only on its pictures and keep to their size. tests/small_pool.tests compares these with a model that writes its own saves from the cells.
 - That another program which follows FORMAT.md reads the same cells from a save. The claims unpack a square's 64 bits with the package's own helpers, so they don't check the order of those bits. tests/saves.tests checks FORMAT.md's example byte for byte.
 - That the rules in FORMAT.md let through only bytes that `save` could give. tests/bad_saves.tests forges saves, and checks that any which opens is saved as the same bytes again. tests/saves.tests keeps a save of version 1, which later releases have to open.
@@ -189,6 +189,6 @@ Only tested:
 - That a prepared image or save doesn't slow later edits. tree/pool.tests measures the longest search among leaves that were chosen to collide, and bench/timings.stet times painting over a crafted image that was stamped, opened or imported.
 - The default for `max_cells`, the pool's size, the speed, and a tiling's working memory.
 
-tests/vast_regions.tests, tests/viewports.tests and tests/lines.tests compare the cells with plain models too, which share nothing with the claims. test/editor_session.stet checks that a whole session gives the answers that it did before the package was tuned, with a new seed on each run.
+tests/vast_regions.tests, tests/viewports.tests and tests/lines.tests compare the cells with simple models too, which share nothing with the claims. test/editor_session.stet checks that a whole session gives the answers that it did before the package was tuned, with a new seed on each run.
 
 Checked at run time, with a panic: that a color is below 16, that a `node_count` is from 19 to 65,535, that an `Image`'s own coordinates are in range, that `save` finds no more squares than a pool can hold, and that a new pool gives its 19 blank squares the ids that the code expects.

@@ -289,7 +289,7 @@ type Refusal =
   | line
   | long_line
   | empty_pattern
-  | too_large
+  | large_stamp
   | restore
   | release
   | save
@@ -318,7 +318,7 @@ test "a call that's refused keeps the cells that are waiting, and the snapshots"
     :line => expect art.draw_line(0, 0, side, 0, 3) fails :off_canvas
     :long_line => expect art.draw_line(0, 0, last, 700_000, 3) fails :pool_full
     :empty_pattern => expect art.tile(visible, Image.parse("")) fails :empty_pattern
-    :too_large => expect art.stamp(0, 0, noise(200, 200, 1)) fails :pool_full
+    :large_stamp => expect art.stamp(0, 0, noise(200, 200, 1)) fails :pool_full
     :restore => expect art.restore(released) fails :unknown_snapshot
     :release => expect art.release(released) fails :unknown_snapshot
     :save => expect art.save([kept, released]) fails :unknown_snapshot

@@ -1,4 +1,4 @@
-// A plain grid of cells, at a byte each, which is what a canvas's viewport is read into.
+// A grid of cells, at a byte each, which is what a canvas's viewport is read into.
 import ./tree/leaf { Color }
 
 // The cells go row by row from the top left.

@@ -29,7 +29,10 @@ fn noise(edit rng: Rng, width: Size, height: Size) -> Image {
 
 type Doublings = Int where 0 <= it <= 18
 
-test "it needs a node for each doubling up to the canvas's side" (doublings: Doublings, seed: u32) {
+test "erasing an aligned square needs a node for each doubling up to the canvas's side" (
+  doublings: Doublings,
+  seed: u32,
+) {
   var rng = random.new(seed), art = Canvas.new()
   size = side >> doublings
   (x, y) = (rng.below(side).round_down(size), rng.below(side).round_down(size))

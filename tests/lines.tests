@@ -1,7 +1,7 @@
 // Straight lines, as a caller sees them.
 import canvas { Canvas, Color, Image, Region, everywhere, side }
 import random { Rng }
-import ./plain_line { PlainLine }
+import ./model_line { ModelLine }
 
 const last = side - 1
 
@@ -91,18 +91,18 @@ test "a line with an end off the canvas is refused whole" {
   expect art.save() == Canvas.new().save()
 }
 
-fn draw(edit art: Canvas, line: PlainLine, color: Color) {
+fn draw(edit art: Canvas, line: ModelLine, color: Color) {
   art.draw_line(line.x, line.y, line.to_x, line.to_y, color)
 }
 
-test "every line in a 10 by 10 window has the cells that the plain model gives it" {
+test "every line in a 10 by 10 window has the cells that the model gives it" {
   // The window lies across the sides of blocks, or of the largest squares, or in the far corner.
   origin = each(3, side / 2 - 5, side - 10)
   var art = Canvas.new()
   for from in 0..100 {
     for to in 0..100 {
       (x, y) = (origin + from % 10, origin + from / 10)
-      line = PlainLine { x, y, to_x: origin + to % 10, to_y: origin + to / 10 }
+      line = ModelLine { x, y, to_x: origin + to % 10, to_y: origin + to / 10 }
       var expected = Image.filled(10, 10, 0)
       for (column, row) in line.cells() { expected.paint(column - origin, row - origin, 7) }
 
@@ -114,7 +114,7 @@ test "every line in a 10 by 10 window has the cells that the plain model gives i
 }
 
 // Expects a line to have each of the model's cells, and the canvas to be blank once they're erased.
-fn expect_only_cells_of(line: PlainLine) {
+fn expect_only_cells_of(line: ModelLine) {
   var art = Canvas.new()
   draw(edit art, line, 15)
   for steps in 0..line.length() {
@@ -133,17 +133,17 @@ test "a line of a million cells has just the model's" {
   // and the cells in its middle are as near to a tie.
   expect_only_cells_of(
     each(
-      PlainLine { x: last, y: last, to_x: side / 2, to_y: 1 },
-      PlainLine { x: 0, y: last, to_x: last, to_y: 1 },
+      ModelLine { x: last, y: last, to_x: side / 2, to_y: 1 },
+      ModelLine { x: 0, y: last, to_x: last, to_y: 1 },
     )
   )
 }
 
 // Returns a line anywhere, whose width and height may each be anything up to about 4,000.
-fn random_line(edit rng: Rng) -> PlainLine {
+fn random_line(edit rng: Rng) -> ModelLine {
   (x, y) = (rng.below(side), rng.below(side))
   (columns, rows) = (1 << rng.below(13), 1 << rng.below(13))
-  PlainLine {
+  ModelLine {
     x,
     y,
     to_x: rng.between(max(x - columns, 0), min(x + columns, last)),
@@ -151,7 +151,7 @@ fn random_line(edit rng: Rng) -> PlainLine {
   }
 }
 
-test "so does a line of any slope" (seed: u32) {
+test "a line of any slope has just the model's cells" (seed: u32) {
   set_time_limit(120s)
   var rng = random.new(seed)
   expect_only_cells_of(random_line(edit rng))
@@ -160,7 +160,7 @@ test "so does a line of any slope" (seed: u32) {
 test "a line that's drawn back the other way erases all of itself" (seed: u32) {
   set_time_limit(120s)
   var rng = random.new(seed), art = Canvas.new()
-  PlainLine { x, y, to_x, to_y } = random_line(edit rng)
+  ModelLine { x, y, to_x, to_y } = random_line(edit rng)
   art.draw_line(x, y, to_x, to_y, 1)
   art.draw_line(to_x, to_y, x, y, 0)
   expect art.save() == Canvas.new().save()

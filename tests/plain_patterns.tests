@@ -89,7 +89,7 @@ test "a mostly plain pattern gives the cells that stamps do, and needs no more r
   compare_with_stamps(design, random_region(edit rng, design))
 }
 
-test "so does a sprite in a corner or the middle, or one that the region cuts off" {
+test "a sprite in a corner, in the middle or cut off by the region gives the cells that stamps do" {
   set_time_limit(120s)
   (x, y) = each((0, 0), (2100, 0), (0, 2100), (2100, 2100), (1050, 1050))
   sprite = Placed { x, y, image: Image.filled(32, 32, 9) }

@@ -1,4 +1,4 @@
-// Compares edits that lie far apart, in pools of up to the full size, with a plain map of cells.
+// Compares edits that lie far apart, in pools of up to the full size, with a simple map of cells.
 // As in small_pool.tests, the model counts its distinct squares, so it knows which edits should
 // fit. It shares no code with the package. The hash is only used to choose squares that collide.
 import canvas { Canvas, Color, Image, Region, Snapshot, side }

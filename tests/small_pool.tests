@@ -1,10 +1,10 @@
-// Compares a canvas whose pool keeps filling up with plain grids of cells. The model counts the
+// Compares a canvas whose pool keeps filling up with simple grids of cells. The model counts the
 // distinct squares in its grids, so it knows exactly how many nodes should be live, and which edits
 // should fit. It shares no code with the tree or the pool.
 import canvas { Canvas, Color, Image, Region, Snapshot }
 import crc
 import random { Rng }
-import ./plain_line { PlainLine }
+import ./model_line { ModelLine }
 
 type Grid = List<Color>
 
@@ -121,7 +121,7 @@ fn draw_line(edit rng: Rng, edit art: Canvas, edit model: Model, capacity: Int) 
   (to_x, to_y) = (origin + rng.below(window), origin + rng.below(window))
   color: Color = if rng.chance(0.3) { 0 } else { u8(rng.below(16)) }
   var after = copy model.grid
-  for (column, row) in PlainLine { x, y, to_x, to_y }.cells() {
+  for (column, row) in ModelLine { x, y, to_x, to_y }.cells() {
     after[(row - origin) * window + column - origin] = color
   }
 
@@ -268,21 +268,21 @@ fn compare_with_model(
   expect art.count_live_nodes() == model.squares_with(blank)
 }
 
-test "a canvas with a small pool agrees with plain grids" (seed: u32) {
+test "a canvas with a small pool agrees with simple grids" (seed: u32) {
   set_time_limit(120s)
   var rng = random.new(seed)
   capacity = 60 + rng.below(240)
   compare_with_model(edit rng, window: 20, capacity, steps: 100)
 }
 
-test "so do edits that are large enough to have repeating squares" (seed: u32) {
+test "edits that are large enough to have repeating squares agree with simple grids" (seed: u32) {
   set_time_limit(120s)
   var rng = random.new(seed)
   capacity = 100 + rng.below(900)
   compare_with_model(edit rng, window: 170, capacity, steps: 6)
 }
 
-test "so does a canvas that's saved, opened and imported into as it's drawn on" (seed: u32) {
+test "a canvas that's saved, opened and imported into agrees with simple grids" (seed: u32) {
   set_time_limit(120s)
   var rng = random.new(seed)
   capacity = 60 + rng.below(240)

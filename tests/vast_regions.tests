@@ -1,11 +1,11 @@
-// Compares overlapping tilings and fills of any size with a plain list of them, in which a cell's
+// Compares overlapping tilings and fills of any size with a simple list of them, in which a cell's
 // color comes from the last one that covers it.
 import canvas { Canvas, Color, Image, Region, side }
 import random { Rng }
 
 data Layer { region: Region, pattern: Image }
 
-fn plain_color_at(layers: [Layer], x: Int, y: Int) -> Color {
+fn model_color_at(layers: [Layer], x: Int, y: Int) -> Color {
   for Layer { region, pattern } in reverse layers {
     (column, row) = (x - region.x, y - region.y)
     if 0 <= column < region.width and 0 <= row < region.height {
@@ -50,19 +50,19 @@ fn compare_with_layers(seed: u32, fill_chance: F64) {
     for _ in 0..12 {
       x = random_probe(edit rng, region.x, region.width)
       y = random_probe(edit rng, region.y, region.height)
-      expected = Image.filled_by(8, 8, (dx, dy) => plain_color_at(layers, x + dx, y + dy))
+      expected = Image.filled_by(8, 8, (dx, dy) => model_color_at(layers, x + dx, y + dy))
       expect art.view(Region { x, y, width: 8, height: 8 }) == expected
       expect art.color_at(x, y) == expected.cells[0]
     }
   }
 }
 
-test "vast tilings agree with a plain list of layers" (seed: u32) {
+test "vast tilings agree with a simple list of layers" (seed: u32) {
   set_time_limit(120s)
   compare_with_layers(seed, fill_chance: 0.0)
 }
 
-test "so do vast fills among them" (seed: u32) {
+test "vast fills among vast tilings agree with a simple list of layers" (seed: u32) {
   set_time_limit(120s)
   compare_with_layers(seed, fill_chance: 0.6)
 }

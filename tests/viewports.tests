@@ -1,4 +1,4 @@
-// Compares viewports of all shapes and alignments with a plain picture.
+// Compares viewports of all shapes and alignments with a simple model of the picture.
 import canvas { Canvas, Color, Image, Region, everywhere, side }
 import random { Rng }
 

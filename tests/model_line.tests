@@ -1,12 +1,12 @@
 // Works out a line's cells one at a time, by the words of the rule on lines in NOTES.md. It shares
 // no code with the package.
 
-pub data PlainLine { x: Int, y: Int, to_x: Int, to_y: Int }
+pub data ModelLine { x: Int, y: Int, to_x: Int, to_y: Int }
 
-pub fn PlainLine.length(self) -> Int { max((@to_x - @x).abs(), (@to_y - @y).abs()) + 1 }
+pub fn ModelLine.length(self) -> Int { max((@to_x - @x).abs(), (@to_y - @y).abs()) + 1 }
 
 // Returns the cell that's so many columns or rows from the first end.
-pub fn PlainLine.cell(self, steps: Int) -> (Int, Int) {
+pub fn ModelLine.cell(self, steps: Int) -> (Int, Int) {
   (columns, rows) = (@to_x - @x, @to_y - @y)
   if steps == 0 { return (@x, @y) }
 
@@ -17,7 +17,7 @@ pub fn PlainLine.cell(self, steps: Int) -> (Int, Int) {
   }
 }
 
-pub fn PlainLine.cells(self) -> List<(Int, Int)> { List.filled_by(@length(), n => @cell(n)) }
+pub fn ModelLine.cells(self) -> List<(Int, Int)> { List.filled_by(@length(), n => @cell(n)) }
 
 // Returns the whole number that's nearest to a fraction, or the smaller of two that are.
 fn nearest(numerator: Int, denominator: Int) -> Int {
