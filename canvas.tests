@@ -1,4 +1,5 @@
 import random
+import ./support/samples { seeded_noise }
 
 const last = side - 1
 
@@ -119,16 +120,10 @@ test "a viewport can be empty, but can't leave the canvas" {
   expect art.view(region(0, start, 1, size)) fails :off_canvas
 }
 
-// Returns an image that has hardly any repeated squares.
-fn noise(width: Size, height: Size, seed: Int) -> Image {
-  var rng = random.new(seed)
-  Image.filled_by(width, height, (_, _) => u8(rng.below(16)))
-}
-
 test "a stamp reads back at any alignment, and paints nothing around it" {
   var art = Canvas.new()
   (x, y) = (each(1, 2, 3, 4, side / 2 - 5), each(1, 4, side - 8))
-  pattern = noise(11, 7, 1)
+  pattern = seeded_noise(11, 7, 1)
   art.stamp(x, y, pattern)
   expect art.view(region(x - 1, y - 1, 13, 9)) == Image.filled_by(13, 9, (column, row) => {
     if 1 <= column <= 11 and 1 <= row <= 7 { pattern.color_at(column - 1, row - 1) } else { 0 }
@@ -152,9 +147,9 @@ test "a stamp that hangs over the edge is refused whole" {
 
 test "an aligned copy of a sprite shares the first one's nodes" {
   var art = Canvas.new()
-  art.stamp(0, 0, noise(32, 32, 1))
+  art.stamp(0, 0, seeded_noise(32, 32, 1))
   before = art.count_live_nodes()
-  art.stamp(32, 0, noise(32, 32, 1))
+  art.stamp(32, 0, seeded_noise(32, 32, 1))
   expect art.count_live_nodes() == before
 }
 
@@ -162,18 +157,18 @@ test "a stamp that fills the pool partway through is finished after a sweep" {
   // A 32 by 32 sprite takes 100 nodes, so the pool has room for two, but not for three.
   var art = Canvas.with_capacity(pool.blank_count + 250)
   for seed in 0..5 {
-    art.stamp(0, 0, noise(32, 32, seed))
-    expect art.view(region(0, 0, 32, 32)) == noise(32, 32, seed)
+    art.stamp(0, 0, seeded_noise(32, 32, seed))
+    expect art.view(region(0, 0, 32, 32)) == seeded_noise(32, 32, seed)
   }
 }
 
 test "a stamp that doesn't fit leaves the picture as it was, and takes up no room" {
   var art = Canvas.with_capacity(pool.blank_count + 250)
-  art.stamp(0, 0, noise(32, 32, 1))
+  art.stamp(0, 0, seeded_noise(32, 32, 1))
   before = art.view(region(0, 0, 64, 64))
-  expect art.stamp(0, 0, noise(64, 64, 2)) fails :pool_full
+  expect art.stamp(0, 0, seeded_noise(64, 64, 2)) fails :pool_full
   expect art.view(region(0, 0, 64, 64)) == before
-  art.stamp(32, 32, noise(32, 32, 3))
+  art.stamp(32, 32, seeded_noise(32, 32, 3))
 }
 
 test "a tiling starts at its region's corner, and is cut to fit" {
@@ -198,7 +193,7 @@ test "a trillion cells of one aligned tile take a node for each level" {
 
 test "a vast tiling that's out of step with the tree is right at its corners, sides and middle" {
   var art = Canvas.new()
-  (under, over) = (noise(3, 5, 1), noise(each(1, 6, 7), each(3, 8), 2))
+  (under, over) = (seeded_noise(3, 5, 1), seeded_noise(each(1, 6, 7), each(3, 8), 2))
   (left, top, right, bottom) = (13, 22, side - 19, side - 9)
   art.tile(everywhere, under)
   art.tile(region(left, top, right - left, bottom - top), over)
@@ -222,7 +217,7 @@ test "a tiling with too many alignments fails, and leaves the picture as it was"
   art.paint(5, 5, 1)
   art.settle()
   before = art.root
-  expect art.tile(everywhere, noise(101, 101, 1)) fails :pool_full
+  expect art.tile(everywhere, seeded_noise(101, 101, 1)) fails :pool_full
   expect art.root == before and art.color_at(5, 5) == 1
   expect art.count_live_nodes() == pool.blank_count + 19
 }
@@ -238,16 +233,16 @@ test "an empty region is left alone, and an empty pattern is refused" {
 test "a snapshot outlasts any number of edits and sweeps" {
   var art = Canvas.with_capacity(pool.blank_count + 300)
   sprite = region(0, 0, 32, 32)
-  art.stamp(0, 0, noise(32, 32, 0))
+  art.stamp(0, 0, seeded_noise(32, 32, 0))
   first = art.snapshot()
-  for seed in 1..10 { art.stamp(0, 0, noise(32, 32, seed)) }
+  for seed in 1..10 { art.stamp(0, 0, seeded_noise(32, 32, seed)) }
 
-  expect art.view_snapshot(first, sprite) == noise(32, 32, 0)
-  expect art.view(sprite) == noise(32, 32, 9)
+  expect art.view_snapshot(first, sprite) == seeded_noise(32, 32, 0)
+  expect art.view(sprite) == seeded_noise(32, 32, 9)
   art.restore(first)
   art.release(first)
   expect art.count_live_nodes() == pool.blank_count + 100
-  expect art.view(sprite) == noise(32, 32, 0)
+  expect art.view(sprite) == seeded_noise(32, 32, 0)
 }
 
 test "releasing a snapshot makes room for an edit that didn't fit" {
@@ -318,14 +313,14 @@ test "a call that's refused keeps the cells that are waiting, and the snapshots"
     :line => expect art.draw_line(0, 0, side, 0, 3) fails :off_canvas
     :long_line => expect art.draw_line(0, 0, last, 700_000, 3) fails :pool_full
     :empty_pattern => expect art.tile(visible, Image.parse("")) fails :empty_pattern
-    :large_stamp => expect art.stamp(0, 0, noise(200, 200, 1)) fails :pool_full
+    :large_stamp => expect art.stamp(0, 0, seeded_noise(200, 200, 1)) fails :pool_full
     :restore => expect art.restore(released) fails :unknown_snapshot
     :release => expect art.release(released) fails :unknown_snapshot
     :save => expect art.save([kept, released]) fails :unknown_snapshot
     :damaged => expect art.import_save("not a save") fails :damaged
     :large_save => {
       var large = Canvas.new()
-      large.stamp(0, 0, noise(200, 200, 1))
+      large.stamp(0, 0, seeded_noise(200, 200, 1))
       expect art.import_save(large.save()) fails :pool_full
     }
   }
@@ -338,12 +333,12 @@ test "a call that's refused keeps the cells that are waiting, and the snapshots"
 
 test "an import that doesn't fit leaves no room taken, even before the next sweep" {
   var large = Canvas.new(), art = Canvas.with_capacity(pool.blank_count + 250)
-  large.stamp(0, 0, noise(64, 64, 2))
-  art.stamp(0, 0, noise(32, 32, 1))
+  large.stamp(0, 0, seeded_noise(64, 64, 2))
+  art.stamp(0, 0, seeded_noise(32, 32, 1))
   kept = art.snapshot()
   room = art.nodes.room()
 
   expect art.import_save(large.save()) fails :pool_full
   expect art.nodes.room() == room
-  expect art.view_snapshot(kept, region(0, 0, 32, 32)) == noise(32, 32, 1)
+  expect art.view_snapshot(kept, region(0, 0, 32, 32)) == seeded_noise(32, 32, 1)
 }

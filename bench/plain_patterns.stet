@@ -4,17 +4,13 @@
 import canvas { Canvas, Image, Region, everywhere, side }
 import random { Rng }
 import unix { Process }
+import ../support/checks { Failed, verify }
+import ../support/samples { noise }
 
 const time_limit = 2s
 
 // A tiling that's late is tried again, so that a busy moment on the machine doesn't fail the check.
 const tries = 3
-
-data Failed { what: Text }
-
-fn verify(is_true: Bool, what: Str) {
-  if not is_true { fail Failed { what } }
-}
 
 fn peak_memory() -> Int {
   :ok(_, _, bytes) = Process.resource_usage() else fail Failed { what: "memory can be measured" }
@@ -151,7 +147,7 @@ fn random_span(edit rng: Rng) -> (Int, Int) {
 
 fn random_background(edit rng: Rng) -> Image {
   (width, height) = [(1, 1), (31, 31), (1001, 1)][rng.below(3)]
-  Image.filled_by(width, height, (_, _) => u8(rng.below(16)))
+  noise(edit rng, width, height)
 }
 
 fn repeated(pattern: Image, x: Int, y: Int) -> Int {

@@ -1,26 +1,14 @@
 // Checks the speeds that only mean something in an optimized build. test/timings.sh runs it.
 import canvas { Canvas, Image, Region, Snapshot, everywhere, side }
 import random { Rng }
+import ../support/checks { verify }
+import ../support/samples { multiples_of, noise }
 
 // Loads that are compared take turns, and each one's best time counts, so that a busy moment on the
 // machine doesn't fail the check.
 const rounds = 5
 
-data Failed { what: Text }
-
-fn verify(is_true: Bool, what: Str) {
-  if not is_true { fail Failed { what } }
-}
-
 const image_side = 860
-
-// The 4 by 4 squares are numbered from 1, and square n's cells are the hex digits of n * factor.
-fn multiples_of(factor: u64, size: Size = image_side) -> Image {
-  Image.filled_by(size, size, (x, y) => {
-    n = u64(y / 4 * (size / 4) + x / 4 + 1)
-    u8(((n *% factor) >> (16 * (y % 4) + 4 * (x % 4))) & 15)
-  })
-}
 
 // How an image gets onto a canvas.
 type Arrival = stamped | opened | imported
@@ -60,7 +48,8 @@ fn time_painting_over(image: Image, arrival: Arrival) -> Duration {
 
 fn check_crafted_image(arrival: Arrival) {
   // The first factor undoes a multiplication by 2^64 over the golden ratio, which the hash uses.
-  (crafted, ordinary) = (multiples_of(0xf1de_83e1_9937_733d), multiples_of(0xd6e8_feb8_6659_fd93))
+  crafted = multiples_of(0xf1de_83e1_9937_733d, image_side)
+  ordinary = multiples_of(0xd6e8_feb8_6659_fd93, image_side)
   var over_crafted = 24h, over_ordinary = 24h
   for _ in 0..rounds {
     over_crafted = min(over_crafted, time_painting_over(crafted, arrival))
@@ -186,10 +175,6 @@ fn check_covering(name: Str, edit art: Canvas) {
     refused = check_cover(edit short, pattern, should_fit: false)
     Console.print("{verb} over {name}: {accepted.micros()} us, or {refused.micros()} us to refuse")
   }
-}
-
-fn noise(edit rng: Rng, width: Size, height: Size) -> Image {
-  Image.filled_by(width, height, (_, _) => u8(rng.below(16)))
 }
 
 fn check_varied_pictures() {

@@ -4,6 +4,7 @@
 // `--every-cell`, the checksum covers all of each viewport, instead of a few of its cells.
 import canvas { Canvas, Color, Image, Region, Snapshot, everywhere }
 import random { Rng }
+import ../support/samples { noise }
 
 const edit_count = 300_000
 
@@ -29,10 +30,6 @@ type Editor {
   edits: Int = 0,
   clutter_count: Int = 0,
   outcome: Outcome = Outcome {},
-}
-
-fn noise(edit rng: Rng, width: Size, height: Size) -> Image {
-  Image.filled_by(width, height, (_, _) => u8(rng.below(16)))
 }
 
 // Returns a round figure in a few colors, on a background of color 0.

@@ -1,21 +1,13 @@
 // Times a few hundred thousand edits of each kind on a full-size pool, and checks what they leave.
 import canvas { Canvas, CanvasError, Image, Region, Snapshot, everywhere, side }
 import random { Rng }
+import ../support/checks { verify }
+import ../support/samples { noise }
 
 const edit_count = 300_000
 
 // The spec asks for "seconds". This is far more than a load takes, to allow for a busy machine.
 const time_limit = 20s
-
-data Failed { what: Text }
-
-fn verify(is_true: Bool, what: Str) {
-  if not is_true { fail Failed { what } }
-}
-
-fn noise(edit rng: Rng, width: Size, height: Size) -> Image {
-  Image.filled_by(width, height, (_, _) => u8(rng.below(16)))
-}
 
 // Paints random cells of a square. If it's large they fill the pool, and most are then refused.
 fn paint_cells(edit art: Canvas, edit rng: Rng, size: Size) {

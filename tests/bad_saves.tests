@@ -3,6 +3,7 @@ import canvas { Canvas, Image, Region, Snapshot, everywhere, side }
 import clock { FakeRandom }
 import crc
 import random { Rng }
+import ../support/samples { checkered_save }
 
 // A small canvas that tries the imports, with a snapshot, and a cell that's still waiting.
 data Victim { art: Canvas, kept: Snapshot }
@@ -29,11 +30,8 @@ fn Victim.expect_unharmed(edit self) {
 
 test "a save that's cut short, added to or changed in any one byte is refused" {
   set_time_limit(120s)
-  var art = Canvas.new(), victim = Victim.new()
-  art.tile(everywhere, Image.parse("1.\n.1"))
-  art.stamp(900_001, 500_000, Image.parse("7.7\n777"), transparent: 0)
-  art.paint(900_005, 500_001, 15)
-  saved = art.save()
+  var victim = Victim.new()
+  saved = checkered_save()
   expect Canvas.open(saved, 19) fails :pool_full
 
   for size in 0..saved.size { victim.expect_damaged(saved[..size]) }

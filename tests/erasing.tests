@@ -1,7 +1,8 @@
 // The way out of a full pool that README.md gives: erasing a square whose side is a power of two,
 // at a multiple of that side.
-import canvas { Canvas, Image, Region, side }
-import random { Rng }
+import canvas { Canvas, Region, side }
+import random
+import ../support/samples { nonblank_noise }
 
 fn square(x: Int, y: Int, size: Int) -> Region { Region { x, y, width: size, height: size } }
 
@@ -23,10 +24,6 @@ fn with_room(edit art: Canvas, room: Int) -> Canvas {
   Canvas.open(art.save(), art.count_live_nodes() + room).0
 }
 
-fn noise(edit rng: Rng, width: Size, height: Size) -> Image {
-  Image.filled_by(width, height, (_, _) => u8(rng.between(1, 15)))
-}
-
 type Doublings = Int where 0 <= it <= 18
 
 test "erasing an aligned square needs a node for each doubling up to the canvas's side" (
@@ -36,8 +33,8 @@ test "erasing an aligned square needs a node for each doubling up to the canvas'
   var rng = random.new(seed), art = Canvas.new()
   size = side >> doublings
   (x, y) = (rng.below(side).round_down(size), rng.below(side).round_down(size))
-  art.tile(canvas.everywhere, noise(edit rng, rng.between(1, 5), rng.between(1, 5)))
-  art.stamp(x + rng.below(size - 3), y + rng.below(size - 3), noise(edit rng, 4, 4))
+  art.tile(canvas.everywhere, nonblank_noise(edit rng, rng.between(1, 5), rng.between(1, 5)))
+  art.stamp(x + rng.below(size - 3), y + rng.below(size - 3), nonblank_noise(edit rng, 4, 4))
 
   var enough = with_room(edit art, doublings)
   enough.fill(square(x, y, size), 0)

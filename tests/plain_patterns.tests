@@ -2,6 +2,7 @@
 // for each copy of each sprite. Equal saves mean that every cell is the same.
 import canvas { Canvas, Color, Image, Region, side }
 import random { Rng }
+import ../support/samples { noise }
 
 data Placed { x: Int, y: Int, image: Image }
 data Design { width: Size, height: Size, ground: Color, sprites: List<Placed> }
@@ -39,7 +40,7 @@ fn random_place(edit rng: Rng, length: Size) -> (Int, Int) {
 
 fn random_sprite(edit rng: Rng, width: Size, height: Size) -> Placed {
   ((x, columns), (y, rows)) = (random_place(edit rng, width), random_place(edit rng, height))
-  Placed { x, y, image: Image.filled_by(columns, rows, (_, _) => u8(rng.below(16))) }
+  Placed { x, y, image: noise(edit rng, columns, rows) }
 }
 
 // These are kept small, but most still meet the tree's 8 by 8 squares in over 65,536 ways.

@@ -1,6 +1,7 @@
 // Saves canvases, and opens and imports them again, as a caller would.
 import canvas { Canvas, Color, Image, Region, Snapshot, everywhere, side }
 import codec
+import ../support/samples { checkered_save, multiples_of }
 
 const last = side - 1
 
@@ -83,15 +84,6 @@ test "the example in FORMAT.md still opens" {
 fn corners(art: Canvas, snapshots: [Snapshot]) -> List<Color> {
   corner = Region { x: 0, y: 0, width: 1, height: 1 }
   snapshots.map(snapshot => art.view_snapshot(snapshot, corner).cells[0])
-}
-
-// Its last cell is still waiting beside the tree when it's saved.
-fn checkered_save() -> List<u8> {
-  var art = Canvas.new()
-  art.tile(everywhere, Image.parse("1.\n.1"))
-  art.stamp(900_001, 500_000, Image.parse("7.7\n777"), transparent: 0)
-  art.paint(900_005, 500_001, 15)
-  art.save()
 }
 
 test "a trillion cells are saved in a few hundred bytes, and come back" {
@@ -220,11 +212,7 @@ test "a save can list more snapshots of one picture than a u16 counts" {
 
 test "a nearly full pool is saved, opened and imported with 1,000 snapshots" {
   set_time_limit(120s)
-  image = Image.filled_by(884, 884, (x, y) => {
-    n = u64(y / 4 * 221 + x / 4 + 1)
-    u8(((n *% 0xd6e8_feb8_6659_fd93) >> (16 * (y % 4) + 4 * (x % 4))) & 15)
-  })
-
+  image = multiples_of(0xd6e8_feb8_6659_fd93, 884)
   var original = Canvas.new()
   original.stamp(0, 0, image)
   taken = List.filled_by(1000, _ => original.snapshot())

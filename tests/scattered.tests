@@ -3,6 +3,7 @@
 // fit. It shares no code with the package. The hash is only used to choose squares that collide.
 import canvas { Canvas, Color, Image, Region, Snapshot, side }
 import random { Rng }
+import ../support/samples { nonblank_noise }
 import ../tree/lookup
 
 // The 4 by 4 squares that have been drawn in, by their column and row.
@@ -92,16 +93,12 @@ fn square_at(column: Int, row: Int) -> Region {
   Region { x: 4 * column, y: 4 * row, width: 4, height: 4 }
 }
 
-fn noise(edit rng: Rng, size: Size) -> Image {
-  Image.filled_by(size, size, (_, _) => u8(rng.between(1, 15)))
-}
-
 test "a full set of waiting cells goes in, even if each takes a node at every level" {
   // Each cell lands in its own patch of noise, and in another quarter of the canvas than the last.
   var rng = random.new(1), patches = Picture()
   places =
     List.filled_by(70, n => (n % 2 * side / 2 + 4 * rng.below(side / 8), 4 * rng.below(side / 4)))
-  squares = places.map(_ => noise(edit rng, 4))
+  squares = places.map(_ => nonblank_noise(edit rng, 4, 4))
   for n, (x, y) in places { draw(edit patches, x, y, squares[n]) }
 
   // The pool has about enough room for one waiting cell, for half of a set, or for all of it.
@@ -121,7 +118,9 @@ test "cells all over the canvas fit exactly when they should" (seed: u32) {
   var pair = Pair.new(rng.between(1250, 1500)), refusals = 0
   while refusals < 3 {
     if rng.below(60) == 0 { pair.replace_snapshot() }
-    if not pair.try_to_draw(rng.below(side), rng.below(side), noise(edit rng, 1)) { refusals += 1 }
+    if not pair.try_to_draw(rng.below(side), rng.below(side), nonblank_noise(edit rng, 1, 1)) {
+      refusals += 1
+    }
   }
 
   pair.expect_same()
@@ -149,9 +148,9 @@ test "a full-size pool whose buckets overflow holds exactly what it should" {
     Random.below.calls.map(call => call.result) else panic("a new canvas draws one number")
   colliding = colliding_squares(edit rng, u64(seed), 100)
   for n, square in colliding { pair.draw(4 * n, 0, square) }
-  pair.draw(1001, 500_000, noise(edit rng, 870))
+  pair.draw(1001, 500_000, nonblank_noise(edit rng, 870, 870))
   while pair.art.count_live_nodes() < canvas.capacity - 60 {
-    pair.draw(rng.below(side - 4), rng.below(side - 4), noise(edit rng, 4))
+    pair.draw(rng.below(side - 4), rng.below(side - 4), nonblank_noise(edit rng, 4, 4))
   }
 
   pair.expect_same()
@@ -162,7 +161,9 @@ test "a full-size pool whose buckets overflow holds exactly what it should" {
   for _ in 0..6 {
     _ = pair.try_to_draw(16 * rng.below(25), 0, Image.filled(16, 4, 0))
     _ = pair.try_to_draw(4 * rng.below(100), 4, colliding[rng.below(100)])
-    if not pair.try_to_draw(rng.below(side - 9), 9000, noise(edit rng, 9)) { refusals += 1 }
+    if not pair.try_to_draw(rng.below(side - 9), 9000, nonblank_noise(edit rng, 9, 9)) {
+      refusals += 1
+    }
   }
 
   expect 0 < refusals < 6

@@ -2,6 +2,7 @@
 // color comes from the last one that covers it.
 import canvas { Canvas, Color, Image, Region, side }
 import random { Rng }
+import ../support/samples { noise }
 
 data Layer { region: Region, pattern: Image }
 
@@ -41,7 +42,7 @@ fn compare_with_layers(seed: u32, fill_chance: F64) {
       continue
     }
 
-    pattern = Image.filled_by(1 + rng.below(8), 1 + rng.below(8), (_, _) => u8(rng.below(16)))
+    pattern = noise(edit rng, 1 + rng.below(8), 1 + rng.below(8))
     art.tile(region, pattern)
     layers.push(Layer { region, pattern })
   }
@@ -76,7 +77,7 @@ fn cover(edit art: Canvas, layer: Layer) {
 fn random_layer(edit rng: Rng) -> Layer {
   ((x, width), (y, height)) = (random_span(edit rng), random_span(edit rng))
   size = if rng.chance(0.5) { 1 } else { 5 }
-  pattern = Image.filled_by(rng.between(1, size), rng.between(1, size), (_, _) => u8(rng.below(16)))
+  pattern = noise(edit rng, rng.between(1, size), rng.between(1, size))
   Layer { region: Region { x, y, width, height }, pattern }
 }
 

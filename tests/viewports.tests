@@ -1,13 +1,10 @@
 // Compares viewports of all shapes and alignments with a simple model of the picture.
 import canvas { Canvas, Color, Image, Region, everywhere, side }
 import random { Rng }
+import ../support/samples { noise }
 
 // The viewports are taken from a window of this size.
 const window = 220
-
-fn noise(edit rng: Rng, width: Size, height: Size) -> Image {
-  Image.filled_by(width, height, (_, _) => u8(rng.below(16)))
-}
 
 // Returns a start and a size in the window. The sizes favor those where the reader changes method.
 fn random_span(edit rng: Rng) -> (Int, Int) {

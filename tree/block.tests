@@ -1,4 +1,5 @@
 import random
+import ../support/samples { noise }
 
 type Length = Int where 1 <= it <= 20
 
@@ -8,7 +9,7 @@ test "a block has an image's cells, wherever it overlaps it" (
   seed: u32,
 ) {
   var rng = random.new(seed)
-  image = Image.filled_by(width, height, (_, _) => u8(rng.below(16)))
+  image = noise(edit rng, width, height)
   (x, y) = (rng.between(1 - side, width - 1), rng.between(1 - side, height - 1))
   rows = read_overhanging(image, x, y)
   for row in max(-y, 0)..min(height - y, side) {
