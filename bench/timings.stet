@@ -1,12 +1,32 @@
 // Checks the speeds that only mean something in an optimized build. test/timings.sh runs it.
-import canvas { Canvas, Image, Region, Snapshot, everywhere, side }
+import canvas { Canvas, Color, Image, Region, Snapshot, everywhere, side }
 import random { Rng }
 import ../support/checks { verify }
 import ../support/samples { multiples_of, noise }
 
-// Loads that are compared take turns, and each one's best time counts, so that a busy moment on the
+// Each load is timed this many times, and its best time counts, so that a busy moment on the
 // machine doesn't fail the check.
 const rounds = 5
+
+// Calls a function that times a load, and returns its best time.
+fn best_time<E>(time: fn() -> Duration fails E) -> Duration {
+  var best = 24h
+  for _ in 0..rounds { best = min(best, time()) }
+  best
+}
+
+// The same for two loads, which take turns so that they can be compared.
+fn best_in_turns<E>(
+  time_one: fn() -> Duration fails E,
+  time_other: fn() -> Duration fails E,
+) -> (Duration, Duration) {
+  var one = 24h, other = 24h
+  for _ in 0..rounds {
+    (one, other) = (min(one, time_one()), min(other, time_other()))
+  }
+
+  (one, other)
+}
 
 const image_side = 860
 
@@ -50,11 +70,10 @@ fn check_crafted_image(arrival: Arrival) {
   // The first factor undoes a multiplication by 2^64 over the golden ratio, which the hash uses.
   crafted = multiples_of(0xf1de_83e1_9937_733d, image_side)
   ordinary = multiples_of(0xd6e8_feb8_6659_fd93, image_side)
-  var over_crafted = 24h, over_ordinary = 24h
-  for _ in 0..rounds {
-    over_crafted = min(over_crafted, time_painting_over(crafted, arrival))
-    over_ordinary = min(over_ordinary, time_painting_over(ordinary, :stamped))
-  }
+  (over_crafted, over_ordinary) = best_in_turns(
+    () => time_painting_over(crafted, arrival),
+    () => time_painting_over(ordinary, :stamped),
+  )
 
   Console.print("paint over a crafted image, {arrival.name}: {over_crafted.ms()} ms")
   Console.print("paint over an ordinary image: {over_ordinary.ms()} ms")
@@ -72,32 +91,37 @@ fn random_region(edit rng: Rng, size: Size) -> Region {
   }
 }
 
-type Cover = fill | tile
+// An edit of a region, which is a fill or a tiling with `small_pattern`.
+type Cover = fill(Color) | tile
 
-const small_pattern = "123\n456\n789\nabc\ndef"
+const small_pattern = Image.filled_by(3, 5, (x, y) => u8(1 + x + 3 * y))
+
+fn Cover.draw(self, edit art: Canvas, region: Region) {
+  match self {
+    :fill(color) => art.fill(region, color)
+    :tile => art.tile(region, small_pattern)
+  }
+}
+
+// Returns the color that it gives a cell, counting from its region's top left.
+fn Cover.color_at(self, x: Int, y: Int) -> Color {
+  match self {
+    :fill(color) => color
+    :tile => small_pattern.color_at(x % small_pattern.width, y % small_pattern.height)
+  }
+}
 
 // Times 30,000 edits of random regions in a square of this size.
-fn time_covering(cover: Cover, size: Size) -> Duration {
+fn time_random_edits(size: Size, next_cover: pure fn(edit Rng) -> Cover) -> Duration {
   var art = Canvas.new(), rng = random.new(1)
-  pattern = Image.parse(small_pattern)
 
   start = Clock.monotonic()
   for _ in 0..30_000 {
-    region = random_region(edit rng, size)
+    (region, cover) = (random_region(edit rng, size), next_cover(edit rng))
+    cover.draw(edit art, region)
     (dx, dy) = (region.width - 1, region.height - 1)
-    expected = match cover {
-      :fill => {
-        color = u8(rng.below(16))
-        art.fill(region, color)
-        color
-      }
-      :tile => {
-        art.tile(region, pattern)
-        pattern.color_at(dx % pattern.width, dy % pattern.height)
-      }
-    }
-
-    verify(art.color_at(region.x + dx, region.y + dy) == expected, "an edit reaches its far corner")
+    far_corner = art.color_at(region.x + dx, region.y + dy)
+    verify(far_corner == cover.color_at(dx, dy), "an edit reaches its far corner")
   }
 
   Clock.monotonic() - start
@@ -109,45 +133,39 @@ const vast_time_limit = 12s
 
 // On a fast machine, vast edits could get ten times slower and still be within that limit. So they
 // may also take only `max_ratio` times as long as small ones.
-fn check_vast_edits(cover: Cover, max_ratio: Int) {
-  var vast = 24h, small = 24h
-  for _ in 0..rounds {
-    vast = min(vast, time_covering(cover, side))
-    small = min(small, time_covering(cover, 256))
-  }
+fn check_vast_edits(name: Str, max_ratio: Int, next_cover: pure fn(edit Rng) -> Cover) {
+  (vast, small) = best_in_turns(
+    () => time_random_edits(side, next_cover),
+    () => time_random_edits(256, next_cover),
+  )
 
-  Console.print("{cover.name} vast regions: {vast.ms()} ms")
-  Console.print("{cover.name} small regions: {small.ms()} ms")
+  Console.print("{name} vast regions: {vast.ms()} ms")
+  Console.print("{name} small regions: {small.ms()} ms")
   verify(vast <= small * max_ratio, "vast edits keep pace with small ones")
   verify(vast <= vast_time_limit, "30,000 vast edits take 12 s at most")
 }
 
 // One fill, or one tiling with a small pattern, may take this long over any picture.
-const cover_time_limit = 1s
+const inset_time_limit = 1s
 
 // All of the canvas but its outermost rows and columns, which has the longest sides that a region
 // can.
 const inset: Region = Region { x: 1, y: 1, width: side - 2, height: side - 2 }
 
-// Covers the inset with a pattern, by `fill` if it has one cell. Returns how long that took.
-fn check_cover(edit art: Canvas, pattern: Image, should_fit: Bool = true) -> Duration {
+// Makes one edit of the inset within the limit, and returns how long it took.
+fn check_inset_edit(edit art: Canvas, cover: Cover, should_fit: Bool = true) -> Duration {
   original = copy art
-  var best = 24h
-  for _ in 0..rounds {
+  best = best_time(() => {
     art = copy original
     var did_fit = true
     start = Clock.monotonic()
-    {
-      if pattern.cells is [color] { art.fill(inset, color) } else { art.tile(inset, pattern) }
-    } catch :pool_full {
-      did_fit = false
-    }
-
-    best = min(best, Clock.monotonic() - start)
+    cover.draw(edit art, inset) catch :pool_full { did_fit = false }
+    elapsed = Clock.monotonic() - start
     verify(did_fit == should_fit, "a vast edit fits if there's room for it")
-  }
+    elapsed
+  })
 
-  verify(best <= cover_time_limit, "a vast edit takes a second at most, whatever is underneath")
+  verify(best <= inset_time_limit, "a vast edit takes a second at most, whatever is underneath")
   best
 }
 
@@ -156,7 +174,7 @@ fn check_fills_over_stripes() {
   art.tile(everywhere, Image.filled_by(1001, 1, (x, _) => u8(16 * x / 1001)))
   verify(art.count_live_nodes() == 7003, "the stripes take 7,003 nodes")
   for color in 0..16 {
-    slowest = max(slowest, check_cover(edit art, Image.filled(1, 1, u8(color))))
+    slowest = max(slowest, check_inset_edit(edit art, :fill(u8(color))))
   }
 
   Console.print("fill over stripes: {slowest.micros()} us")
@@ -165,14 +183,14 @@ fn check_fills_over_stripes() {
 }
 
 // Times a fill and a tiling over a picture, and then each in a pool that's a node short of it.
-fn check_covering(name: Str, edit art: Canvas) {
+fn check_edits_over(name: Str, edit art: Canvas) {
   saved = art.save()
   _ = art.snapshot()
-  for (verb, pattern) in [("fill", Image.filled(1, 1, 9)), ("tile", Image.parse(small_pattern))] {
+  for (verb, cover) in [("fill", Cover.fill(9)), ("tile", Cover.tile)] {
     var roomy = copy art
-    accepted = check_cover(edit roomy, pattern)
+    accepted = check_inset_edit(edit roomy, cover)
     var short = Canvas.open(saved, roomy.count_live_nodes() - 1).0
-    refused = check_cover(edit short, pattern, should_fit: false)
+    refused = check_inset_edit(edit short, cover, should_fit: false)
     Console.print("{verb} over {name}: {accepted.micros()} us, or {refused.micros()} us to refuse")
   }
 }
@@ -182,7 +200,7 @@ fn check_varied_pictures() {
 
   var art = Canvas.new(), rng = random.new(1)
   art.tile(everywhere, noise(edit rng, 31, 31))
-  check_covering("a random tiling", edit art)
+  check_edits_over("a random tiling", edit art)
 
   // Most of the pool is in squares along the inset's sides. The edit covers what sets them apart,
   // so it has to visit them all, and doesn't run out of room on the way.
@@ -193,7 +211,7 @@ fn check_varied_pictures() {
     art.tile(Region { ..inset, x: at, width: 1 }, down)
   }
 
-  check_covering("a frame of noise", edit art)
+  check_edits_over("a frame of noise", edit art)
 }
 
 const line_time_limit = 1s
@@ -210,9 +228,7 @@ fn time_line(take art: Canvas, y: Int, to_y: Int, should_fit: Bool) -> Duration 
 }
 
 fn check_line(name: Str, art: Canvas, y: Int, to_y: Int, should_fit: Bool = true) {
-  var best = 24h
-  for _ in 0..rounds { best = min(best, time_line(copy art, y, to_y, should_fit)) }
-
+  best = best_time(() => time_line(copy art, y, to_y, should_fit))
   Console.print("{name}: {best.ms()} ms")
   verify(best <= line_time_limit, "{name} takes a second at most")
 }
@@ -226,19 +242,18 @@ fn check_long_lines() {
   // This is the slowest kind, which is built twice and runs out of room at its last node.
   check_line("a refused line", Canvas.with_capacity(17_696), side - 1, 348_575, should_fit: false)
 
-  art.tile(everywhere, Image.parse(small_pattern))
+  art.tile(everywhere, small_pattern)
   check_line("a line over a tiling", art, 3, side - 1)
 }
 
 const save_time_limit = 100ms
 
 fn check_call<E>(name: Str, call: fn() fails E) {
-  var best = 24h
-  for _ in 0..rounds {
+  best = best_time(() => {
     start = Clock.monotonic()
     call()
-    best = min(best, Clock.monotonic() - start)
-  }
+    Clock.monotonic() - start
+  })
 
   Console.print("{name}: {best.micros()} us")
   verify(best <= save_time_limit, "{name} takes a tenth of a second at most")
@@ -286,6 +301,6 @@ fn main() {
   check_varied_pictures()
 
   // These are about three times the ratios that were measured.
-  check_vast_edits(:fill, max_ratio: 24)
-  check_vast_edits(:tile, max_ratio: 42)
+  check_vast_edits("fill", max_ratio: 24, (edit rng) => :fill(u8(rng.below(16))))
+  check_vast_edits("tile", max_ratio: 42, (edit _rng) => :tile)
 }
