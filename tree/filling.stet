@@ -14,7 +14,7 @@ pub Fill is Edit {
 
   simd fn build(self, edit nodes: Pool, root: NodeId) -> NodeId? {
     var filling = Filling { area: @area, color: @color, borders: Borders.new(@area, 1, 1) }
-    rebuilding.around(edit filling, edit nodes, root, @area)
+    rebuilding.around(edit filling, edit nodes, root)
   }
 }
 
@@ -38,14 +38,19 @@ Filling is Painter {
       and @borders.height == 1
   }
 
+  inline fn area(self) -> Area { @area }
+
   inline fn draw(edit self, edit nodes: Pool, before: NodeId, square: Square) -> NodeId? {
     node = if @area.covers(square) {
       known = @solids[square.level]
       if known != no_node { return known }
       build_solid(edit @solids, edit nodes, @color, square.level)
     } else {
-      // allow(may-not-terminate): each call is for a square one level down.
-      if square.level > block.level { return @draw_children(edit nodes, before, square) }
+      if square.level > block.level {
+        // allow(may-not-terminate): each call is for a square one level down.
+        return rebuilding.draw_children(edit self, edit nodes, before, square)
+      }
+
       proof block.offsets_in(square)
       rebuilding.paint_block(
         edit nodes,
@@ -57,30 +62,9 @@ Filling is Painter {
 
     node
   }
-}
 
-simd fn Filling.draw_children(
-  edit self,
-  edit nodes: Pool,
-  before: NodeId,
-  square: Square,
-) -> NodeId? {
-  proved require @is_sound(nodes),
-    @layer().can_go_on(nodes, before, square),
-    square.level > block.level
-  claim nodes.is_valid(), nodes.extends(old nodes), identical(@layer(), (old self).layer())
-  claim if result is some(after) {
-    @is_sound(nodes) and @layer().is_on_square(nodes, before, after, square)
-  }
-
-  key = @borders.key_of(@area, before, square)
-  if @borders.recall(key) is some(known) { return known }
-
-  node = try rebuilding.children(edit self, edit nodes, before, square, @area.quadrants_in(square))
-  spec earlier = @borders
-  @borders.remember(key, node)
-  proof borders.remembering_is_sound(@borders, earlier, key, node, nodes, @layer(), before, square)
-  node
+  inline fn borders(self) -> read Borders? { @borders }
+  inline fn remember_border(edit self, key: u64?, node: NodeId) { @borders.remember(key, node) }
 }
 
 // Solid squares are only built as they're needed, since the finished tree may have none.

@@ -4,6 +4,7 @@
 //
 // No step makes a node that the finished tree won't have, or an edit that fits could be refused.
 import ./block { Block }
+import ./borders { Borders }
 import ./geometry { Area, Coordinate, Square, meeting_level, quadrant_at, quadrant_of }
 import ./layer { Layer }
 import ./leaf { Leaf }
@@ -18,6 +19,10 @@ pub trait Painter {
   // Whatever it has worked out or remembered so far is right.
   spec is_sound(self, nodes: Pool) -> Bool
 
+  // The rectangle outside which it changes nothing.
+  area(self) -> Area
+    claim result == @layer().area
+
   // Draws on a square that's a block or larger.
   draw(edit self, edit nodes: Pool, before: NodeId, square: Square) -> NodeId?
     proved require @is_sound(nodes),
@@ -27,24 +32,24 @@ pub trait Painter {
     claim if result is some(after) {
       @is_sound(nodes) and @layer().is_on_square(nodes, before, after, square)
     }
+
+  // A painter whose layer repeats keeps the squares on its area's sides, to draw each just once.
+  inline borders(self) -> read Borders? { none }
+  inline remember_border(edit self, _key: u64?, _node: NodeId) {}
 }
 
 // The words of the squares that lead down to a cell, by level.
 type Path = [u64; root_level + 1]
 
-// Draws on the smallest square that has all of an area, and returns the new root.
-pub inline fn around<P: Painter>(
-  edit painter: P,
-  edit nodes: Pool,
-  root: NodeId,
-  area: Area,
-) -> NodeId? {
+// Draws on the smallest square that has all of a painter's area, and returns the new root.
+pub inline fn around<P: Painter>(edit painter: P, edit nodes: Pool, root: NodeId) -> NodeId? {
   spec layer = (old painter).layer()
 
-  proved require nodes.has_root(root), painter.is_sound(nodes), area == layer.area
+  proved require nodes.has_root(root), painter.is_sound(nodes)
   claim nodes.is_valid(), nodes.extends(old nodes)
   claim if result is some(after) { layer.is_on(nodes, root, after) }
 
+  area = painter.area()
   if area.width() == 0 or area.height() == 0 { return root }
 
   square = area.enclosing_square(block.level + 1)
@@ -147,22 +152,53 @@ inline fn replace_child(
   nodes.branch(pool.with_child(word, quadrant_of(level, x, y), child))
 }
 
-// Draws on each child of a square that has a bit in `quadrants`.
-pub inline fn children<P: Painter>(
+// Draws on a square that's larger than a block, unless the painter remembers one just like it.
+pub simd fn draw_children<P: Painter>(
   edit painter: P,
   edit nodes: Pool,
   before: NodeId,
   square: Square,
-  quadrants: u32,
 ) -> NodeId? {
   spec layer = (old painter).layer()
 
   proved require painter.is_sound(nodes), layer.can_go_on(nodes, before, square)
-  proved require square.level > block.level, quadrants == layer.area.quadrants_in(square)
+  proved require square.level > block.level
   claim nodes.is_valid(), nodes.extends(old nodes), identical(painter.layer(), layer)
   claim if result is some(after) { layer.is_on_square(nodes, before, after, square) }
   claim result is none or painter.is_sound(nodes)
 
+  key = painter.borders()?.key_of(painter.area(), before, square)
+  if painter.borders()?.recall(key) is some(known) { return known }
+
+  node = try each_child(edit painter, edit nodes, before, square)
+  spec earlier = painter.borders()
+  painter.remember_border(key, node)
+  proof {
+    if painter.borders() is some(now) and earlier is some(then) {
+      borders.remembering_is_sound(now, then, key, node, nodes, layer, before, square)
+    }
+  }
+
+  node
+}
+
+// Draws on each child of a square that the painter's area touches. Its loop is slow to prove, so it
+// has a contract of its own, which keeps the borders out of that proof.
+inline fn each_child<P: Painter>(
+  edit painter: P,
+  edit nodes: Pool,
+  before: NodeId,
+  square: Square,
+) -> NodeId? {
+  spec layer = (old painter).layer()
+
+  proved require painter.is_sound(nodes), layer.can_go_on(nodes, before, square)
+  proved require square.level > block.level
+  claim nodes.is_valid(), nodes.extends(old nodes), identical(painter.layer(), layer)
+  claim if result is some(after) { layer.is_on_square(nodes, before, after, square) }
+  claim result is none or painter.is_sound(nodes)
+
+  quadrants = painter.area().quadrants_in(square)
   proof pool.parts_of(nodes, before)
   old_word = nodes.word(before)
   proof pool.colors_of(nodes, old_word, square.level)

@@ -16,7 +16,7 @@ pub Stamp is Edit {
 
   simd fn build(self, edit nodes: Pool, root: NodeId) -> NodeId? {
     var painter = copy self
-    rebuilding.around(edit painter, edit nodes, root, @area)
+    rebuilding.around(edit painter, edit nodes, root)
   }
 }
 
@@ -26,9 +26,13 @@ Stamp is Painter {
   // A stamp remembers nothing.
   spec fn is_sound(self, _nodes: Pool) -> Bool { true }
 
+  inline fn area(self) -> Area { @area }
+
   inline fn draw(edit self, edit nodes: Pool, before: NodeId, square: Square) -> NodeId? {
-    // allow(may-not-terminate): each call is for a square one level down.
-    if square.level > block.level { return @draw_children(edit nodes, before, square) }
+    if square.level > block.level {
+      // allow(may-not-terminate): each call is for a square one level down.
+      return rebuilding.draw_children(edit self, edit nodes, before, square)
+    }
 
     cells = block.read_overhanging(@image, square.x - @area.left, square.y - @area.top)
     var mask = block.covered_by(@area, square)
@@ -36,21 +40,4 @@ Stamp is Painter {
     proof block.offsets_in(square)
     rebuilding.paint_block(edit nodes, before, cells, mask)
   }
-}
-
-simd fn Stamp.draw_children(
-  edit self,
-  edit nodes: Pool,
-  before: NodeId,
-  square: Square,
-) -> NodeId? {
-  proved require @is_sound(nodes),
-    @layer().can_go_on(nodes, before, square),
-    square.level > block.level
-  claim nodes.is_valid(), nodes.extends(old nodes), identical(@layer(), (old self).layer())
-  claim if result is some(after) {
-    @is_sound(nodes) and @layer().is_on_square(nodes, before, after, square)
-  }
-
-  rebuilding.children(edit self, edit nodes, before, square, @area.quadrants_in(square))
 }

@@ -25,7 +25,7 @@ pub Tile is Edit {
     if @area.width() == 0 or @area.height() == 0 { return root }
 
     var tiling = Tiling.new(@area, @pattern)
-    rebuilding.around(edit tiling, edit nodes, root, @area)
+    rebuilding.around(edit tiling, edit nodes, root)
   }
 }
 
@@ -194,13 +194,15 @@ Tiling is Painter {
       and are_drawn(@inside, @grids, @sprite, nodes, @layer())
   }
 
+  inline fn area(self) -> Area { @area }
+
   inline fn draw(edit self, edit nodes: Pool, before: NodeId, square: Square) -> NodeId? {
     place = @place_of(square)
     if place is some(at) and @inside[at] != no_node { return @inside[at] }
 
     node = try if square.level > block.level {
       // allow(may-not-terminate): each call is for a square one level down.
-      @draw_children(edit nodes, before, square)
+      rebuilding.draw_children(edit self, edit nodes, before, square)
     } else {
       @draw_block(edit nodes, before, square)
     }
@@ -225,30 +227,9 @@ Tiling is Painter {
 
     node
   }
-}
 
-simd fn Tiling.draw_children(
-  edit self,
-  edit nodes: Pool,
-  before: NodeId,
-  square: Square,
-) -> NodeId? {
-  proved require @is_sound(nodes),
-    @layer().can_go_on(nodes, before, square),
-    square.level > block.level
-  claim nodes.is_valid(), nodes.extends(old nodes), identical(@layer(), (old self).layer())
-  claim if result is some(after) {
-    @is_sound(nodes) and @layer().is_on_square(nodes, before, after, square)
-  }
-
-  key = @borders.key_of(@area, before, square)
-  if @borders.recall(key) is some(known) { return known }
-
-  node = try rebuilding.children(edit self, edit nodes, before, square, @area.quadrants_in(square))
-  spec earlier = @borders
-  @borders.remember(key, node)
-  proof borders.remembering_is_sound(@borders, earlier, key, node, nodes, @layer(), before, square)
-  node
+  inline fn borders(self) -> read Borders? { @borders }
+  inline fn remember_border(edit self, key: u64?, node: NodeId) { @borders.remember(key, node) }
 }
 
 inline fn Tiling.draw_block(self, edit nodes: Pool, before: NodeId, square: Square) -> NodeId? {
