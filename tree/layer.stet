@@ -76,6 +76,16 @@ pub spec fn Layer.is_on_square(
     })
 }
 
+// A node has the layer's colors, throughout a square.
+pub spec fn Layer.is_shown_by(self, nodes: Pool, node: NodeId, square: Square) -> Bool {
+  nodes.level_of(node) == square.level
+    and (every x: Coordinate {
+      every y: Coordinate {
+        if square.has(x, y) { @color(x, y) == nodes.color(node, x, y) }
+      }
+    })
+}
+
 // A square of the tree that the layer touches, and a node that could be there.
 pub spec fn Layer.can_go_on(self, nodes: Pool, before: NodeId, square: Square) -> Bool {
   nodes.is_valid() and nodes.level_of(before) == square.level and @area.touches(square)
