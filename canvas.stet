@@ -2,6 +2,9 @@
 //
 // The picture is a quadtree whose identical squares share a node, so what matters is how many
 // different squares it has, and not how much of the canvas it covers.
+//
+// Each call's claims say what it's proved to do. Their terms, such as `cell` and `is_in`, are
+// defined in parts/terms.stet.
 
 pub module
 
@@ -22,6 +25,8 @@ import ./tree/stamping { Stamp }
 import ./tree/stroke { Dot, Stroke }
 import ./tree/tiling { Tile }
 import ./tree/tracing { Trace }
+
+part parts/internals, parts/terms
 
 // The canvas's width and height. Cell (0, 0) is at the top left.
 pub const side = geometry.side
@@ -70,8 +75,6 @@ CanvasError is Shown {
   }
 }
 
-const blank_root = pool.blank(pool.root_level)
-
 // The picture is the tree at `root`, with the cells in `pending` on top. The pool always has room
 // for those, and they're moved into the tree before anything else makes a node.
 pub type Canvas { nodes: Box<Pool>, root: NodeId, pending: Stroke, snapshots: Snapshots }
@@ -91,128 +94,6 @@ pub type Canvas { nodes: Box<Pool>, root: NodeId, pending: Stroke, snapshots: Sn
   }
   // A snapshot that has been released is refused from then on.
   claim every pub method { @has_releases_of(old self) }
-
-// The color that a cell has, which is what `color_at` and `view` are proved to read.
-pub spec fn Canvas.cell(self, x: Coordinate, y: Coordinate) -> Color {
-  stroke.last_color(@pending.dots(), x, y) else @nodes.color(@root, x, y)
-}
-
-// The same for a snapshot, or none if the canvas has no such snapshot.
-pub spec fn Canvas.saved_cell(self, snapshot: Snapshot, x: Coordinate, y: Coordinate) -> Color? {
-  @nodes.color(try @snapshots.root_of(snapshot), x, y)
-}
-
-pub spec fn Canvas.has(self, snapshot: Snapshot) -> Bool {
-  @snapshots.root_of(snapshot) is not none
-}
-
-pub spec fn Canvas.has_released(self, snapshot: Snapshot) -> Bool {
-  claim if result { not @has(snapshot) }
-
-  @snapshots.is_released(snapshot)
-}
-
-// No snapshot that was released has come back.
-pub spec fn Canvas.has_releases_of(self, earlier: Canvas) -> Bool {
-  every snapshot: Snapshot {
-    if earlier.has_released(snapshot) { @has_released(snapshot) }
-  }
-}
-
-pub spec fn Canvas.has_picture_of(self, earlier: Canvas) -> Bool {
-  every x: Coordinate {
-    every y: Coordinate { @cell(x, y) == earlier.cell(x, y) }
-  }
-}
-
-pub spec fn Canvas.has_snapshots_of(self, earlier: Canvas) -> Bool {
-  identical(@snapshots, earlier.snapshots)
-    and (every snapshot: Snapshot { @agrees_on(snapshot, earlier) })
-}
-
-pub spec fn Canvas.agrees_on(self, snapshot: Snapshot, earlier: Canvas) -> Bool {
-  every x: Coordinate {
-    every y: Coordinate {
-      @saved_cell(snapshot, x, y) == earlier.saved_cell(snapshot, x, y)
-    }
-  }
-}
-
-// The bytes meet all the rules in FORMAT.md.
-pub spec fn is_save(bytes: [u8]) -> Bool { encoding.is_save(bytes) }
-
-// How many pictures a save has: the canvas's own, and one for each listed snapshot.
-pub spec fn picture_count(bytes: [u8]) -> Int { encoding.pictures_in(bytes).size }
-
-// The color that FORMAT.md gives a cell in one of a save's pictures. The canvas's own is number 0.
-pub spec fn cell_in_save(bytes: [u8], picture: Int, x: Coordinate, y: Coordinate) -> Color {
-  contents.cell(encoding.squares_in(bytes), encoding.pictures_in(bytes), picture, x, y)
-}
-
-// The snapshots show a save's pictures, from the `first` to the last.
-pub spec fn Canvas.agrees_with_save(self, kept: [Snapshot], bytes: [u8], first: Int) -> Bool {
-  first + kept.size == picture_count(bytes)
-    and (every i, snapshot in kept {
-      every x: Coordinate {
-        every y: Coordinate {
-          @saved_cell(snapshot, x, y) == cell_in_save(bytes, first + i, x, y)
-        }
-      }
-    })
-}
-
-// These snapshots are new and all different, and every other is as it was.
-pub spec fn Canvas.has_gained(self, added: [Snapshot], earlier: Canvas) -> Bool {
-  are_distinct(added)
-    and (every snapshot in added { not earlier.has(snapshot) })
-    and (every other: Snapshot { added.has(other) or @agrees_on(other, earlier) })
-}
-
-pub spec fn are_distinct(kept: [Snapshot]) -> Bool {
-  every j in 0..kept.size {
-    every i in 0..j { kept[i] != kept[j] }
-  }
-}
-
-pub spec fn is_in(region: Region, x: Int, y: Int) -> Bool {
-  0 <= x - region.x < region.width and 0 <= y - region.y < region.height
-}
-
-pub spec fn is_on_canvas(region: Region) -> Bool {
-  0 <= region.x <= region.x + region.width <= side
-    and 0 <= region.y <= region.y + region.height <= side
-}
-
-// The cell at (column, row) is on the line from (x, y) to (to_x, to_y), by the rule on lines in
-// NOTES.md.
-pub spec fn is_on_line(
-  x: Coordinate,
-  y: Coordinate,
-  to_x: Coordinate,
-  to_y: Coordinate,
-  column: Coordinate,
-  row: Coordinate,
-) -> Bool {
-  line.is_between(x, y, to_x, to_y, column, row)
-}
-
-// It's the same line whichever end comes first.
-pub proof fn line_is_reversible(x: Coordinate, y: Coordinate, to_x: Coordinate, to_y: Coordinate) {
-  claim every column: Coordinate {
-    every row: Coordinate {
-      is_on_line(x, y, to_x, to_y, column, row) == is_on_line(to_x, to_y, x, y, column, row)
-    }
-  } by {
-    line.is_same_from_either_end(x, y, to_x, to_y, column, row)
-  }
-}
-
-// No two of a canvas's nodes describe the same square.
-pub proof fn stores_each_square_once(art: Canvas, a: NodeId, b: NodeId) {
-  claim if art.nodes.level_of(a) != pool.unused and art.nodes.look_alike(a, b) { a == b }
-
-  pool.stores_each_square_once(art.nodes.value, a, b)
-}
 
 pub fn Canvas.new() -> Canvas uses Random.below {
   claim every x: Coordinate {
@@ -532,130 +413,4 @@ pub fn Canvas.import_save(edit self, bytes: [u8]) -> List<Snapshot> fails Canvas
   // A first attempt may fail only for the garbage that was in the pool. The second has none.
   roots = @try_unpack(saved) else @try_unpack(saved) else fail :pool_full
   @keep_all(roots)
-}
-
-// Makes an edit. Its tree is built beside the old one, and the root is switched last.
-inline fn Canvas.apply(edit self, change: any Edit) {
-  claim if fails { fails :pool_full and @has_picture_of(old self) }
-  claim if succeeds {
-    every x: Coordinate {
-      every y: Coordinate {
-        @cell(x, y) == (change.intent().color(x, y) else (old self).cell(x, y))
-      }
-    }
-  }
-
-  @settle()
-
-  // With less room than a single cell can take, an attempt would nearly always be wasted.
-  if @nodes.room() >= stroke.nodes_per_dot
-      and change.build(edit @nodes.value, @root) is some(root) {
-    return @set_root(root)
-  }
-
-  // An edit only sweeps here, outside any attempt, so no node can be taken from under `build`. The
-  // sweep frees what a first attempt made, and this one starts again from the old root.
-  @sweep()
-  @set_root(change.build(edit @nodes.value, @root) else fail CanvasError.pool_full)
-}
-
-// Moves the pending cells into the tree.
-inline fn Canvas.settle(edit self) {
-  claim @is_settled(old self)
-
-  // There's always room for them.
-  claim no_room_for_pending never called
-
-  if @pending.is_empty() { return }
-
-  root = stroke.paint(edit @nodes.value, @root, @pending.dots()) else no_room_for_pending()
-  @pending.clear()
-  @set_root(root)
-}
-
-fn no_room_for_pending() -> never { panic("a cell is only left pending if there's room for it") }
-
-// The picture is as it was, and all of it is in the tree.
-spec fn Canvas.is_settled(self, earlier: Canvas) -> Bool {
-  @pending.is_empty()
-    and @has_picture_of(earlier)
-    and (every x: Coordinate {
-      every y: Coordinate { @nodes.color(@root, x, y) == earlier.cell(x, y) }
-    })
-}
-
-inline fn Canvas.sweep(edit self) {
-  proved require @pending.is_empty()
-  claim @is_settled(old self)
-
-  @nodes.sweep()
-}
-
-// Replaces the whole picture.
-fn Canvas.set_root(edit self, root: NodeId) {
-  proved require @nodes.has_root(root)
-  claim @pending.is_empty(), @nodes.keeps_nodes_of(old @nodes)
-  claim every x: Coordinate {
-    every y: Coordinate { @cell(x, y) == (old @nodes).color(root, x, y) }
-  }
-
-  @pending.clear()
-  @nodes.hold(root)
-  @nodes.release(replace(edit @root, root))
-}
-
-// Returns the roots of a save's pictures. If they don't fit, it sweeps, which frees all that it
-// made.
-fn Canvas.try_unpack(edit self, saved: Contents) -> List<NodeId>? {
-  proved require @pending.is_empty(), contents.follows_rules(saved.squares, saved.pictures)
-  claim @is_settled(old self)
-  claim if result is some(roots) {
-    contents.shows_all(@nodes.value, roots, saved.squares, saved.pictures)
-  }
-
-  roots = unpacking.unpack(edit @nodes.value, saved)
-  if roots is none { @sweep() }
-  roots
-}
-
-// Takes a snapshot of each of these pictures.
-fn Canvas.keep_all(edit self, roots: [NodeId]) -> List<Snapshot> {
-  proved require every root in roots { @nodes.has_root(root) }
-  claim @has_picture_of(old self), @has_releases_of(old self), @has_gained(result, old self)
-  claim @nodes.keeps_nodes_of(old @nodes), result.size == roots.size
-  claim every i, snapshot in result { @snapshots.root_of(snapshot) == roots[i] }
-
-  var kept = List<Snapshot>()
-  for i, root in roots {
-    invariant kept.size == i, are_distinct(kept)
-    invariant every k, snapshot in kept {
-      @snapshots.root_of(snapshot) == roots[k] and (old @snapshots).root_of(snapshot) is none
-    }
-
-    invariant every other: Snapshot {
-      kept.has(other) or @snapshots.root_of(other) == (old @snapshots).root_of(other)
-    }
-
-    kept.push(@snapshots.add(edit @nodes.value, root))
-  }
-
-  kept
-}
-
-fn Canvas.root_of(self, snapshot: Snapshot) -> NodeId {
-  claim if succeeds { @nodes.has_root(result) }
-
-  @snapshots.root_of(snapshot) else fail CanvasError.unknown_snapshot
-}
-
-fn contents_of(bytes: [u8]) -> Contents { encoding.decode(bytes) else fail CanvasError.damaged }
-
-fn coordinate(n: Int) -> Coordinate { Coordinate.of(n) else fail CanvasError.off_canvas }
-
-fn area_of(region: Region) -> Area { Area.of(region) else fail CanvasError.off_canvas }
-
-fn viewport_area(region: Region, max_cells: Int) -> Area {
-  area = area_of(region)
-  if area.width() * area.height() > max_cells { fail CanvasError.too_large }
-  area
 }
