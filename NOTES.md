@@ -33,14 +33,12 @@ They hold for every canvas, including one that was opened or imported into.
 A *plain* pattern is up to 16,384 by 16,384, and is all one color, or one color but for a sprite of up to 32 by 32 cells anywhere in it. A pattern whose sprite wraps around its edges isn't plain.
 
 ## Other rules
-- An edit or a viewport that hangs over the canvas's edge is refused whole, and never clipped.
 - A region with no cells is accepted if its corner is on the canvas or its border, and an edit of it does nothing. A negative size fails with `:off_canvas`.
-- A tiling with an empty pattern fails even if its region has no cells, and `:off_canvas` comes before `:empty_pattern`.
+- A tiling with an empty pattern fails even if its region has no cells.
 - A negative `max_cells` refuses every viewport, even one with no cells.
 - The 19 blank squares always count as live, even if the picture has none of them.
-- A released snapshot is refused from then on, and so is releasing it again. Restoring one doesn't release it, and clearing the canvas keeps them all.
+- Releasing a snapshot a second time is refused. Restoring one doesn't release it, and clearing the canvas keeps them all.
 - There's no limit on the number of snapshots, apart from the nodes that they need.
-- `tile` has no transparent color. Only `stamp` does.
 - An image with no cells may not keep its width and height when it's printed and parsed again.
 - The secret hash may make ordinary edits up to about 10% slower than a fixed one would.
 - A save with a version that this release doesn't know fails with `:damaged`, like any other bytes that it couldn't have written.

@@ -1,4 +1,4 @@
-// The way out of a full pool that README.md gives: erasing a square whose side is a power of two,
+// The way out of a full pool that LIMITS.md gives: erasing a square whose side is a power of two,
 // at a multiple of that side.
 import canvas { Canvas, Region, side }
 import random
