@@ -75,10 +75,7 @@ fn Layout.make_grids(edit self) {
       @has_grid(lower) and @grids[lower].end() <= @size
     }
 
-    if shortest >> level == 0 {
-      proof none_fit_above(shortest, level)
-      break
-    }
+    if shortest >> level == 0 { break }
 
     (columns, rows) = (@column_count(level), @row_count(level))
     @grids[level] = Grid { start: @size, columns: u32(columns), rows: u32(rows) }

@@ -54,19 +54,13 @@ fn Tiling.new(area: Area, pattern: Image) -> Tiling {
     // Both take in each row while it's in the cache. A second pass is 10 to 20% slower.
     var sprite = Sprite.empty(pattern, width, height)
     for y in 0..Int(height) {
-      invariant extension.has_rows(pattern, y), sprite.encloses(pattern, y)
-
       extension.take_in(pattern, y)
       sprite.take_in(pattern, y)
     }
 
     layout.use_sprite_if_better(sprite, proof_only(pattern))
   } else {
-    for y in 0..Int(height) {
-      invariant extension.has_rows(pattern, y)
-
-      extension.take_in(pattern, y)
-    }
+    for y in 0..Int(height) { extension.take_in(pattern, y) }
   }
 
   Tiling {

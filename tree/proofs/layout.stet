@@ -69,11 +69,6 @@ spec fn index_in(offset: Int, level: Level, span: Span?, count: Int) -> Int {
   }
 }
 
-proof fn none_fit_above(length: Size, level: Level) {
-  require length >> level == 0
-  claim every above: Level { above < level or side_at(above) > length }
-}
-
 // A node that shows one square also shows any other that has its place.
 pub proof fn same_place_same_cells(
   layout: Layout,
@@ -131,6 +126,8 @@ proof fn misses_alike(
     geometry.same_start(a.level, b.x, x)
     geometry.same_start(a.level, b.y, y)
     pool.same_anywhere(nodes, nodes.word(node), a.level, x, y, column, row)
+
+    // The cell and its twin in `a` both have the ground color.
     has_ground(layout, pattern, a, column, row)
     has_ground(layout, pattern, b, x, y)
   }
@@ -203,7 +200,6 @@ proof fn same_index_lies_alike(
   } else if count != length >> level {
     patterns = patterns_in_repeat(period, level)
     turns = turns_apart(i, j, count)
-    prove a - b == turns * patterns * period
     layer.wraps_whole_turns(b - start, turns * patterns, period)
   }
 }
