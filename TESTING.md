@@ -29,7 +29,7 @@ Some spec functions and models look like copies of the code that they check, suc
 | The README's example | test/readme.sh |
 
 ## Timed checks
-test/full_size.stet makes 300,000 edits of each kind on a full-size pool.
+test/full_size.stet makes 300,000 edits of each kind on a full-size pool. To time them, run `stet build test/full_size.stet -o tmp/full_size && tmp/full_size`.
 
 test/editor_session.stet checks that a whole session gives the answers that it did before the package was tuned, with a new seed for the hash on each run. To time it, run `stet build test/editor_session.stet -o tmp/session && tmp/session 5`.
 
